@@ -37,6 +37,12 @@ spec fn is_drawable(plan: Plan, guide: Guide, kept: [Bool], erased: Int) -> Bool
   }
 }
 
+spec fn is_all_drawable(plan: Plan, kept: [Bool]) -> Bool {
+  every id, guide in plan.guides {
+    id < kept.size and (not kept[id] or is_drawable(plan, guide, kept, no_guide))
+  }
+}
+
 // Whether some other kept guide couldn't be drawn without this one.
 spec fn is_relied_on(plan: Plan, helper: Int, kept: [Bool]) -> Bool {
   any user in helper + 1..plan.guides.size {
@@ -76,6 +82,10 @@ pub fn Plan.way_to_draw(self, guide: Guide, kept: [Bool]) -> Way? {
 }
 
 fn Plan.can_draw_after(self, helper: Size, kept: [Bool]) -> Bool {
+  claim result == every user in helper + 1..@guides.size {
+    user < kept.size and (not kept[user] or is_drawable(self, @guides[user], kept, no_guide))
+  }
+
   for user in helper + 1..@guides.size {
     if kept[user] and @way_to_draw(@guides[user], kept) is none { return false }
   }
@@ -86,6 +96,18 @@ fn Plan.can_draw_after(self, helper: Size, kept: [Bool]) -> Bool {
 // Says which guides to keep, given those that carry the ornament's edges.
 pub fn Plan.trim(self, inked: [Bool]) -> List<Bool> {
   require inked.size == @guides.size
+  require every id, guide in @guides { guide.step_start <= id }
+
+  // No edge of the ornament is lost.
+  claim result.size == inked.size and every id in 0..inked.size { result[id] or not inked[id] }
+
+  // If the whole plan can be drawn from earlier points, so can what's kept.
+  claim if is_all_drawable(self, List.filled(@guides.size, true)) { is_all_drawable(self, result) }
+
+  // Nothing is kept that the rest could do without.
+  claim every id in 0..inked.size {
+    not result[id] or inked[id] or is_relied_on(self, id, result)
+  }
 
   // Going backward settles a guide's users before the guide itself, so one pass is enough.
   var kept = List.filled(@guides.size, true)
