@@ -1,0 +1,58 @@
+// Invents families of guides through the points that a figure already has.
+import random { Rng }
+import ./figure { Figure, min_line_span, sheet_radius }
+import ./geometry { Curve, Point, circle_through, distance, line_through, origin }
+import ./symmetry { family_of, is_on_mirror }
+
+// What a school compass can draw, in units of the first circle's radius.
+const min_radius = 0.15
+const max_radius = sheet_radius
+
+// Guides that run closer than this all the way would be taken for each other.
+const min_guide_gap = 0.1
+
+const tries_per_family = 60
+
+// Adds a step with a new family, unless none of the ones that it tries is fit to draw.
+pub fn add_family(edit figure: Figure, edit rng: Rng) {
+  for _ in 0..tries_per_family {
+    curve = propose_curve(figure, edit rng) else continue
+    family = family_of(curve, figure.symmetry)
+    if is_legible(curve, family + figure.curves) and figure.draw(family) { return }
+  }
+}
+
+fn is_legible(curve: Curve, others: [Curve]) -> Bool {
+  others.all(other => curve.coincides_with(other) or curve.gap_to(other) >= min_guide_gap)
+}
+
+fn propose_curve(figure: Figure, edit rng: Rng) -> Curve? {
+  from = pick_point(figure, edit rng)
+  to = pick_point(figure, edit rng)
+  kind = rng.float()
+  if kind < 0.15 {
+    return if distance(from, to) >= min_line_span { line_through(from, to) } else { none }
+  }
+
+  center = if kind < 0.25 { origin } else { from }
+  if min_radius <= distance(center, to) <= max_radius { circle_through(center, to) } else { none }
+}
+
+// Favors old points, points on mirrors and points where many guides meet. Guides that share such
+// points make petals that meet tip to tip, and need few helpers.
+fn pick_point(figure: Figure, edit rng: Rng) -> Point {
+  points = figure.places.points
+  var best = origin, best_merit = 0.0
+  for _ in 0..3 {
+    id = F64(points.size + 1).pow(rng.float()).to_int_clamped(1, points.size) - 1
+    mirror_merit = if is_on_mirror(points[id], figure.symmetry) { 4.0 } else { 1.0 }
+    crossing_count = figure.plan.landmarks[id].crossings.size
+    merit = mirror_merit * F64(min(crossing_count, 3) + 1) * rng.float()
+    if merit > best_merit {
+      best = points[id]
+      best_merit = merit
+    }
+  }
+
+  best
+}
