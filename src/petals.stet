@@ -1,0 +1,135 @@
+// Cuts guides into arcs where they meet, and follows the arcs around closed petals.
+import math { tau }
+import ./geometry { Curve, Point, angle_of, intersections }
+import ./point_set { PointSet }
+
+// The part of a guide between two positions. It runs backward if `end` is the lesser.
+pub data Edge { curve: Curve, start: F64, end: F64 }
+
+pub fn Edge.point_at(self, fraction: F64) -> Point {
+  @curve.point_at(@start + (@end - @start) * fraction)
+}
+
+pub fn Edge.first_point(self) -> Point { @curve.point_at(@start) }
+
+pub fn Edge.last_point(self) -> Point { @curve.point_at(@end) }
+
+pub fn Edge.length(self) -> F64 {
+  (@end - @start).abs() * if @curve is :circle(_, radius) { radius } else { 1.0 }
+}
+
+fn Edge.reversed(self) -> Edge { Edge { curve: @curve, start: @end, end: @start } }
+
+// The area that a ray from the origin sweeps along the edge, counterclockwise.
+fn Edge.swept_area(self) -> F64 {
+  triangle = @first_point().cross(@last_point()) / 2.0
+  :circle(_, radius) = @curve else return triangle
+  sweep = @end - @start
+  triangle + radius * radius * (sweep - sweep.sin()) / 2.0
+}
+
+// A closed outline. Each edge starts where the one before it ends.
+pub data Petal { edges: List<Edge> }
+
+pub fn Petal.area(self) -> F64 { @edges.sum(edge => edge.swept_area()).abs() }
+
+pub fn Petal.perimeter(self) -> F64 { @edges.sum(edge => edge.length()) }
+
+// An edge between neighboring points of a guide. Arcs come in pairs, one in each direction.
+data Arc { edge: Edge, from: Size }
+
+fn opposite_of(arc: Int) -> Int { arc ^ 1 }
+
+// Returns every cell that the curves enclose, and the silhouette of each connected group of them.
+// An outline that touches itself is left out.
+pub fn find_petals(curves: [Curve]) -> List<Petal> {
+  arcs = cut_into_arcs(curves)
+  next = link_arcs(arcs)
+  var petals = List<Petal>(), is_followed = List.filled(arcs.size, false)
+  for first in 0..arcs.size {
+    var outline = List<Arc>(), at = first
+    while not is_followed[at] {
+      is_followed[at] = true
+      outline.push(arcs[at])
+      at = next[at]
+    }
+
+    if is_simple(outline) { petals.push(Petal { edges: join_arcs(outline) }) }
+  }
+
+  petals
+}
+
+fn cut_into_arcs(curves: [Curve]) -> List<Arc> {
+  var corners = PointSet.new(), corners_on = List.filled(curves.size, List<Size>())
+  for index, curve in curves {
+    for other_index, other in curves[..index] {
+      for point in intersections(curve, other) {
+        corner = corners.add(point)
+        corners_on[index].push_unique(corner)
+        corners_on[other_index].push_unique(corner)
+      }
+    }
+  }
+
+  var arcs = List<Arc>()
+  for index, curve in curves {
+    var stops = corners_on[index].map(id => (curve.position_of(corners.points[id]), id))
+    stops.sort_by(stop => stop.0)
+    if curve is :circle(_, _) {
+      // A circle that meets nothing still needs a point to start and end at.
+      if stops.is_empty() { stops.push((0.0, corners.add(curve.point_at(0.0)))) }
+      stops.push((stops[0].0 + tau, stops[0].1))
+    }
+
+    for at in 1..stops.size {
+      edge = Edge { curve, start: stops[at - 1].0, end: stops[at].0 }
+      arcs.push(Arc { edge, from: stops[at - 1].1 })
+      arcs.push(Arc { edge: edge.reversed(), from: stops[at].1 })
+    }
+  }
+
+  arcs
+}
+
+// Arcs that leave a corner along one tangent have parted measurably after this distance.
+const parting_distance = 1e-4
+
+fn Arc.heading(self) -> F64 {
+  angle_of(@edge.point_at(parting_distance / @edge.length()) - @edge.first_point())
+}
+
+// For each arc, finds the one that continues the outline: the sharpest turn to the left.
+fn link_arcs(arcs: [Arc]) -> List<Int> {
+  var departures = List.filled_by(arcs.size, id => (arcs[id].from, arcs[id].heading(), id))
+  departures.sort_by(departure => departure)
+  var next = List.filled(arcs.size, 0)
+  for fan in departures.chunks_by(departure => departure.0) {
+    for at, (_, _, leaving) in fan { next[opposite_of(fan[(at + 1) % fan.size].2)] = leaving }
+  }
+
+  next
+}
+
+fn is_simple(outline: [Arc]) -> Bool {
+  if outline.is_empty() { return false }
+  is_there_and_back = outline.size == 2 and outline[0].edge == outline[1].edge.reversed()
+  not is_there_and_back and Set.of(outline.map(arc => arc.from)).size == outline.size
+}
+
+// Joins successive arcs of one guide, so that edges only end at true corners.
+fn join_arcs(outline: [Arc]) -> List<Edge> {
+  last = outline[outline.size - 1]
+  corner = outline.find_where(arc => arc.edge.curve != last.edge.curve) else 0
+  var edges = List<Edge>()
+  for offset in 0..outline.size {
+    edge = outline[(corner + offset) % outline.size].edge
+    if edit edges.last() is some(previous) and previous.curve == edge.curve {
+      previous.end += edge.end - edge.start
+    } else {
+      edges.push(edge)
+    }
+  }
+
+  edges
+}
