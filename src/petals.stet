@@ -1,7 +1,8 @@
 // Cuts guides into arcs where they meet, and follows the arcs around closed petals.
 import math { tau }
-import ./geometry { Curve, Point, angle_of, intersections }
+import ./geometry { Curve, Point, angle_of, intersections, origin }
 import ./point_set { PointSet }
+import ./symmetry { Motion }
 
 // The part of a guide between two positions. It runs backward if `end` is the lesser.
 pub data Edge { curve: Curve, start: F64, end: F64 }
@@ -16,6 +17,25 @@ pub fn Edge.last_point(self) -> Point { @curve.point_at(@end) }
 
 pub fn Edge.length(self) -> F64 {
   (@end - @start).abs() * if @curve is :circle(_, radius) { radius } else { 1.0 }
+}
+
+// Whether the edge includes a point of its curve.
+pub fn Edge.spans(self, point: Point) -> Bool {
+  along = @curve.position_of(point) - min(@start, @end)
+  0.0
+    <= (if @curve is :circle(_, _) { along.floor_mod(tau) } else { along })
+    <= (@end - @start).abs()
+}
+
+fn Edge.moved(self, motion: Motion) -> Edge {
+  curve = motion.move_curve(@curve)
+  start = curve.position_of(motion.move_point(@first_point()))
+  is_reversed = motion.is_mirrored and curve is :circle(_, _)
+  Edge {
+    curve,
+    start,
+    end: if is_reversed { start + @start - @end } else { start + @end - @start },
+  }
 }
 
 fn Edge.reversed(self) -> Edge { Edge { curve: @curve, start: @end, end: @start } }
@@ -34,6 +54,25 @@ pub data Petal { edges: List<Edge> }
 pub fn Petal.area(self) -> F64 { @edges.sum(edge => edge.swept_area()).abs() }
 
 pub fn Petal.perimeter(self) -> F64 { @edges.sum(edge => edge.length()) }
+
+// A point that the petal's own symmetries leave in place, and that tells it from its images.
+pub fn Petal.middle(self) -> Point {
+  var total = origin
+  for edge in @edges { total += edge.first_point() + edge.point_at(0.5) }
+  total / F64(@edges.size * 2)
+}
+
+pub fn Petal.moved(self, motion: Motion) -> Petal {
+  Petal { edges: @edges.map(edge => edge.moved(motion)) }
+}
+
+// Points along the outline, at most `spacing` apart, including each edge's ends and middle.
+pub fn Petal.samples(self, spacing: F64) -> List<Point> {
+  @edges.flat_map(edge => {
+    count = 2 * (edge.length() / spacing / 2.0).ceil().to_int_clamped(1)
+    List.filled_by(count, at => edge.point_at(F64(at) / F64(count)))
+  })
+}
 
 // An edge between neighboring points of a guide. Arcs come in pairs, one in each direction.
 data Arc { edge: Edge, from: Size }

@@ -1,7 +1,7 @@
 import math { pi }
 import vectors { vec2 }
 import ./geometry { circle_through, coincide, line_through, origin }
-import ./symmetry { family_of }
+import ./symmetry { family_of, motions }
 
 fn is_closed(petal: Petal) -> Bool {
   count = petal.edges.size
@@ -48,4 +48,15 @@ test "the cells of overlapping circles exactly fill their silhouette" (x: u8, y:
   petals = find_petals(family_of(:circle(center, center.length() * 1.25), 6))
   areas = petals.map(petal => petal.area()).sorted_by(area => -area)
   expect areas[0].is_near(areas[1..].sum(), 1e-7) and petals.all(is_closed)
+}
+
+test "a turned or mirrored petal is closed, and has the same area" {
+  curves = family_of(circle_through(vec2(1.0, 0.0), origin), 4)
+    + family_of(line_through(origin, vec2(1.0, 1.0)), 4)
+  motion = motions(4)[each(0..8)]
+  for petal in find_petals(curves) {
+    image = petal.moved(motion)
+    expect is_closed(image) and image.area().is_near(petal.area(), 1e-9)
+    expect coincide(image.middle(), motion.move_point(petal.middle()))
+  }
 }

@@ -49,3 +49,9 @@ pub fn is_on_mirror(point: Point, symmetry: Symmetry) -> Bool {
   mirror = Curve.line(origin, unit_at((angle_of(point) / wedge).round() * wedge))
   mirror.distance_to(point) < tolerance
 }
+
+// The image of a point that lies in the first wedge, just above the x axis.
+pub fn fold_into_wedge(point: Point, symmetry: Symmetry) -> Point {
+  wedge = wedge_angle(symmetry)
+  unit_at(wedge - (angle_of(point).floor_mod(2.0 * wedge) - wedge).abs()) * point.length()
+}
