@@ -1,0 +1,51 @@
+// An ornament, with the steps that a student follows to draw it.
+import ./figure { Figure }
+import ./geometry { Curve, Point }
+import ./rings { Ring }
+import ./symmetry { Symmetry }
+
+// One guide: a circle about `from` through `to`, or a line through both.
+pub data Stroke { curve: Curve, from: Point, to: Point }
+
+// The members of one family that the ornament needs.
+pub data Step { strokes: List<Stroke> }
+
+// The rings are in the order of painting, so that each comes after those that it lies within.
+pub data Lesson { symmetry: Symmetry, steps: List<Step>, rings: List<Ring> }
+
+// Inking the petals is one more step, after those that draw guides.
+pub fn step_count(steps: [Step]) -> Int { steps.size + 1 }
+
+// Returns the figure's steps, cut down to the guides that these rings depend on.
+pub fn trace_steps(figure: Figure, rings: [Ring]) -> List<Step> {
+  kept = figure.plan.trim(inked_guides(figure, rings))
+  points = figure.places.points
+  var steps = List<Step>(), current_start = -1
+  for id, guide in figure.plan.guides {
+    if not kept[id] { continue }
+    way = figure.plan.way_to_draw(guide, kept) else panic("trimming keeps every guide drawable")
+    if guide.step_start != current_start { steps.push(Step { strokes: [] }) }
+    current_start = guide.step_start
+    stroke = Stroke { curve: figure.curves[id], from: points[way.from], to: points[way.to] }
+    steps[steps.size - 1].strokes.push(stroke)
+  }
+
+  steps
+}
+
+fn inked_guides(figure: Figure, rings: [Ring]) -> List<Bool> {
+  var inked = List.filled(figure.curves.size, false)
+  for ring in rings {
+    for petal in ring.petals {
+      for edge in petal.edges {
+        inked[figure.find_guide(edge.curve) else panic("rings come from whole families")] = true
+      }
+    }
+  }
+
+  inked
+}
+
+pub fn guides_of(steps: [Step]) -> List<Curve> {
+  steps.flat_map(step => step.strokes.map(stroke => stroke.curve))
+}

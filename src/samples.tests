@@ -1,0 +1,23 @@
+// A small lesson that's known by heart, for other modules' tests.
+import ./figure { Figure, first_point }
+import ./geometry { circle_through, origin }
+import ./lesson { Lesson, trace_steps }
+import ./rings { find_rings }
+import ./symmetry { family_of }
+
+// Six lenses in a disc. The figure also has two families that they don't need.
+pub fn daisy() -> Lesson {
+  var figure = Figure.new(6)
+  expect figure.draw(family_of(circle_through(first_point, -first_point), 6))
+  expect figure.draw(family_of(circle_through(first_point, origin), 6))
+  expect figure.draw([:circle(origin, 3.0.sqrt())])
+  rings = find_rings(figure).filter(ring => {
+    edges = ring.petals[0].edges
+    ring.outer_radius.is_near(1.0, 1e-6)
+      and edges.size <= 2
+      and edges.all(edge => edge.curve is :circle(_, radius) and radius.is_near(1.0, 1e-6))
+  })
+
+  expect rings.map(ring => ring.petals.size) == [1, 6]
+  Lesson { symmetry: 6, steps: trace_steps(figure, rings), rings }
+}
