@@ -1,6 +1,6 @@
 // Cuts guides into arcs where they meet, and follows the arcs around closed petals.
 import math { tau }
-import ./geometry { Curve, Point, angle_of, intersections, origin }
+import ./geometry { Curve, Point, angle_of, coincide, intersections, origin }
 import ./point_set { PointSet }
 import ./symmetry { Motion }
 
@@ -18,6 +18,8 @@ pub fn Edge.last_point(self) -> Point { @curve.point_at(@end) }
 pub fn Edge.length(self) -> F64 {
   (@end - @start).abs() * if @curve is :circle(_, radius) { radius } else { 1.0 }
 }
+
+pub fn Edge.is_whole_circle(self) -> Bool { coincide(@first_point(), @last_point()) }
 
 // Whether the edge includes a point of its curve.
 pub fn Edge.spans(self, point: Point) -> Bool {
