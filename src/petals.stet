@@ -1,6 +1,6 @@
 // Cuts guides into arcs where they meet, and follows the arcs around closed petals.
 import math { tau }
-import ./geometry { Curve, Point, angle_of, coincide, intersections, origin }
+import ./geometry { Curve, Point, angle_of, coincide, distance, intersections, origin }
 import ./point_set { PointSet }
 import ./symmetry { Motion }
 
@@ -21,12 +21,17 @@ pub fn Edge.length(self) -> F64 {
 
 pub fn Edge.is_whole_circle(self) -> Bool { coincide(@first_point(), @last_point()) }
 
-// Whether the edge includes a point of its curve.
+// Whether the edge includes the point of its curve that's nearest to this one.
 pub fn Edge.spans(self, point: Point) -> Bool {
   along = @curve.position_of(point) - min(@start, @end)
   0.0
     <= (if @curve is :circle(_, _) { along.floor_mod(tau) } else { along })
     <= (@end - @start).abs()
+}
+
+pub fn Edge.distance_to(self, point: Point) -> F64 {
+  if @spans(point) { return @curve.distance_to(point) }
+  min(distance(@first_point(), point), distance(@last_point(), point))
 }
 
 fn Edge.moved(self, motion: Motion) -> Edge {

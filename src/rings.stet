@@ -45,6 +45,16 @@ pub fn Ring.is_medallion(self) -> Bool { @petals.size == 1 }
 
 pub fn Ring.area(self) -> F64 { @petals[0].area() * F64(@petals.size) }
 
+// The distance to the nearest outline.
+pub fn Ring.distance_to(self, point: Point) -> F64 {
+  var nearest = F64.infinity()
+  for petal in @petals {
+    for edge in petal.edges { nearest = min(nearest, edge.distance_to(point)) }
+  }
+
+  nearest
+}
+
 // About two thirds of the width of a slender petal, and the radius of a round one.
 pub fn width_of(petal: Petal) -> F64 { 2.0 * petal.area() / petal.perimeter() }
 

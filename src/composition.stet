@@ -1,0 +1,87 @@
+// Chooses rings that look well together, and that can be drawn within the budget.
+import random { Rng }
+import ./figure { Figure }
+import ./lesson { Lesson, step_count, trace_steps }
+import ./rings { Ring, find_rings }
+import ./taste
+
+pub data Design { lesson: Lesson, merit: F64 }
+
+const plates_per_figure = 6
+const max_rings = 8
+const min_gain = 0.02
+
+// A ring that could go on the plate.
+data Candidate { ring: read Ring, grace: F64, luck: F64, bareness: List<F64>, gain: F64 = 0.0 }
+
+// Returns the best design that it finds among the figure's rings, if any fits the budget.
+pub fn compose(figure: Figure, budget: Int, edit rng: Rng) -> Design? {
+  rings = find_rings(figure)
+  var plates = rings.filter(taste.is_fit_for_plate), designs = List<Design>()
+  rng.shuffle(edit plates)
+  for plate in plates.first_items(plates_per_figure) {
+    if decorate(plate, rings, figure, budget, edit rng) is some(design) { designs.push(design) }
+  }
+
+  designs.max_by(design => design.merit)
+}
+
+// Adds the ring that gains most, until none gains enough.
+fn decorate(plate: Ring, rings: [Ring], figure: Figure, budget: Int, edit rng: Rng) -> Design? {
+  var chosen: List<Ring> = [plate], steps = trace_steps(figure, chosen)
+  if step_count(steps) > budget { return none }
+
+  radius = plate.outer_radius
+  probes = taste.probes(plate, figure.symmetry)
+  var candidates = List<Candidate>()
+  for ring in rings {
+    grace = taste.grace(ring, figure.symmetry, radius)
+    if grace > 0.0 and nests_in(ring, plate) {
+      luck = 0.6 + 0.8 * rng.float()
+      candidates.push(Candidate {
+        ring,
+        grace,
+        luck,
+        bareness: taste.bareness(ring, probes, radius),
+      })
+    }
+  }
+
+  var bareness = taste.bareness(plate, probes, radius), merit = 0.0
+  while chosen.size < max_rings {
+    for edit candidate in candidates { candidate.gain = gain(candidate, chosen, bareness) }
+    best = candidates.find_max_by(candidate => candidate.gain * candidate.luck) else break
+    candidate = candidates.swap_remove(best)
+    if candidate.gain < min_gain { continue }
+
+    more_steps = trace_steps(figure, chosen + [candidate.ring])
+    if step_count(more_steps) > budget { continue }
+
+    steps = more_steps
+    chosen.push(candidate.ring)
+    merit += candidate.gain
+    for at, edit bare in bareness { bare = min(bare, candidate.bareness[at]) }
+    candidates.retain(other => go_together(other.ring, candidate.ring))
+  }
+
+  if chosen.all(ring => ring.is_medallion()) { return none }
+  chosen.sort_by(ring => -ring.area())
+  merit -= 3.0 * bareness.sum(bare => bare * bare) / F64(probes.size)
+  Design { lesson: Lesson { symmetry: figure.symmetry, steps, rings: chosen }, merit }
+}
+
+fn gain(candidate: Candidate, chosen: [Ring], bareness: [F64]) -> F64 {
+  var filled = 0.0
+  for at, bare in bareness { filled += max(bare - candidate.bareness[at], 0.0) }
+  fit = taste.fit(candidate.ring, chosen, chosen[0].outer_radius)
+  candidate.grace * fit * (filled / F64(bareness.size)).sqrt()
+}
+
+// No outline may cross another. So nothing is hidden, and a student inks every edge in full.
+fn go_together(a: Ring, b: Ring) -> Bool {
+  a.footprint.is_apart_from(b.footprint) or nests_in(a, b) or nests_in(b, a)
+}
+
+fn nests_in(inner: Ring, outer: Ring) -> Bool {
+  inner.area() < 0.7 * outer.area() and inner.footprint.is_within(outer.footprint)
+}

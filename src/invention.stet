@@ -1,0 +1,64 @@
+// Tries many figures, and makes a lesson of the best ornament in any of them.
+import random
+import ./composition { Design, compose }
+import ./figure { Figure, first_point }
+import ./geometry { circle_through, origin }
+import ./growth { add_family }
+import ./inspection { find_fault }
+import ./lesson { Lesson }
+import ./symmetry { Symmetry, family_of }
+
+pub data BudgetTooSmall { least: Int }
+
+// Dividing the circle, drawing one family and inking it take this many steps.
+pub table least_budget(symmetry: Symmetry) -> Int {
+  4    => 6
+  6    => 5
+  else => 7
+}
+
+const usual_attempts = 40
+
+// A figure gets more families than the budget has room for, since trimming drops many.
+const spare_families = 3
+const max_families = 10
+
+// The same arguments always give the same lesson.
+pub fn invent(
+  symmetry: Symmetry,
+  budget: Int,
+  seed: Int,
+  attempts: Int = usual_attempts,
+) -> Lesson {
+  claim fails == (budget < least_budget(symmetry))
+  claim if succeeds { find_fault(result, budget) is none }
+
+  least = least_budget(symmetry)
+  if budget < least { fail BudgetTooSmall { least } }
+
+  var rng = random.new(seed)
+  var best = compose(classic_flower(symmetry), budget, edit rng)
+    else panic("the classic flower fits the least budget")
+  for _ in 0..attempts {
+    var figure = Figure.new(symmetry)
+    for _ in 0..min(budget - least + 1 + spare_families, max_families) {
+      add_family(edit figure, edit rng)
+    }
+
+    design = compose(figure, budget, edit rng) else continue
+    if design.merit > best.merit { best = design }
+  }
+
+  if find_fault(best.lesson, budget) is some(fault) { panic("the lesson has a fault: {fault}") }
+  best.lesson
+}
+
+// Circles through the center, about each division. This is the design to beat.
+fn classic_flower(symmetry: Symmetry) -> Figure {
+  var figure = Figure.new(symmetry)
+  if not figure.draw(family_of(circle_through(first_point, origin), symmetry)) {
+    panic("the opening finds the flower's centers")
+  }
+
+  figure
+}
