@@ -49,3 +49,18 @@ fn inked_guides(figure: Figure, rings: [Ring]) -> List<Bool> {
 pub fn guides_of(steps: [Step]) -> List<Curve> {
   steps.flat_map(step => step.strokes.map(stroke => stroke.curve))
 }
+
+// The first ring is the plate, which holds all the others.
+pub fn ornament_radius(lesson: Lesson) -> F64 { lesson.rings[0].outer_radius }
+
+// How far from the center the student works. Parts of guides beyond this aren't needed.
+pub fn reach_of(lesson: Lesson) -> F64 {
+  var reach = ornament_radius(lesson)
+  for step in lesson.steps {
+    for stroke in step.strokes {
+      reach = max(reach, max(stroke.from.length(), stroke.to.length()))
+    }
+  }
+
+  reach
+}

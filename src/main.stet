@@ -5,6 +5,7 @@ import ./invention { invent }
 import ./ornament
 import ./svg
 import ./symmetry { Symmetry }
+import ./wording
 
 // Invents a rosette for compass and straightedge, and saves it with a lesson on how to draw it.
 data Options {
@@ -38,5 +39,6 @@ fn main() -> u8 {
     return io.report(1, "rosette: {e}")
   }
 
+  Console.print(wording.summary(lesson, wording.title(lesson, options.steps, seed)).trim_end())
   0
 }

@@ -36,3 +36,12 @@ test "a folder that can't be made is reported" with scenarios {
     expect result.exit_code == 1 and result.stderr.starts_with("rosette: \"taken\"")
   })
 }
+
+test "without a seed, it prints one that repeats the lesson" with scenarios {
+  with_tool(() => {
+    fresh = run_command("--symmetry 4 --steps 6 --out fresh")
+    seed = fresh.stdout.cut(':').0.trim_prefix("Rosette ")
+    expect run_command("--symmetry 4 --steps 6 --seed {seed} --out again") == fresh
+    expect read_file("again/ornament.svg") == read_file("fresh/ornament.svg")
+  })
+}

@@ -1,6 +1,6 @@
 // Paints the finished ornament.
 import markup
-import ./lesson { Lesson }
+import ./lesson { Lesson, ornament_radius }
 import ./rings { Ring }
 import ./svg { View }
 
@@ -33,9 +33,6 @@ fn colors_of(rings: [Ring], palette: Palette) -> List<Text> {
   colors
 }
 
-// The first ring is the plate, which holds all the others.
-pub fn radius_of(lesson: Lesson) -> F64 { lesson.rings[0].outer_radius }
-
 pub fn ring_shapes(ring: Ring, view: View, fill: Str) -> List<Html> {
   ring.petals.map(petal => shape(view.path_of(petal), fill))
 }
@@ -43,7 +40,7 @@ pub fn ring_shapes(ring: Ring, view: View, fill: Str) -> List<Html> {
 fn shape(path: Str, fill: Str) -> Html { "<path d=\"{path}\" fill=\"{fill}\"/>\n" }
 
 pub fn picture(lesson: Lesson, palette: Palette) -> Html {
-  view = View.showing(radius_of(lesson))
+  view = View.showing(ornament_radius(lesson))
   var shapes = List<Html>()
   for index, color in colors_of(lesson.rings, palette) {
     shapes.append(ring_shapes(lesson.rings[index], view, color))
