@@ -1,9 +1,9 @@
 // rosette --symmetry N --steps N [--seed N] [--out FOLDER]
 import cli
 import io
+import ./handout
 import ./invention { invent }
 import ./ornament
-import ./svg
 import ./symmetry { Symmetry }
 import ./wording
 
@@ -20,6 +20,18 @@ Options is cli.Cli { out as "-o --out FOLDER" }
 // Short enough to copy from a printed sheet.
 const fresh_seeds = 1_000_000
 
+fn save(files: [handout.File], folder: Path) {
+  io.make_folders(folder)
+  for file in files { io.save("{folder}/{file.name}", file.contents) }
+
+  // The last steps of a longer lesson that was saved here before would pass for part of this one.
+  for name in io.list_names(folder) {
+    if handout.is_step_file_name(name) and not files.any(file => file.name == name) {
+      io.remove("{folder}/{name}")
+    }
+  }
+}
+
 fn main() -> u8 {
   options = cli.read<Options>("rosette") catch e { return cli.report(e) }
   seed = options.seed else Random.below(fresh_seeds)
@@ -27,18 +39,9 @@ fn main() -> u8 {
     return io.report(2, "rosette: a symmetry of {options.symmetry} needs at least {e.least} steps")
   }
 
-  folder = options.out.path()
-  picture = ornament.picture(lesson, ornament.palette_for(seed))
-  {
-    io.make_folders(folder)
-    io.save(
-      "{folder}/ornament.svg",
-      svg.document("Rosette", 1000, 1000, svg.framed(0, 0, 1000, picture)),
-    )
-  } catch e {
-    return io.report(1, "rosette: {e}")
-  }
-
-  Console.print(wording.summary(lesson, wording.title(lesson, options.steps, seed)).trim_end())
+  title = wording.title(lesson, options.steps, seed)
+  files = handout.files_of(lesson, ornament.palette_for(seed), title)
+  save(files, options.out.path()) catch e { return io.report(1, "rosette: {e}") }
+  Console.print(wording.summary(lesson, title).trim_end())
   0
 }

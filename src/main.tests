@@ -1,14 +1,16 @@
 // These tests run the real main on a simulated machine.
-import server/scenarios { CommandResult, read_file, run_command }
+import server/scenarios { CommandResult, read_file, run_command, write_file }
 
 fn with_tool(scene: fn()) {
   scenarios.run(main, autostart: false, files: [("taken", "a file\n")], scene)
 }
 
-test "it saves the ornament" with scenarios {
+test "it saves the ornament, its steps and the sheet" with scenarios {
   with_tool(() => {
     expect run_command("--symmetry 6 --steps 5 --seed 1 --out out").exit_code == 0
     expect read_file("out/ornament.svg") is some(source) and source.contains("<path")
+    expect read_file("out/step-05.svg") is some(last) and last.contains("5. Ink")
+    expect read_file("out/step-06.svg") is none and read_file("out/lesson.svg") is not none
   })
 }
 
@@ -43,5 +45,15 @@ test "without a seed, it prints one that repeats the lesson" with scenarios {
     seed = fresh.stdout.cut(':').0.trim_prefix("Rosette ")
     expect run_command("--symmetry 4 --steps 6 --seed {seed} --out again") == fresh
     expect read_file("again/ornament.svg") == read_file("fresh/ornament.svg")
+  })
+}
+
+test "a longer lesson's last steps are removed, and other files stay" with scenarios {
+  with_tool(() => {
+    expect run_command("--symmetry 4 --steps 6 --seed 1 --out out").exit_code == 0
+    expect read_file("out/step-06.svg") is not none
+    write_file("out/step-06-notes.svg", "mine")
+    expect run_command("--symmetry 6 --steps 5 --seed 1 --out out").exit_code == 0
+    expect read_file("out/step-06.svg") is none and read_file("out/step-06-notes.svg") == "mine"
   })
 }

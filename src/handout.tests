@@ -1,0 +1,17 @@
+import ./samples { daisy }
+
+test "the daisy's sheet has the ornament and every step" {
+  files = files_of(daisy(), :lapis, "Daisy")
+  expect files.map(file => file.name).join(" ")
+    == "ornament.svg step-01.svg step-02.svg step-03.svg step-04.svg step-05.svg lesson.svg"
+  sheet = files[6].contents
+  expect sheet.count("translate(") == 6 and sheet.contains("fill=\"#f2c14e\"")
+  for number in 1..=5 { expect sheet.contains(">{number}. ") }
+}
+
+test "only the names that steps are given count as theirs" {
+  expect is_step_file_name("step-07.svg") and is_step_file_name("step-12.svg")
+  expect not is_step_file_name(
+    each("step-7.svg", "step-07.png", "07.svg", "step-00.svg", "step-.svg")
+  )
+}
