@@ -9,7 +9,7 @@ import ./wording
 pub data File { name: Text, contents: Text }
 
 const picture_size = 1000
-const panel_height = 1220
+const panel_height = 1260
 const columns = 3
 const gutter = 50
 
@@ -48,7 +48,7 @@ fn panel(number: Int, diagram: Diagram) -> Html {
 
 fn caption(text: Str) -> List<Html> {
   var lines = List<Html>()
-  for index, line in wording.wrap(text, 46) {
+  for index, line in wording.wrap(text, 50) {
     lines.push(
       "<text x=\"20\" y=\"{picture_size + 58 + 48 * index}\" font-size=\"36\">{line}</text>\n"
     )

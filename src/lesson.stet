@@ -1,8 +1,9 @@
 // An ornament, with the steps that a student follows to draw it.
 import ./figure { Figure }
-import ./geometry { Curve, Point }
+import ./geometry { Curve, Point, tolerance }
 import ./rings { Ring }
 import ./symmetry { Symmetry }
+import ./trim { Guide }
 
 // One guide: a circle about `from` through `to`, or a line through both.
 pub data Stroke { curve: Curve, from: Point, to: Point }
@@ -19,18 +20,36 @@ pub fn step_count(steps: [Step]) -> Int { steps.size + 1 }
 // Returns the figure's steps, cut down to the guides that these rings depend on.
 pub fn trace_steps(figure: Figure, rings: [Ring]) -> List<Step> {
   kept = figure.plan.trim(inked_guides(figure, rings))
-  points = figure.places.points
   var steps = List<Step>(), current_start = -1
   for id, guide in figure.plan.guides {
     if not kept[id] { continue }
-    way = figure.plan.way_to_draw(guide, kept) else panic("trimming keeps every guide drawable")
     if guide.step_start != current_start { steps.push(Step { strokes: [] }) }
     current_start = guide.step_start
-    stroke = Stroke { curve: figure.curves[id], from: points[way.from], to: points[way.to] }
-    steps[steps.size - 1].strokes.push(stroke)
+    edit strokes = steps[steps.size - 1].strokes
+    strokes.push(choose_stroke(figure, id, kept, strokes))
   }
 
   steps
+}
+
+// Prefers to repeat a stroke of the same step, turned, so that the marked points are symmetrical.
+fn choose_stroke(figure: Figure, id: Size, kept: [Bool], siblings: [Stroke]) -> Stroke {
+  guide = figure.plan.guides[id]
+  points = figure.places.points
+  repeats = guide.ways.filter(way => {
+    siblings.any(sibling => sibling.turns_into(points[way.from], points[way.to]))
+  })
+
+  way = figure.plan.way_to_draw(Guide { step_start: guide.step_start, ways: repeats }, kept)
+    else figure.plan.way_to_draw(guide, kept)
+    else panic("trimming keeps every guide drawable")
+  Stroke { curve: figure.curves[id], from: points[way.from], to: points[way.to] }
+}
+
+fn Stroke.turns_into(self, from: Point, to: Point) -> Bool {
+  @from.length().is_near(from.length(), tolerance)
+    and @to.length().is_near(to.length(), tolerance)
+    and @from.cross(@to).is_near(from.cross(to), tolerance)
 }
 
 fn inked_guides(figure: Figure, rings: [Ring]) -> List<Bool> {

@@ -45,7 +45,7 @@ pub fn instruction(step: Step) -> Text {
   sentence = "Put the compass point on {from}, open it to {to} and draw a circle."
   if others == 0 { return sentence }
   rest = if others == 1 { "the other solid dot" } else { "the other {others} solid dots" }
-  "{sentence} With the same opening, draw from {rest}."
+  "{sentence} Do the same from {rest}, with the same opening, through the points marked."
 }
 
 pub fn inking(lesson: Lesson) -> Text {
