@@ -28,8 +28,8 @@ pub fn compose(figure: Figure, budget: Int, edit rng: Rng) -> Design? {
 
 // Adds the ring that gains most, until none gains enough.
 fn decorate(plate: Ring, rings: [Ring], figure: Figure, budget: Int, edit rng: Rng) -> Design? {
-  var chosen: List<Ring> = [plate], steps = trace_steps(figure, chosen)
-  if step_count(steps) > budget { return none }
+  var chosen: List<Ring> = [plate]
+  if not is_affordable(chosen, figure, budget) { return none }
 
   radius = plate.outer_radius
   probes = taste.probes(plate, figure.symmetry)
@@ -50,15 +50,9 @@ fn decorate(plate: Ring, rings: [Ring], figure: Figure, budget: Int, edit rng: R
   var bareness = taste.bareness(plate, probes, radius), merit = 0.0
   while chosen.size < max_rings {
     for edit candidate in candidates { candidate.gain = gain(candidate, chosen, bareness) }
-    best = candidates.find_max_by(candidate => candidate.gain * candidate.luck) else break
-    candidate = candidates.swap_remove(best)
-    if candidate.gain < min_gain { continue }
-
-    more_steps = trace_steps(figure, chosen + [candidate.ring])
-    if step_count(more_steps) > budget { continue }
-
-    steps = more_steps
-    chosen.push(candidate.ring)
+    candidates.retain(candidate => candidate.gain >= min_gain)
+    candidates.sort_by(candidate => candidate.gain * candidate.luck)
+    candidate = add_affordable(edit chosen, edit candidates, figure, budget) else break
     merit += candidate.gain
     for at, edit bare in bareness { bare = min(bare, candidate.bareness[at]) }
     candidates.retain(other => go_together(other.ring, candidate.ring))
@@ -67,7 +61,27 @@ fn decorate(plate: Ring, rings: [Ring], figure: Figure, budget: Int, edit rng: R
   if chosen.all(ring => ring.is_medallion()) { return none }
   chosen.sort_by(ring => -ring.area())
   merit -= 3.0 * bareness.sum(bare => bare * bare) / F64(probes.size)
+  steps = trace_steps(figure, chosen)
   Design { lesson: Lesson { symmetry: figure.symmetry, steps, rings: chosen }, merit }
+}
+
+// Takes candidates from the end of the list, until one can join the chosen rings within the budget.
+fn add_affordable(
+  edit chosen: List<Ring>,
+  edit candidates: List<Candidate>,
+  figure: Figure,
+  budget: Int,
+) -> Candidate? {
+  loop {
+    candidate = try candidates.pop()
+    chosen.push(candidate.ring)
+    if is_affordable(chosen, figure, budget) { return candidate }
+    _ = chosen.pop()
+  }
+}
+
+fn is_affordable(rings: [Ring], figure: Figure, budget: Int) -> Bool {
+  step_count(trace_steps(figure, rings)) <= budget
 }
 
 fn gain(candidate: Candidate, chosen: [Ring], bareness: [F64]) -> F64 {

@@ -18,7 +18,8 @@ pub fn add_family(edit figure: Figure, edit rng: Rng) {
   for _ in 0..tries_per_family {
     curve = propose_curve(figure, edit rng) else continue
     family = family_of(curve, figure.symmetry)
-    if is_legible(curve, family + figure.curves) and figure.draw(family) { return }
+    if not is_legible(curve, family) or not is_legible(curve, figure.curves) { continue }
+    if figure.draw(family) { return }
   }
 }
 

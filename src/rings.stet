@@ -49,7 +49,10 @@ pub fn Ring.area(self) -> F64 { @petals[0].area() * F64(@petals.size) }
 pub fn Ring.distance_to(self, point: Point) -> F64 {
   var nearest = F64.infinity()
   for petal in @petals {
-    for edge in petal.edges { nearest = min(nearest, edge.distance_to(point)) }
+    for edge in petal.edges {
+      // The distance to the whole curve is much cheaper, and rules out most edges.
+      if edge.curve.distance_to(point) < nearest { nearest = min(nearest, edge.distance_to(point)) }
+    }
   }
 
   nearest
@@ -74,7 +77,7 @@ pub fn find_rings(figure: Figure) -> List<Ring> {
   for index, family in families {
     add_rings(edit rings, find_petals(family), figure.symmetry)
     for other in families[..index] {
-      add_rings(edit rings, find_petals(other + family), figure.symmetry)
+      add_rings(edit rings, find_petals(other + copy family), figure.symmetry)
     }
   }
 
