@@ -3,7 +3,7 @@ import random { Rng }
 import ./figure { Figure }
 import ./lesson { Lesson, step_count, trace_steps }
 import ./rings { Ring, find_rings }
-import ./taste
+import ./taste { Rim }
 
 pub data Design { lesson: Lesson, merit: F64 }
 
@@ -11,16 +11,22 @@ const plates_per_figure = 6
 const max_rings = 8
 const min_gain = 0.02
 
+// Without this bonus for the rim that's wished for, nearly every winner is lobed.
+const rim_merit = 0.6
+
 // A ring that could go on the plate.
 data Candidate { ring: read Ring, grace: F64, luck: F64, bareness: List<F64>, gain: F64 = 0.0 }
 
 // Returns the best design that it finds among the figure's rings, if any fits the budget.
-pub fn compose(figure: Figure, budget: Int, edit rng: Rng) -> Design? {
+pub fn compose(figure: Figure, budget: Int, rim: Rim, edit rng: Rng) -> Design? {
   rings = find_rings(figure)
   var plates = rings.filter(taste.is_fit_for_plate), designs = List<Design>()
   rng.shuffle(edit plates)
+  plates.sort_by(plate => taste.rim_of(plate) != rim)
   for plate in plates.first_items(plates_per_figure) {
-    if decorate(plate, rings, figure, budget, edit rng) is some(design) { designs.push(design) }
+    var design = decorate(plate, rings, figure, budget, edit rng) else continue
+    if taste.rim_of(plate) == rim { design.merit += rim_merit }
+    designs.push(design)
   }
 
   designs.max_by(design => design.merit)

@@ -7,6 +7,7 @@ import ./growth { add_family }
 import ./inspection { find_fault }
 import ./lesson { Lesson }
 import ./symmetry { Symmetry, family_of }
+import ./taste { Rim }
 
 pub data BudgetTooSmall { least: Int }
 
@@ -37,7 +38,8 @@ pub fn invent(
   if budget < least { fail BudgetTooSmall { least } }
 
   var rng = random.new(seed)
-  var best = compose(classic_flower(symmetry), budget, edit rng)
+  rim = Rim.all[rng.below(Rim.all.size)]
+  var best = compose(classic_flower(symmetry), budget, rim, edit rng)
     else panic("the classic flower fits the least budget")
   for _ in 0..attempts {
     var figure = Figure.new(symmetry)
@@ -45,7 +47,7 @@ pub fn invent(
       add_family(edit figure, edit rng)
     }
 
-    design = compose(figure, budget, edit rng) else continue
+    design = compose(figure, budget, rim, edit rng) else continue
     if design.merit > best.merit { best = design }
   }
 

@@ -15,19 +15,20 @@ pub table Palette | plate: Str | ink: Str  | petals: Str {
 
 pub fn palette_for(seed: Int) -> Palette { Palette.all[seed.floor_mod(Palette.all.size)] }
 
-// Takes the petal colors in turn, skipping the color of the ring that a ring lies on.
+// Gives each ring the least used color that none of the rings next to it has, if there is one.
 fn colors_of(rings: [Ring], palette: Palette) -> List<Text> {
   choices = palette.petals.words().list()
-  var colors = List<Text>(), turn = 0
-  for index, ring in rings {
+  var colors: List<Text> = [palette.plate]
+  for index in 1..rings.size {
+    ring = rings[index]
     beneath = rings[..index].find_last_where(other => ring.footprint.is_within(other.footprint))
-    if beneath is some(parent) {
-      if choices[turn % choices.size] == colors[parent] { turn += 1 }
-      colors.push(choices[turn % choices.size])
-      turn += 1
-    } else {
-      colors.push(palette.plate)
-    }
+      else panic("every ring lies on the plate")
+    color = choices.min_by(choice => {
+      clashes = any other in 0..index { colors[other] == choice and ring.borders(rings[other]) }
+      (colors[beneath] == choice, clashes, colors.count(used => used == choice))
+    }) else panic("a palette has colors")
+
+    colors.push(color)
   }
 
   colors

@@ -1,7 +1,7 @@
 // Gathers a figure's petals into rings, which are what an ornament is composed of.
 import ./figure { Figure, sheet_radius }
 import ./footprint { Footprint }
-import ./geometry { Point, coincide, origin }
+import ./geometry { Point, coincide, origin, tolerance }
 import ./petals { Petal, find_petals }
 import ./point_set { PointSet }
 import ./symmetry { Symmetry, fold_into_wedge, motions }
@@ -56,6 +56,13 @@ pub fn Ring.distance_to(self, point: Point) -> F64 {
   }
 
   nearest
+}
+
+// Whether the rings share a good part of an edge, and not just corners.
+pub fn Ring.borders(self, other: Ring) -> Bool {
+  @petals[0].edges.any(edge => {
+    [0.1, 0.45, 0.9].any(fraction => other.distance_to(edge.point_at(fraction)) < tolerance)
+  })
 }
 
 // About two thirds of the width of a slender petal, and the radius of a round one.

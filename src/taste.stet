@@ -6,7 +6,16 @@ import ./symmetry { Symmetry, is_on_mirror, wedge_angle }
 
 // A plate is the medallion that all other rings lie on.
 pub fn is_fit_for_plate(ring: Ring) -> Bool {
-  ring.is_medallion() and ring.outer_radius > 0.99 and ring.inner_radius > 0.68 * ring.outer_radius
+  ring.is_medallion() and ring.outer_radius > 0.99 and ring.inner_radius > 0.62 * ring.outer_radius
+}
+
+pub type Rim = round | lobed | pointed
+
+pub fn rim_of(plate: Ring) -> Rim {
+  edges = plate.petals[0].edges
+  if edges.size == 1 { return :round }
+  has_points = edges.any(edge => edge.first_point().length().is_near(plate.outer_radius, 1e-6))
+  if has_points { :pointed } else { :lobed }
 }
 
 // How much a ring looks like petals, from 0 to about 1, on a plate of this radius.
@@ -44,16 +53,26 @@ pub fn fit(ring: Ring, others: [Ring], radius: F64) -> F64 {
   if ring.is_medallion() { return 1.0 }
   var merit = 0.6
   for edge in ring.petals[0].edges {
-    corner = edge.first_point()
-    gap = others.map(other => other.distance_to(corner)).min_by(gap => gap) else F64.infinity()
-    if gap < 1e-6 or coincide(corner, origin) {
-      merit = min(merit + 0.25, 1.1)
-    } else if gap < 0.03 * radius {
+    corner_gap = gap_at(edge.first_point(), others)
+    if is_near_miss(corner_gap, radius)
+        or is_near_miss(gap_at(edge.point_at(0.5), others), radius) {
       return 0.2
+    }
+
+    if corner_gap < touching or coincide(edge.first_point(), origin) {
+      merit = min(merit + 0.25, 1.1)
     }
   }
 
   merit
+}
+
+const touching = 1e-6
+
+fn is_near_miss(gap: F64, radius: F64) -> Bool { touching <= gap < 0.03 * radius }
+
+fn gap_at(point: Point, rings: [Ring]) -> F64 {
+  rings.map(ring => ring.distance_to(point)).min_by(gap => gap) else F64.infinity()
 }
 
 // Points spread over one wedge of a plate, at which to measure how bare it is.
