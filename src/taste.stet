@@ -6,7 +6,20 @@ import ./symmetry { Symmetry, is_on_mirror, wedge_angle }
 
 // A plate is the medallion that all other rings lie on.
 pub fn is_fit_for_plate(ring: Ring) -> Bool {
-  ring.is_medallion() and ring.outer_radius > 0.99 and ring.inner_radius > 0.62 * ring.outer_radius
+  ring.is_medallion()
+    and ring.outer_radius > 0.99
+    and ring.inner_radius > 0.62 * ring.outer_radius
+    and (rim_of(ring) != :pointed or has_sharp_corner(ring.petals[0]))
+}
+
+// A rim with only blunt points looks like a badly drawn circle.
+fn has_sharp_corner(petal: Petal) -> Bool {
+  any at, edge in petal.edges {
+    next = petal.edges[(at + 1) % petal.edges.size]
+    arriving = (edge.last_point() - edge.point_at(0.99)).normalize_or_zero()
+    leaving = (next.point_at(0.01) - next.first_point()).normalize_or_zero()
+    arriving.dot(leaving) < 55.0.to_radians().cos()
+  }
 }
 
 pub type Rim = round | lobed | pointed
