@@ -1,0 +1,118 @@
+#!/usr/bin/env python3
+"""Follows the saved pictures as a student would, and checks the rules against them alone."""
+import cmath
+import glob
+import itertools
+import math
+import os
+import re
+import subprocess
+import xml.etree.ElementTree as ElementTree
+
+SVG = "{http://www.w3.org/2000/svg}"
+CLOSE = 0.02  # Pictures are 1,000 units wide, and their numbers are rounded.
+
+
+def shapes(root, kind):
+    return [shape for group in root.iter(SVG + "g") if group.get("class") == kind for shape in group]
+
+
+def point(shape, x="cx", y="cy"):
+    return complex(float(shape.get(x)), float(shape.get(y)))
+
+
+def is_circle(guide):
+    return guide.tag == SVG + "circle"
+
+
+def slope_at(guide, at):
+    """The guide's direction at a point, in degrees, or None if it doesn't pass through it."""
+    if is_circle(guide):
+        direction = (at - point(guide)) * 1j
+        miss = abs(direction) - float(guide.get("r"))
+    else:
+        direction = point(guide, "x2", "y2") - point(guide, "x1", "y1")
+        miss = ((at - point(guide, "x1", "y1")) / direction).imag * abs(direction)
+    return math.degrees(cmath.phase(direction)) if abs(miss) < CLOSE else None
+
+
+def passes(guide, at):
+    return slope_at(guide, at) is not None
+
+
+def can_find(at, paper, given):
+    slopes = [slope_at(guide, at) for guide in paper if passes(guide, at)]
+    is_firm = any(25 <= (a - b) % 180 <= 155 for a, b in itertools.combinations(slopes, 2))
+    return is_firm or any(abs(at - start) < CLOSE for start in given)
+
+
+def pieces(path):
+    """Splits an outline into (start, middle, end) triples."""
+    found = []
+    for command, text in re.findall(r"([MLA])([^MLAZ]*)", path.get("d")):
+        numbers = [float(word) for word in text.split()]
+        end = complex(*numbers[-2:])
+        if command != "M":
+            middle = (start + end) / 2
+            if command == "A":
+                bulge = numbers[0] - math.sqrt(numbers[0] ** 2 - abs(end - start) ** 2 / 4)
+                middle += (end - start) / abs(end - start) * bulge * (-1j if numbers[4] else 1j)
+            found.append((start, middle, end))
+        start = end
+    return found
+
+
+def follow_step(root, paper, given):
+    assert sorted(str(g.attrib) for g in shapes(root, "earlier")) == sorted(str(g.attrib) for g in paper)
+    centers = [point(dot) for dot in shapes(root, "centers")]
+    through = [point(dot) for dot in shapes(root, "through")]
+    for at in centers + through:
+        assert can_find(at, paper, given), f"{at} can't be located yet"
+        assert abs(at) < 451, f"{at} is off the picture"
+    for guide in shapes(root, "new"):
+        marks_on_it = sum(passes(guide, at) for at in through)
+        if is_circle(guide):
+            assert point(guide) in centers and marks_on_it >= 1
+        else:
+            assert marks_on_it >= 2
+
+
+def check_outlines(paths, paper, symmetry):
+    outlines = [pieces(path) for path in paths]
+    for outline in outlines:
+        assert abs(outline[0][0] - outline[-1][2]) < CLOSE, "a petal is open"
+        for piece in outline:
+            assert any(all(passes(guide, at) for at in piece) for guide in paper), "an edge has no guide"
+    # A whole circle's pieces may start anywhere, so turned petals are matched by their centers.
+    centers = [sum(piece[0] for piece in outline) / len(outline) for outline in outlines]
+    turn = cmath.exp(2j * math.pi / symmetry)
+    assert all(any(abs(center * turn - other) < CLOSE for other in centers) for center in centers)
+    return centers
+
+
+def check(symmetry, budget, seed):
+    options = f"--symmetry {symmetry} --steps {budget} --seed {seed} --out lesson"
+    print(options, flush=True)
+    words = subprocess.check_output([os.environ["PROGRAM"], *options.split()], text=True)
+    steps = [ElementTree.parse(name).getroot() for name in sorted(glob.glob("lesson/step-*.svg"))]
+    assert len(steps) <= budget and len(steps) == len(words.splitlines()) - 2
+
+    given = [0, point(shapes(steps[0], "through")[0])]
+    paper = []
+    for root in steps:
+        follow_step(root, paper, given)
+        paper += shapes(root, "new")
+
+    # The finished ornament is what was inked, at another scale.
+    inked = check_outlines(shapes(steps[-1], "ink"), paper, symmetry)
+    painted = [pieces(path) for path in ElementTree.parse("lesson/ornament.svg").iter(SVG + "path")]
+    scale = abs(painted[0][0][0]) / abs(pieces(shapes(steps[-1], "ink")[0])[0][0])
+    assert len(painted) == len(inked) > symmetry
+    for outline, center in zip(painted, inked):
+        assert abs(sum(piece[0] for piece in outline) / len(outline) - center * scale) < CLOSE
+    assert len(list(ElementTree.parse("lesson/lesson.svg").iter(SVG + "path"))) == 2 * len(inked)
+
+
+LARGEST = 2**63 - 1
+for case in [(12, LARGEST, -LARGEST), (12, 7, 1), (6, 11, 2), (6, 5, 3), (4, 12, 4), (4, 6, 5)]:
+    check(*case)
