@@ -1,23 +1,15 @@
 // What a lesson says to the student.
 import ./figure { first_point }
 import ./geometry { Point, coincide, origin }
-import ./lesson { Lesson, Step, Stroke, guides_of, reach_of, step_count }
-
-// What fits on A4 or US Letter paper, and what a school compass opens to.
-const paper_radius_mm = 90.0
-const widest_opening_mm = 100.0
+import ./lesson { Lesson, Step, Stroke, step_count }
+import ./paper { unit_mm }
 
 pub fn title(lesson: Lesson, budget: Int, seed: Int) -> Text {
   "Rosette {seed}: symmetry {lesson.symmetry}, in {step_count(lesson.steps)} of {budget} steps"
 }
 
 pub fn preparation(lesson: Lesson) -> Text {
-  var unit_mm = paper_radius_mm / reach_of(lesson)
-  for guide in guides_of(lesson.steps) {
-    if guide is :circle(_, radius) { unit_mm = min(unit_mm, widest_opening_mm / radius) }
-  }
-
-  "Mark O in the middle of the sheet, and A about {unit_mm.to_fixed(0)} mm above it. "
+  "Mark O in the middle of the sheet, and A about {unit_mm(lesson)} mm above it. "
     + "Draw the guides lightly, in pencil."
 }
 

@@ -62,6 +62,27 @@ def pieces(path):
     return found
 
 
+def center_of(piece):
+    """The center of an arc, or None if the piece is straight."""
+    start, middle, end = piece
+    if middle == (start + end) / 2:
+        return None
+    ratio = (end - start) / (middle - start)
+    return start + (middle - start) * (ratio - abs(ratio) ** 2) / (2j * ratio.imag)
+
+
+def samples(outline):
+    """Points along an outline, about a unit apart."""
+    for piece in outline:
+        start, _, end = piece
+        center, count = center_of(piece), math.ceil(abs(end - start))
+        for at in range(count):
+            if center is None:
+                yield start + (end - start) * at / count
+            else:
+                yield center + (start - center) * ((end - center) / (start - center)) ** (at / count)
+
+
 def follow_step(root, paper, given):
     assert sorted(str(g.attrib) for g in shapes(root, "earlier")) == sorted(str(g.attrib) for g in paper)
     centers = [point(dot) for dot in shapes(root, "centers")]
@@ -90,6 +111,22 @@ def check_outlines(paths, paper, symmetry):
     return centers
 
 
+def check_size(steps, preparation, unit):
+    """Scales the pictures, where OA is `unit` long, to the millimeters that the lesson gives."""
+    unit_mm = int(re.search(r"A about (\d+) mm above", preparation)[1])
+    dots = [dot for root in steps for dot in shapes(root, "centers") + shapes(root, "through")]
+    inked = [at for path in shapes(steps[-1], "ink") for at in samples(pieces(path))]
+    reach = max(abs(at) for at in inked + [point(dot) for dot in dots]) / unit
+    radii = [float(guide.get("r")) / unit for guide in shapes(steps[-1], "earlier") if is_circle(guide)]
+    rounding = CLOSE / unit
+    assert reach < 2.05 + rounding
+    assert 0.15 - rounding < min(radii) and max(radii) < 2.05 + rounding
+    assert (reach - rounding) * unit_mm <= 90, "the lesson runs off the paper"
+    assert (max(radii) - rounding) * unit_mm <= 100, "the compass doesn't open that far"
+    has_room = (reach + rounding) * (unit_mm + 1) <= 90 and (max(radii) + rounding) * (unit_mm + 1) <= 100
+    assert not has_room, "the lesson is smaller than it need be"
+
+
 def check(symmetry, budget, seed):
     options = f"--symmetry {symmetry} --steps {budget} --seed {seed} --out lesson"
     print(options, flush=True)
@@ -103,6 +140,9 @@ def check(symmetry, budget, seed):
         follow_step(root, paper, given)
         paper += shapes(root, "new")
 
+    assert given[1].real == 0 and given[1].imag < 0, "A isn't straight above O"
+    check_size(steps, words.splitlines()[1], abs(given[1]))
+
     # The finished ornament is what was inked, at another scale.
     inked = check_outlines(shapes(steps[-1], "ink"), paper, symmetry)
     painted = [pieces(path) for path in ElementTree.parse("lesson/ornament.svg").iter(SVG + "path")]
@@ -114,5 +154,9 @@ def check(symmetry, budget, seed):
 
 
 LARGEST = 2**63 - 1
-for case in [(12, LARGEST, -LARGEST), (12, 7, 1), (6, 11, 2), (6, 5, 3), (4, 12, 4), (4, 6, 5)]:
+CASES = [
+    (12, LARGEST, -LARGEST), (12, 7, 1), (6, 11, 2), (6, 5, 3), (4, 12, 4), (4, 6, 5),
+    (6, 6, 4),  # Rounding OA up once opened the compass too far.
+]
+for case in CASES:
     check(*case)

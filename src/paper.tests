@@ -1,0 +1,18 @@
+import ./figure { first_point }
+import ./geometry { origin }
+import ./samples { daisy }
+
+test "the distance from O to A is rounded down, but not for a rounding error" {
+  (reach, unit) = each((1.0, 90), (1.0 + 1e-12, 90), (3.0.sqrt(), 51), (2.05, 43))
+  var wide_plate = daisy(), far_center = daisy(), far_mark = daisy()
+  wide_plate.rings[0].outer_radius = reach
+  far_center.steps[3].strokes[3].from = first_point * reach
+  far_mark.steps[3].strokes[3].to = first_point * reach
+  expect [wide_plate, far_center, far_mark].map(unit_mm) == [unit, unit, unit]
+}
+
+test "a wide circle shrinks the lesson until the compass can draw it" {
+  var lesson = daisy()
+  lesson.steps[3].strokes[3].curve = :circle(origin, 3.0.sqrt())
+  expect unit_mm(lesson) == 57
+}
