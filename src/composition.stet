@@ -2,6 +2,7 @@
 import random { Rng }
 import ./figure { Figure }
 import ./lesson { Lesson, step_count, trace_steps }
+import ./overlap { outlines_cross }
 import ./rings { Ring, find_rings }
 import ./taste { Rim }
 
@@ -80,6 +81,7 @@ fn add_affordable(
 ) -> Candidate? {
   loop {
     candidate = try candidates.pop()
+    if chosen.any(ring => rings_cross(candidate.ring, ring)) { continue }
     chosen.push(candidate.ring)
     if is_affordable(chosen, figure, budget) { return candidate }
     _ = chosen.pop()
@@ -97,7 +99,14 @@ fn gain(candidate: Candidate, chosen: [Ring], bareness: [F64]) -> F64 {
   candidate.grace * fit * (filled / F64(bareness.size)).sqrt()
 }
 
-// No outline may cross another. So nothing is hidden, and a student inks every edge in full.
+// No outline may cross another. So nothing is hidden, and a student inks every edge in full. Both
+// rings are symmetrical, so one petal stands for all of the first.
+fn rings_cross(a: Ring, b: Ring) -> Bool {
+  b.petals.any(petal => outlines_cross(a.petals[0], petal))
+}
+
+// This cheaply rules out most crossings. It misses a sliver that's thinner than a footprint's
+// cells, and a petal that lies across an edge which two others share.
 fn go_together(a: Ring, b: Ring) -> Bool {
   a.footprint.is_apart_from(b.footprint) or nests_in(a, b) or nests_in(b, a)
 }

@@ -22,11 +22,15 @@ pub fn Edge.length(self) -> F64 {
 pub fn Edge.is_whole_circle(self) -> Bool { coincide(@first_point(), @last_point()) }
 
 // Whether the edge includes the point of its curve that's nearest to this one.
-pub fn Edge.spans(self, point: Point) -> Bool {
-  along = @curve.position_of(point) - min(@start, @end)
-  0.0
-    <= (if @curve is :circle(_, _) { along.floor_mod(tau) } else { along })
-    <= (@end - @start).abs()
+pub fn Edge.spans(self, point: Point) -> Bool { @fraction_at(point) is not none }
+
+// How far along the edge that nearest point is, from 0 to 1, unless it's beyond the ends.
+pub fn Edge.fraction_at(self, point: Point) -> F64? {
+  offset = @curve.position_of(point) - min(@start, @end)
+  along = if @curve is :circle(_, _) { offset.floor_mod(tau) } else { offset }
+  sweep = (@end - @start).abs()
+  if not (0.0 <= along <= sweep) { return none }
+  if @end < @start { 1.0 - along / sweep } else { along / sweep }
 }
 
 pub fn Edge.distance_to(self, point: Point) -> F64 {

@@ -83,6 +83,28 @@ def samples(outline):
                 yield center + (start - center) * ((end - center) / (start - center)) ** (at / count)
 
 
+def cross(a, b):
+    return (a.conjugate() * b).imag
+
+
+def is_inside(at, outline):
+    """Counts the chords to the right of a point, and the arcs that bulge over it. None if too close to call."""
+    count = 0
+    for piece in outline:
+        start, middle, end = piece
+        center = center_of(piece)
+        off_chord = cross(end - start, at - start) / abs(end - start)
+        if abs(off_chord) < CLOSE:
+            return None
+        if center is not None:
+            off_arc = abs(at - center) - abs(start - center)
+            if abs(off_arc) < CLOSE:
+                return None
+            count += off_arc < 0 and off_chord * cross(end - start, middle - start) > 0
+        count += (start.imag > at.imag) != (end.imag > at.imag) and off_chord * (end - start).imag > 0
+    return count % 2 == 1
+
+
 def follow_step(root, paper, given):
     assert sorted(str(g.attrib) for g in shapes(root, "earlier")) == sorted(str(g.attrib) for g in paper)
     centers = [point(dot) for dot in shapes(root, "centers")]
@@ -109,6 +131,21 @@ def check_outlines(paths, paper, symmetry):
     turn = cmath.exp(2j * math.pi / symmetry)
     assert all(any(abs(center * turn - other) < CLOSE for other in centers) for center in centers)
     return centers
+
+
+def check_nesting(outlines, symmetry):
+    """No outline crosses another, leaves the plate or is painted over. One sector stands for all."""
+    sampled = [list(samples(outline)) for outline in outlines]
+    middles = [sum(points) / len(points) for points in sampled]
+    extents = [1 + max(abs(at - middle) for at in points) for middle, points in zip(middles, sampled)]
+    for index, points in enumerate(sampled):
+        if not any(abs(at) > 1 and abs(cmath.phase(at * 1j)) < math.pi / symmetry for at in points):
+            continue
+        for other_index, (other, middle, extent) in enumerate(zip(outlines, middles, extents)):
+            sides = {abs(at - middle) < extent and is_inside(at, other) for at in points} - {None}
+            assert len(sides) < 2, f"outline {index} crosses outline {other_index}"
+            assert other_index > 0 or False not in sides, f"outline {index} is off the plate"
+            assert other_index < index or True not in sides, f"outline {index} is painted over"
 
 
 def check_size(steps, preparation, unit):
@@ -150,6 +187,7 @@ def check(symmetry, budget, seed):
     assert len(painted) == len(inked) > symmetry
     for outline, center in zip(painted, inked):
         assert abs(sum(piece[0] for piece in outline) / len(outline) - center * scale) < CLOSE
+    check_nesting(painted, symmetry)
     assert len(list(ElementTree.parse("lesson/lesson.svg").iter(SVG + "path"))) == 2 * len(inked)
 
 
@@ -157,6 +195,8 @@ LARGEST = 2**63 - 1
 CASES = [
     (12, LARGEST, -LARGEST), (12, 7, 1), (6, 11, 2), (6, 5, 3), (4, 12, 4), (4, 6, 5),
     (6, 6, 4),  # Rounding OA up once opened the compass too far.
+    (4, 7, 213),  # A medallion once lay across the edges that four petals shared.
+    (6, 12, 232),  # Two outlines once crossed by a sliver.
 ]
 for case in CASES:
     check(*case)

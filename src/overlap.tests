@@ -1,0 +1,45 @@
+import vectors { vec2 }
+import ./geometry { line_through, origin, unit_at }
+import ./samples { daisy }
+
+type Coordinate = Int where -4 <= it <= 4
+type Radius = Int where 1 <= it <= 6
+data Disc { x: Coordinate, y: Coordinate, radius: Radius, start: u8, is_clockwise: Bool }
+
+fn Disc.petal(self) -> Petal {
+  start = F64(@start)
+  end = start + if @is_clockwise { -tau } else { tau }
+  Petal { edges: [Edge { curve: :circle(vec2(F64(@x), F64(@y)), F64(@radius)), start, end }] }
+}
+
+fn disc_at(center: Point, radius: F64) -> Petal {
+  Petal { edges: [Edge { curve: :circle(center, radius), start: 0.0, end: tau }] }
+}
+
+test "discs cross or nest as whole-number arithmetic says" (a: Disc, b: Disc) {
+  apart = (a.x - b.x).pow(2) + (a.y - b.y).pow(2)
+  expect outlines_cross(a.petal(), b.petal())
+    == ((a.radius - b.radius).pow(2) < apart < (a.radius + b.radius).pow(2))
+  expect lies_within(a.petal(), b.petal())
+    == (a.radius <= b.radius and apart <= (a.radius - b.radius).pow(2))
+}
+
+test "a tip may touch a rim, but not pass it by a hair" {
+  lens = daisy().rings[1].petals[each(0..6)]
+  expect lies_within(lens, disc_at(origin, 1.0)) and not lies_within(disc_at(origin, 1.0), lens)
+  expect not outlines_cross(lens, disc_at(origin, 1.0))
+  smaller = disc_at(origin, 1.0 - 1e-6)
+  expect outlines_cross(lens, smaller) and outlines_cross(smaller, lens)
+}
+
+test "petals may share an edge, and one that lies across it crosses both" {
+  rim = disc_at(origin, 1.0).edges[0]
+  diameter = Edge { curve: line_through(origin, unit_at(0.0)), start: -1.0, end: 1.0 }
+  upper = Petal { edges: [Edge { ..rim, end: pi }, diameter] }
+  lower = Petal { edges: [Edge { ..rim, end: -pi }, diameter] }
+  expect not outlines_cross(upper, lower) and not lies_within(upper, lower)
+  for half in [upper, lower] {
+    expect lies_within(half, disc_at(origin, 1.0))
+    expect outlines_cross(disc_at(origin, 0.5), half) and outlines_cross(half, disc_at(origin, 0.5))
+  }
+}
