@@ -20,6 +20,8 @@ data Candidate { ring: read Ring, grace: F64, luck: F64, bareness: List<F64>, ga
 
 // Returns the best design that it finds among the figure's rings, if any fits the budget.
 pub fn compose(figure: Figure, budget: Int, rim: Rim, edit rng: Rng) -> Design? {
+  claim if result is some(design) { design.lesson.symmetry == figure.symmetry }
+
   rings = find_rings(figure)
   var plates = rings.filter(taste.is_fit_for_plate), designs = List<Design>()
   rng.shuffle(edit plates)
@@ -35,6 +37,8 @@ pub fn compose(figure: Figure, budget: Int, rim: Rim, edit rng: Rng) -> Design? 
 
 // Adds the ring that gains most, until none gains enough.
 fn decorate(plate: Ring, rings: [Ring], figure: Figure, budget: Int, edit rng: Rng) -> Design? {
+  claim if result is some(design) { design.lesson.symmetry == figure.symmetry }
+
   var chosen: List<Ring> = [plate]
   if not is_affordable(chosen, figure, budget) { return none }
 

@@ -35,6 +35,8 @@ fn Figure.blank(symmetry: Symmetry) -> Figure {
 
 // A figure whose first circle is divided into as many equal parts as the symmetry has.
 pub fn Figure.new(symmetry: Symmetry) -> Figure {
+  claim result.symmetry == symmetry
+
   var figure = Figure.blank(symmetry)
   for curves in opening_steps(symmetry) {
     if not figure.draw(curves) { panic("each step of an opening can be drawn") }

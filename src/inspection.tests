@@ -40,3 +40,11 @@ test "a damaged ornament is caught" {
   lopsided.rings[1].petals.truncate(5)
   expect find_fault(lopsided, 5) == :not_symmetrical
 }
+
+test "a pinwheel is caught, though it turns onto itself" {
+  var lesson = daisy()
+  expect is_symmetrical(lesson.rings[1], 6) and not is_symmetrical(lesson.rings[1], each(4, 12))
+  for edit petal in lesson.rings[1].petals { petal.edges.truncate(1) }
+  expect maps_onto_itself(lesson.rings[1], Motion { turn: unit_at(tau / 6.0), is_mirrored: false })
+  expect not is_symmetrical(lesson.rings[1], 6)
+}

@@ -6,6 +6,7 @@ import ./geometry { circle_through, origin }
 import ./growth { add_family }
 import ./inspection { find_fault }
 import ./lesson { Lesson }
+import ./rules { keeps_the_rules }
 import ./symmetry { Symmetry, family_of }
 import ./taste { Rim }
 
@@ -32,7 +33,9 @@ pub fn invent(
   attempts: Int = usual_attempts,
 ) -> Lesson {
   claim fails == (budget < least_budget(symmetry))
-  claim if succeeds { find_fault(result, budget) is none }
+  claim if succeeds {
+    result.symmetry == symmetry and keeps_the_rules(result, budget)
+  }
 
   least = least_budget(symmetry)
   if budget < least { fail BudgetTooSmall { least } }
@@ -42,6 +45,8 @@ pub fn invent(
   var best = compose(classic_flower(symmetry), budget, rim, edit rng)
     else panic("the classic flower fits the least budget")
   for _ in 0..attempts {
+    invariant best.lesson.symmetry == symmetry
+
     var figure = Figure.new(symmetry)
     for _ in 0..min(budget - least + 1 + spare_families, max_families) {
       add_family(edit figure, edit rng)

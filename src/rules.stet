@@ -1,0 +1,107 @@
+// The rules in NOTES.md, for claims. Nothing here runs, and the inspection is proved to agree.
+import math { tau }
+import ./figure { first_point }
+import ./geometry { Curve, Point, circle_through, coincide, line_through, origin, unit_at }
+import ./lesson { Lesson, Step, Stroke }
+import ./petals { Edge, Petal }
+import ./rings { Ring }
+import ./symmetry { Motion, Symmetry }
+
+pub spec fn keeps_the_rules(lesson: Lesson, budget: Int) -> Bool {
+  is_within_budget(lesson, budget)
+    and uses_only_earlier_points(lesson.steps)
+    and has_closed_petals_on_guides(lesson)
+    and every ring in lesson.rings { has_symmetry(ring, lesson.symmetry) }
+}
+
+// The inking is a step too.
+pub spec fn is_within_budget(lesson: Lesson, budget: Int) -> Bool {
+  lesson.steps.size + 1 <= budget
+}
+
+pub spec fn uses_only_earlier_points(steps: [Step]) -> Bool {
+  every index, step in steps { uses_only_points_of(step, drawn_in(steps[..index])) }
+}
+
+pub spec fn uses_only_points_of(step: Step, guides: [Curve]) -> Bool {
+  every stroke in step.strokes {
+    is_established(stroke.from, guides)
+      and is_established(stroke.to, guides)
+      and is_given_by_its_points(stroke)
+  }
+}
+
+pub spec fn drawn_in(steps: [Step]) -> [Curve] {
+  steps.flat_map(step => step.strokes.map(stroke => stroke.curve))
+}
+
+const sine_of_25_degrees = 25.0.to_radians().sin()
+
+// The point is O or A, or two of the guides cross there steeply enough to locate it by hand.
+pub spec fn is_established(point: Point, guides: [Curve]) -> Bool {
+  coincide(point, origin) or coincide(point, first_point) or any a in guides {
+    any b in guides {
+      a.passes_through(point)
+        and b.passes_through(point)
+        and a.tangent_at(point).cross(b.tangent_at(point)).abs() >= sine_of_25_degrees
+    }
+  }
+}
+
+pub spec fn is_given_by_its_points(stroke: Stroke) -> Bool {
+  not coincide(stroke.from, stroke.to)
+    and if stroke.curve is :circle(_, _) {
+      stroke.curve.coincides_with(circle_through(stroke.from, stroke.to))
+    } else {
+      stroke.curve.coincides_with(line_through(stroke.from, stroke.to))
+    }
+}
+
+pub spec fn has_closed_petals_on_guides(lesson: Lesson) -> Bool {
+  (any ring in lesson.rings { ring.petals.size > 1 }) and every ring in lesson.rings {
+    every petal in ring.petals {
+      is_a_loop(petal) and is_on_guides(petal, drawn_in(lesson.steps))
+    }
+  }
+}
+
+pub spec fn is_a_loop(petal: Petal) -> Bool {
+  edges = petal.edges
+  edges.size > 0
+    and coincide(edges[edges.size - 1].last_point(), edges[0].first_point())
+    and every at in 0..edges.size - 1 {
+      coincide(edges[at].last_point(), edges[at + 1].first_point())
+    }
+}
+
+pub spec fn is_on_guides(petal: Petal, guides: [Curve]) -> Bool {
+  every edge in petal.edges {
+    any guide in guides { guide.coincides_with(edge.curve) }
+  }
+}
+
+pub spec fn has_symmetry(ring: Ring, symmetry: Symmetry) -> Bool {
+  every turns in 0..symmetry {
+    every is_mirrored: Bool {
+      is_unchanged_by(ring, Motion { turn: unit_at(tau * F64(turns) / F64(symmetry)), is_mirrored })
+    }
+  }
+}
+
+pub spec fn is_unchanged_by(ring: Ring, motion: Motion) -> Bool {
+  every petal in ring.petals {
+    every edge in petal.edges {
+      any other in ring.petals {
+        any image in other.edges { is_image_of(image, edge, motion) }
+      }
+    }
+  }
+}
+
+// A guide, a length and a middle fix an edge. A whole circle may start anywhere.
+spec fn is_image_of(image: Edge, edge: Edge, motion: Motion) -> Bool {
+  image.curve.coincides_with(motion.move_curve(edge.curve))
+    and image.length().is_near(edge.length(), 1e-6)
+    and (image.is_whole_circle()
+      or coincide(image.point_at(0.5), motion.move_point(edge.point_at(0.5))))
+}
