@@ -1,9 +1,9 @@
 // Follows a finished lesson as a student would, by measurement alone. It knows nothing of the
 // figure or the plan that the lesson came from, so a slip in those can't pass unseen.
 import math { tau }
-import ./figure { first_point }
+import ./figure { first_point, min_line_span, sheet_radius }
 import ./geometry { Curve, Point, circle_through, coincide, cross_firmly, line_through, origin }
-import ./geometry { unit_at }
+import ./geometry { distance, intersections, tolerance, unit_at }
 import ./lesson { Lesson, Step, Stroke, guides_of, step_count }
 import ./petals { Petal }
 import ./rings { Ring }
@@ -17,6 +17,7 @@ pub type Fault =
   | no_petals
   | open_petal
   | edge_off_the_guides
+  | spare_guide
   | not_symmetrical
 
 pub fn find_fault(lesson: Lesson, budget: Int) -> Fault? {
@@ -25,6 +26,7 @@ pub fn find_fault(lesson: Lesson, budget: Int) -> Fault? {
   if step_count(lesson.steps) > budget { return :over_budget }
   if fault_in_steps(lesson.steps) is some(fault) { return fault }
   if fault_in_petals(lesson) is some(fault) { return fault }
+  if has_spare_guide(lesson) { return :spare_guide }
   if not lesson.rings.all(ring => is_symmetrical(ring, lesson.symmetry)) { return :not_symmetrical }
   none
 }
@@ -95,6 +97,69 @@ fn is_closed(petal: Petal) -> Bool {
 
 fn lies_on(petal: Petal, guides: [Curve]) -> Bool {
   petal.edges.all(edge => guides.any(guide => guide.coincides_with(edge.curve)))
+}
+
+fn has_spare_guide(lesson: Lesson) -> Bool {
+  claim result == not rules.needs_every_guide(lesson)
+
+  for id, guide in guides_of(lesson.steps) {
+    if not carries_an_edge(guide, lesson.rings) and not helps_later(id, lesson.steps) {
+      return true
+    }
+  }
+
+  false
+}
+
+fn carries_an_edge(guide: Curve, rings: [Ring]) -> Bool {
+  claim result == rules.is_inked(guide, rings)
+
+  rings.any(ring => ring.petals.any(petal => {
+    petal.edges.any(edge => guide.coincides_with(edge.curve))
+  }))
+}
+
+fn helps_later(id: Size, steps: [Step]) -> Bool {
+  claim result == rules.is_a_helper(id, steps)
+
+  for index, step in steps {
+    if is_stuck_without(step, id, guides_of(steps[..index])) { return true }
+  }
+
+  false
+}
+
+fn is_stuck_without(step: Step, id: Size, earlier: [Curve]) -> Bool {
+  claim result == rules.relies_on(step, id, earlier)
+
+  if id >= earlier.size { return false }
+  var others = copy earlier
+  _ = others.remove(id)
+  step.strokes.any(stroke => not can_draw(stroke, others))
+}
+
+// Other points only count if they're clear of the limits, so that rounding can't make a guide look
+// spare here after trimming found it needed.
+fn can_draw(stroke: Stroke, guides: [Curve]) -> Bool {
+  claim result == rules.is_drawable(stroke, guides)
+
+  if can_locate(stroke.from, guides) and can_locate(stroke.to, guides) { return true }
+  marks = locate_along(stroke.curve, guides)
+  match stroke.curve {
+    :circle(_, _) => can_locate(stroke.from, guides) and not marks.is_empty()
+    :line(_, _) => marks.any(a => marks.any(b => distance(a, b) >= min_line_span + tolerance))
+  }
+}
+
+fn locate_along(curve: Curve, guides: [Curve]) -> List<Point> {
+  claim identical(result, rules.marks_on(curve, guides))
+
+  met = guides.flat_map(guide => intersections(curve, guide)) + [origin, first_point]
+  met.filter(point => {
+    point.length() <= sheet_radius - tolerance
+      and curve.passes_through(point)
+      and can_locate(point, guides)
+  })
 }
 
 fn is_symmetrical(ring: Ring, symmetry: Symmetry) -> Bool {

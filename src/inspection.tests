@@ -48,3 +48,34 @@ test "a pinwheel is caught, though it turns onto itself" {
   expect maps_onto_itself(lesson.rings[1], Motion { turn: unit_at(tau / 6.0), is_mirrored: false })
   expect not is_symmetrical(lesson.rings[1], 6)
 }
+
+fn circle_stroke(from: Point, to: Point) -> Stroke {
+  Stroke { curve: circle_through(from, to), from, to }
+}
+
+test "a guide that nothing uses is caught" {
+  var lesson = daisy()
+  lesson.steps.insert(each(2..=4), Step { strokes: [circle_stroke(first_point, -first_point)] })
+  expect find_fault(lesson, 6) == :spare_guide
+}
+
+test "a guide is spare if another point would do as well as the one that it locates" {
+  // Only the extra step locates `far`, but the circle through it passes through O too.
+  var lesson = daisy()
+  center = lesson.steps[3].strokes[0].from
+  wide = circle_stroke(origin, first_point * 2.0)
+  ray = Stroke { curve: line_through(origin, center), from: origin, to: center }
+  far = center * 2.0
+  lesson.steps[3].strokes[0].to = far
+  expect find_fault(lesson, 6) == :unlocated_point
+  lesson.steps.insert(3, Step { strokes: [wide, ray] })
+  expect find_fault(lesson, 6) == :spare_guide
+}
+
+test "a line can be ruled through other points, unless they're too close together" {
+  (radius, is_enough) = each((0.19, false), (0.21, true))
+  far = vec2(0.0, 2.0)
+  upright = Stroke { curve: line_through(origin, far), from: origin, to: far }
+  guides = [-1.0, 1.0].map(side => circle_through(vec2(side * radius, 0.0), vec2(0.0, radius)))
+  expect can_draw(upright, guides) == is_enough
+}

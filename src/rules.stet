@@ -1,7 +1,8 @@
 // The rules in NOTES.md, for claims. Nothing here runs, and the inspection is proved to agree.
 import math { tau }
-import ./figure { first_point }
+import ./figure { first_point, min_line_span, sheet_radius }
 import ./geometry { Curve, Point, circle_through, coincide, line_through, origin, unit_at }
+import ./geometry { distance, intersections, tolerance }
 import ./lesson { Lesson, Step, Stroke }
 import ./petals { Edge, Petal }
 import ./rings { Ring }
@@ -11,6 +12,7 @@ pub spec fn keeps_the_rules(lesson: Lesson, budget: Int) -> Bool {
   is_within_budget(lesson, budget)
     and uses_only_earlier_points(lesson.steps)
     and has_closed_petals_on_guides(lesson)
+    and needs_every_guide(lesson)
     and every ring in lesson.rings { has_symmetry(ring, lesson.symmetry) }
 }
 
@@ -78,6 +80,51 @@ pub spec fn is_on_guides(petal: Petal, guides: [Curve]) -> Bool {
   every edge in petal.edges {
     any guide in guides { guide.coincides_with(edge.curve) }
   }
+}
+
+// Each guide carries an edge, or a later stroke couldn't be drawn without it.
+pub spec fn needs_every_guide(lesson: Lesson) -> Bool {
+  every id, guide in drawn_in(lesson.steps) {
+    is_inked(guide, lesson.rings) or is_a_helper(id, lesson.steps)
+  }
+}
+
+pub spec fn is_inked(guide: Curve, rings: [Ring]) -> Bool {
+  any ring in rings {
+    any petal in ring.petals {
+      any edge in petal.edges { guide.coincides_with(edge.curve) }
+    }
+  }
+}
+
+pub spec fn is_a_helper(id: Int, steps: [Step]) -> Bool {
+  any index, step in steps { relies_on(step, id, drawn_in(steps[..index])) }
+}
+
+pub spec fn relies_on(step: Step, id: Int, earlier: [Curve]) -> Bool {
+  0 <= id < earlier.size
+    and any stroke in step.strokes { not is_drawable(stroke, earlier.without(id)) }
+}
+
+// The guides give the stroke's own two points, or others that would do as well.
+pub spec fn is_drawable(stroke: Stroke, guides: [Curve]) -> Bool {
+  marks = marks_on(stroke.curve, guides)
+  (is_established(stroke.from, guides) and is_established(stroke.to, guides))
+    or if stroke.curve is :circle(_, _) {
+      is_established(stroke.from, guides) and marks.size > 0
+    } else {
+      any a in marks {
+        any b in marks { distance(a, b) >= min_line_span + tolerance }
+      }
+    }
+}
+
+pub spec fn marks_on(curve: Curve, guides: [Curve]) -> [Point] {
+  (guides.flat_map(guide => intersections(curve, guide)) + [origin, first_point]).filter(point => {
+    point.length() <= sheet_radius - tolerance
+      and curve.passes_through(point)
+      and is_established(point, guides)
+  })
 }
 
 pub spec fn has_symmetry(ring: Ring, symmetry: Symmetry) -> Bool {
