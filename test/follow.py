@@ -46,6 +46,42 @@ def can_find(at, paper, given):
     return is_firm or any(abs(at - start) < CLOSE for start in given)
 
 
+def ends(line):
+    return point(line, "x1", "y1"), point(line, "x2", "y2")
+
+
+def meetings(a, b):
+    """Where two guides cross. Touching doesn't count, since it locates nothing."""
+    if is_circle(b) and not is_circle(a):
+        return meetings(b, a)
+    if is_circle(b):
+        apart = point(b) - point(a)
+        if abs(apart) < CLOSE:
+            return []
+        share = (1 + (float(a.get("r")) ** 2 - float(b.get("r")) ** 2) / abs(apart) ** 2) / 2
+        anchor, direction = point(a) + apart * share, apart * 1j
+    else:
+        anchor, direction = ends(b)[0], ends(b)[1] - ends(b)[0]
+    direction /= abs(direction)
+    if is_circle(a):
+        center = (point(a) - anchor) / direction
+        square = float(a.get("r")) ** 2 - center.imag ** 2
+        return [anchor + direction * (center.real + side * math.sqrt(square)) for side in (-1, 1) if square > 0]
+    start, end = ends(a)
+    slant = cross(direction, end - start)
+    return [anchor + direction * cross(start - anchor, end - start) / slant] if abs(slant) > CLOSE else []
+
+
+def can_draw(guide, paper, given):
+    """Whether any points at all give this guide, marked or not."""
+    unit = abs(given[1])
+    met = given + [at for other in paper for at in meetings(guide, other)]
+    marks = (at for at in met if abs(at) <= 2.05 * unit and passes(guide, at) and can_find(at, paper, given))
+    if is_circle(guide):
+        return can_find(point(guide), paper, given) and next(marks, None) is not None
+    return any(abs(a - b) >= 0.4 * unit for a, b in itertools.combinations(marks, 2))
+
+
 def pieces(path):
     """Splits an outline into (start, middle, end) triples."""
     found = []
@@ -133,6 +169,22 @@ def check_outlines(paths, paper, symmetry):
     return centers
 
 
+def check_no_spare_guide(steps, given):
+    edges = [piece for path in shapes(steps[-1], "ink") for piece in pieces(path)]
+
+    def is_stuck(root, skipped):
+        paper = [guide for guide in shapes(root, "earlier") if guide.attrib != skipped.attrib]
+        dots = [point(dot) for dot in shapes(root, "centers") + shapes(root, "through")]
+        loses_a_dot = any(passes(skipped, at) and not can_find(at, paper, given) for at in dots)
+        return loses_a_dot and not all(can_draw(guide, paper, given) for guide in shapes(root, "new"))
+
+    for number, root in enumerate(steps, 1):
+        for guide in shapes(root, "new"):
+            is_inked = any(all(passes(guide, at) for at in piece) for piece in edges)
+            is_needed = is_inked or any(is_stuck(later, guide) for later in steps[number:])
+            assert is_needed, f"step {number} needn't draw {guide.attrib}"
+
+
 def check_nesting(outlines, symmetry):
     """No outline crosses another, leaves the plate or is painted over. One sector stands for all."""
     sampled = [list(samples(outline)) for outline in outlines]
@@ -177,6 +229,7 @@ def check(symmetry, budget, seed):
         follow_step(root, paper, given)
         paper += shapes(root, "new")
 
+    check_no_spare_guide(steps, given)
     assert given[1].real == 0 and given[1].imag < 0, "A isn't straight above O"
     check_size(steps, words.splitlines()[1], abs(given[1]))
 
