@@ -4,7 +4,7 @@ import ./geometry { Curve, Point, circle_through, cross_firmly, distance, inters
 import ./geometry { line_through, origin }
 import ./point_set { PointSet }
 import ./symmetry { Symmetry, family_of }
-import ./trim { Crossing, Guide, Landmark, Plan, Way }
+import ./trim { Crossing, Guide, Landmark, Plan, Way, is_all_drawable }
 
 // The student starts with the center, O, and this point, A.
 pub const first_point: Point = vec2(1.0, 0.0)
@@ -21,6 +21,32 @@ pub type Figure {
   pub readonly curves: List<Curve> = [],
   pub readonly places: PointSet = PointSet.new(),
   pub readonly plan: Plan = Plan {},
+}
+  claim @curves.size == @plan.guides.size and @places.points.size == @plan.landmarks.size
+  claim every point in 0..@plan.landmarks.size { is_found_by(@plan.landmarks, point, @curves.size) }
+  claim every id, guide in @plan.guides {
+    guide.step_start <= id and has_ways(@plan.landmarks, guide)
+  }
+
+// Whether a point is known once this many guides are drawn.
+spec fn is_found_by(landmarks: [Landmark], point: Int, count: Int) -> Bool {
+  0 <= point < landmarks.size
+    and (landmarks[point].is_given
+      or (landmarks[point].crossings.first() is some(crossing)
+        and crossing.first < count
+        and crossing.second < count))
+}
+
+spec fn has_ways(landmarks: [Landmark], guide: Guide) -> Bool {
+  guide.ways.size > 0 and every way in guide.ways {
+    is_found_by(landmarks, way.from, guide.step_start)
+      and is_found_by(landmarks, way.to, guide.step_start)
+  }
+}
+
+// This is what trimming needs in order to leave a plan that can be drawn.
+pub proof fn can_be_drawn_whole(figure: Figure) {
+  claim is_all_drawable(figure.plan, List.filled(figure.plan.guides.size, true))
 }
 
 fn Figure.blank(symmetry: Symmetry) -> Figure {
@@ -80,12 +106,19 @@ pub fn Figure.draw(edit self, curves: [Curve]) -> Bool {
   if guides.is_empty() or guides.any(guide => guide.ways.is_empty()) { return false }
 
   @plan.guides.append(guides)
-  for curve in new_curves { @add_curve(curve) }
+  for curve in new_curves {
+    add_curve(edit @curves, edit @places, edit @plan.landmarks, curve)
+  }
+
   true
 }
 
 // Lists the ways that use the oldest points first.
 fn Figure.ways_to_draw(self, curve: Curve) -> List<Way> {
+  claim every way in result {
+    way.from < @places.points.size and way.to < @places.points.size
+  }
+
   points = @places.points
   var on_curve = List<Size>(), ways = List<Way>()
   for id, point in points {
@@ -108,17 +141,45 @@ fn Figure.ways_to_draw(self, curve: Curve) -> List<Way> {
 }
 
 // Shallow crossings are never recorded, so that nothing can be drawn from one.
-fn Figure.add_curve(edit self, curve: Curve) {
-  for other_id, other in @curves {
+fn add_curve(
+  edit curves: List<Curve>,
+  edit places: PointSet,
+  edit landmarks: List<Landmark>,
+  curve: Curve,
+) {
+  proved require places.points.size == landmarks.size
+  proved require every point in 0..landmarks.size { is_found_by(landmarks, point, curves.size) }
+
+  claim curves.size == (old curves).size + 1 and places.points.size == landmarks.size
+  claim every point in 0..landmarks.size { is_found_by(landmarks, point, curves.size) }
+  claim only_adds_to(old landmarks, landmarks)
+
+  for other_id, other in curves {
+    invariant places.points.size == landmarks.size and only_adds_to(old landmarks, landmarks)
+    invariant every known in 0..landmarks.size { is_found_by(landmarks, known, curves.size + 1) }
+
     for point in intersections(curve, other) {
+      invariant places.points.size == landmarks.size and only_adds_to(old landmarks, landmarks)
+      invariant every known in 0..landmarks.size { is_found_by(landmarks, known, curves.size + 1) }
+
       if point.length() > sheet_radius or not cross_firmly(curve, other, point) { continue }
-      id = @places.add(point)
-      if id == @plan.landmarks.size { @plan.landmarks.push(Landmark {}) }
-      @plan.landmarks[id].crossings.push(Crossing { first: other_id, second: @curves.size })
+      id = places.add(point)
+      if id == landmarks.size { landmarks.push(Landmark {}) }
+      landmarks[id].crossings.push(Crossing { first: other_id, second: curves.size })
     }
   }
 
-  @curves.push(curve)
+  curves.push(curve)
+}
+
+spec fn only_adds_to(before: [Landmark], after: [Landmark]) -> Bool {
+  before.size <= after.size and every point, landmark in before {
+    if landmark.is_given {
+      after[point].is_given
+    } else {
+      after[point].crossings.first() == landmark.crossings.first()
+    }
+  }
 }
 
 // The families that are completely drawn, each as its guides' numbers.

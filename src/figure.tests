@@ -31,13 +31,19 @@ test "a guide is never drawn twice" {
   expect not figure.draw([circle_through(origin, -first_point)])
 }
 
+// Puts a guide on the paper, whether or not a student could draw it yet.
+fn Figure.force(edit self, curve: Curve) {
+  @plan.guides.push(Guide { step_start: 0, ways: [Way { from: 0, to: 1 }] })
+  add_curve(edit @curves, edit @places, edit @plan.landmarks, curve)
+}
+
 test "a shallow crossing isn't a center until a steeper guide passes through it" {
   // The first circle and the wide one about A only touch, opposite A.
   var figure = Figure.blank(4)
-  figure.add_curve(circle_through(origin, first_point))
-  figure.add_curve(circle_through(first_point, -first_point))
+  figure.force(circle_through(origin, first_point))
+  figure.force(circle_through(first_point, -first_point))
   about_opposite = circle_through(-first_point, origin)
   expect figure.ways_to_draw(about_opposite).is_empty()
-  figure.add_curve(line_through(origin, first_point))
+  figure.force(line_through(origin, first_point))
   expect not figure.ways_to_draw(about_opposite).is_empty()
 }

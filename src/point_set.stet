@@ -15,6 +15,8 @@ fn cell_of(coordinate: F64) -> Int {
 }
 
 pub fn PointSet.find(self, point: Point) -> Size? {
+  claim if result is some(id) { id < @points.size and coincide(@points[id], point) }
+
   // A coincident point may lie just over the border of this point's cell.
   for column in cell_of(point.x - tolerance)..=cell_of(point.x + tolerance) {
     for row in cell_of(point.y - tolerance)..=cell_of(point.y + tolerance) {
@@ -30,6 +32,8 @@ pub fn PointSet.find(self, point: Point) -> Size? {
 
 // Returns the point's number, which is the next unused one if the point is new.
 pub fn PointSet.add(edit self, point: Point) -> Size {
+  claim result <= (old @points).size and @points.size == max((old @points).size, result + 1)
+
   if @find(point) is some(known) { return known }
   id = @points.size
   @points.push(point)

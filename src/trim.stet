@@ -37,7 +37,7 @@ spec fn is_drawable(plan: Plan, guide: Guide, kept: [Bool], erased: Int) -> Bool
   }
 }
 
-spec fn is_all_drawable(plan: Plan, kept: [Bool]) -> Bool {
+pub spec fn is_all_drawable(plan: Plan, kept: [Bool]) -> Bool {
   every id, guide in plan.guides {
     id < kept.size and (not kept[id] or is_drawable(plan, guide, kept, no_guide))
   }
