@@ -1,7 +1,7 @@
 // Chooses rings that look well together, and that can be drawn within the budget.
 import random { Rng }
 import ./figure { Figure }
-import ./lesson { Lesson, step_count, trace_steps }
+import ./lesson { Lesson, is_lesson_of, step_count, trace_steps }
 import ./overlap { outlines_cross }
 import ./rings { Ring, find_rings }
 import ./taste { Rim }
@@ -20,7 +20,7 @@ data Candidate { ring: read Ring, grace: F64, luck: F64, bareness: List<F64>, ga
 
 // Returns the best design that it finds among the figure's rings, if any fits the budget.
 pub fn compose(figure: Figure, budget: Int, rim: Rim, edit rng: Rng) -> Design? {
-  claim if result is some(design) { design.lesson.symmetry == figure.symmetry }
+  claim if result is some(design) { is_lesson_of(design.lesson, figure) }
 
   rings = find_rings(figure)
   var plates = rings.filter(taste.is_fit_for_plate), designs = List<Design>()
@@ -37,7 +37,7 @@ pub fn compose(figure: Figure, budget: Int, rim: Rim, edit rng: Rng) -> Design? 
 
 // Adds the ring that gains most, until none gains enough.
 fn decorate(plate: Ring, rings: [Ring], figure: Figure, budget: Int, edit rng: Rng) -> Design? {
-  claim if result is some(design) { design.lesson.symmetry == figure.symmetry }
+  claim if result is some(design) { is_lesson_of(design.lesson, figure) }
 
   var chosen: List<Ring> = [plate]
   if not is_affordable(chosen, figure, budget) { return none }

@@ -5,7 +5,7 @@ import ./figure { Figure, first_point }
 import ./geometry { circle_through, origin }
 import ./growth { add_family }
 import ./inspection { find_fault }
-import ./lesson { Lesson }
+import ./lesson { Lesson, is_lesson_of }
 import ./rules { keeps_the_rules }
 import ./symmetry { Symmetry, family_of }
 import ./taste { Rim }
@@ -37,6 +37,11 @@ pub fn invent(
     result.symmetry == symmetry and keeps_the_rules(result, budget)
   }
 
+  // Whichever figure wins, the lesson is that figure trimmed for the lesson's own rings.
+  claim if succeeds {
+    any compose(figure, _, _, _) returned _ { is_lesson_of(result, figure) }
+  }
+
   least = least_budget(symmetry)
   if budget < least { fail BudgetTooSmall { least } }
 
@@ -46,6 +51,7 @@ pub fn invent(
     else panic("the classic flower fits the least budget")
   for _ in 0..attempts {
     invariant best.lesson.symmetry == symmetry
+    invariant any compose(tried, _, _, _) returned _ { is_lesson_of(best.lesson, tried) }
 
     var figure = Figure.new(symmetry)
     for _ in 0..min(budget - least + 1 + spare_families, max_families) {

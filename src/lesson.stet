@@ -1,9 +1,11 @@
 // An ornament, with the steps that a student follows to draw it.
-import ./figure { Figure }
+import ./figure { Figure, can_be_drawn_whole }
 import ./geometry { Curve, Point, tolerance }
+import ./petals { Petal }
 import ./rings { Ring }
+import ./rules { drawn_in, is_inked }
 import ./symmetry { Symmetry }
-import ./trim { Guide }
+import ./trim { Guide, is_all_drawable, is_relied_on }
 
 // One guide: a circle about `from` through `to`, or a line through both.
 pub data Stroke { curve: Curve, from: Point, to: Point }
@@ -17,11 +19,61 @@ pub data Lesson { symmetry: Symmetry, steps: List<Step>, rings: List<Ring> }
 // Inking the petals is one more step, after those that draw guides.
 pub fn step_count(steps: [Step]) -> Int { steps.size + 1 }
 
+pub spec fn is_lesson_of(lesson: Lesson, figure: Figure) -> Bool {
+  lesson.symmetry == figure.symmetry and is_traced(lesson.steps, figure, lesson.rings)
+}
+
+// Whether the steps draw just the guides that the rings need, going by the figure's record.
+pub spec fn is_traced(steps: [Step], figure: Figure, rings: [Ring]) -> Bool {
+  any kept: List<Bool> {
+    keeps_just_the_needed(kept, figure, rings)
+      and identical(drawn_in(steps), picked(figure.curves, kept))
+  }
+}
+
+spec fn keeps_just_the_needed(kept: [Bool], figure: Figure, rings: [Ring]) -> Bool {
+  kept.size == figure.curves.size
+    and (every ring in rings {
+      every petal in ring.petals { has_guides_for(petal, figure.curves, kept) }
+    })
+    and is_all_drawable(figure.plan, kept)
+    and every id, curve in figure.curves {
+      not kept[id] or is_inked(curve, rings) or is_relied_on(figure.plan, id, kept)
+    }
+}
+
+spec fn has_guides_for(petal: Petal, curves: [Curve], kept: [Bool]) -> Bool {
+  every edge in petal.edges {
+    any id, curve in curves {
+      id < kept.size and kept[id] and curve.coincides_with(edge.curve)
+    }
+  }
+}
+
+// The kept curves, each once, in the order of drawing.
+spec fn picked(curves: [Curve], kept: [Bool]) -> [Curve] {
+  last = curves.last() else return []
+  before = picked(curves[..curves.size - 1], kept)
+  if kept.get(curves.size - 1) == true { before + [last] } else { before }
+}
+
 // Returns the figure's steps, cut down to the guides that these rings depend on.
 pub fn trace_steps(figure: Figure, rings: [Ring]) -> List<Step> {
+  claim is_traced(result, figure, rings)
+
   kept = figure.plan.trim(inked_guides(figure, rings))
+  proof can_be_drawn_whole(figure)
+  prove keeps_just_the_needed(kept, figure, rings)
+  steps_drawing(figure, kept)
+}
+
+fn steps_drawing(figure: Figure, kept: [Bool]) -> List<Step> {
+  claim identical(drawn_in(result), picked(figure.curves, kept))
+
   var steps = List<Step>(), current_start = -1
   for id, guide in figure.plan.guides {
+    invariant identical(drawn_in(steps), picked(figure.curves[..id], kept))
+
     if not kept[id] { continue }
     if guide.step_start != current_start { steps.push(Step { strokes: [] }) }
     current_start = guide.step_start
@@ -34,6 +86,8 @@ pub fn trace_steps(figure: Figure, rings: [Ring]) -> List<Step> {
 
 // Prefers to repeat a stroke of the same step, turned, so that the marked points are symmetrical.
 fn choose_stroke(figure: Figure, id: Size, kept: [Bool], siblings: [Stroke]) -> Stroke {
+  claim id < figure.curves.size and identical(result.curve, figure.curves[id])
+
   guide = figure.plan.guides[id]
   points = figure.places.points
   repeats = guide.ways.filter(way => {
@@ -53,6 +107,13 @@ fn Stroke.turns_into(self, from: Point, to: Point) -> Bool {
 }
 
 fn inked_guides(figure: Figure, rings: [Ring]) -> List<Bool> {
+  claim result.size == figure.curves.size
+  claim every ring in rings {
+    every petal in ring.petals { has_guides_for(petal, figure.curves, result) }
+  }
+
+  claim every id, curve in figure.curves { not result[id] or is_inked(curve, rings) }
+
   var inked = List.filled(figure.curves.size, false)
   for ring in rings {
     for petal in ring.petals {

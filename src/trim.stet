@@ -44,7 +44,7 @@ pub spec fn is_all_drawable(plan: Plan, kept: [Bool]) -> Bool {
 }
 
 // Whether some other kept guide couldn't be drawn without this one.
-spec fn is_relied_on(plan: Plan, helper: Int, kept: [Bool]) -> Bool {
+pub spec fn is_relied_on(plan: Plan, helper: Int, kept: [Bool]) -> Bool {
   any user in helper + 1..plan.guides.size {
     0 <= user < kept.size and kept[user] and not is_drawable(plan, plan.guides[user], kept, helper)
   }
