@@ -1,9 +1,12 @@
 // rosette --symmetry N --steps N [--seed N] [--out FOLDER]
 import cli
 import io
+import ./composition { compose }
 import ./handout
 import ./invention { invent }
+import ./lesson { is_lesson_of }
 import ./ornament
+import ./rules { keeps_the_rules }
 import ./symmetry { Symmetry }
 import ./wording
 
@@ -19,6 +22,28 @@ Options is cli.Cli { out as "-o --out FOLDER" }
 
 // Short enough to copy from a printed sheet.
 const fresh_seeds = 1_000_000
+
+// Only a lesson that keeps the rules, for the symmetry and the budget asked for, is drawn.
+claim before handout.files_of(lesson, _, _) {
+  any cli.read<Options>(_, _, _, _, _) returned options {
+    lesson.symmetry == options.symmetry and keeps_the_rules(lesson, options.steps)
+  }
+}
+
+claim before handout.files_of(lesson, _, _) {
+  any compose(figure, _, _, _) returned _ { is_lesson_of(lesson, figure) }
+}
+
+// Nothing is saved but those drawings, and the printed words are for the same lesson.
+claim before save(files, _) {
+  any handout.files_of(_, _, _) returned drawn { files == drawn }
+}
+
+claim never uses files except [save]
+
+claim before wording.summary(lesson, _) {
+  any handout.files_of(drawn, _, _) returned _ { identical(lesson, drawn) }
+}
 
 fn save(files: [handout.File], folder: Path) {
   io.make_folders(folder)
