@@ -5,6 +5,7 @@ import ./figure { first_point, min_line_span, sheet_radius }
 import ./geometry { Curve, Point, circle_through, coincide, cross_firmly, line_through, origin }
 import ./geometry { distance, intersections, tolerance, unit_at }
 import ./lesson { Lesson, Step, Stroke, guides_of, step_count }
+import ./overlap { lies_within, outlines_cross }
 import ./petals { Petal }
 import ./rings { Ring }
 import ./rules
@@ -19,6 +20,9 @@ pub type Fault =
   | edge_off_the_guides
   | spare_guide
   | not_symmetrical
+  | off_the_plate
+  | crossed_outlines
+  | hidden_petal
 
 pub fn find_fault(lesson: Lesson, budget: Int) -> Fault? {
   claim (result is none) == rules.keeps_the_rules(lesson, budget)
@@ -28,7 +32,7 @@ pub fn find_fault(lesson: Lesson, budget: Int) -> Fault? {
   if fault_in_petals(lesson) is some(fault) { return fault }
   if has_spare_guide(lesson) { return :spare_guide }
   if not lesson.rings.all(ring => is_symmetrical(ring, lesson.symmetry)) { return :not_symmetrical }
-  none
+  fault_in_nesting(lesson.rings.flat_map(ring => ring.petals))
 }
 
 fn fault_in_steps(steps: [Step]) -> Fault? {
@@ -64,6 +68,20 @@ fn fault_in_petals(lesson: Lesson) -> Fault? {
   for ring in lesson.rings {
     if not ring.petals.all(is_closed) { return :open_petal }
     if not ring.petals.all(petal => lies_on(petal, guides)) { return :edge_off_the_guides }
+  }
+
+  none
+}
+
+fn fault_in_nesting(petals: [Petal]) -> Fault? {
+  claim (result is none) == rules.is_nested(petals)
+
+  for index, petal in petals {
+    if not lies_within(petal, petals[0]) { return :off_the_plate }
+    for earlier in petals[..index] {
+      if outlines_cross(petal, earlier) { return :crossed_outlines }
+      if lies_within(earlier, petal) { return :hidden_petal }
+    }
   }
 
   none

@@ -1,4 +1,5 @@
 import vectors { vec2 }
+import ./petals { Edge }
 import ./samples { daisy }
 
 test "the daisy passes, in five steps and no fewer" {
@@ -78,4 +79,17 @@ test "a line can be ruled through other points, unless they're too close togethe
   upright = Stroke { curve: line_through(origin, far), from: origin, to: far }
   guides = [-1.0, 1.0].map(side => circle_through(vec2(side * radius, 0.0), vec2(0.0, radius)))
   expect can_draw(upright, guides) == is_enough
+}
+
+test "a petal that leaves the plate, or crosses or hides another, is caught" {
+  (center, radius, fault) = each<(Point, F64, Fault?)>(
+    (vec2(0.0, 0.7), 0.1, none),
+    (vec2(0.5, 0.0), 0.1, none),
+    (vec2(0.0, 0.95), 0.1, :off_the_plate),
+    (vec2(0.0, 1.5), 0.1, :off_the_plate),
+    (origin, 0.5, :crossed_outlines),
+    (vec2(0.5, 0.0), 0.5, :hidden_petal),
+  )
+  disc = Petal { edges: [Edge { curve: :circle(center, radius), start: 0.0, end: tau }] }
+  expect fault_in_nesting(daisy().rings.flat_map(ring => ring.petals) + [disc]) == fault
 }

@@ -4,6 +4,7 @@ import ./figure { first_point, min_line_span, sheet_radius }
 import ./geometry { Curve, Point, circle_through, coincide, line_through, origin, unit_at }
 import ./geometry { distance, intersections, tolerance }
 import ./lesson { Lesson, Step, Stroke }
+import ./overlap { lies_within, outlines_cross }
 import ./petals { Edge, Petal }
 import ./rings { Ring }
 import ./symmetry { Motion, Symmetry }
@@ -13,6 +14,7 @@ pub spec fn keeps_the_rules(lesson: Lesson, budget: Int) -> Bool {
     and uses_only_earlier_points(lesson.steps)
     and has_closed_petals_on_guides(lesson)
     and needs_every_guide(lesson)
+    and is_nested(lesson.rings.flat_map(ring => ring.petals))
     and every ring in lesson.rings { has_symmetry(ring, lesson.symmetry) }
 }
 
@@ -151,4 +153,13 @@ spec fn is_image_of(image: Edge, edge: Edge, motion: Motion) -> Bool {
     and image.length().is_near(edge.length(), 1e-6)
     and (image.is_whole_circle()
       or coincide(image.point_at(0.5), motion.move_point(edge.point_at(0.5))))
+}
+
+// In the order of painting, each petal lies on the plate, and neither crosses nor hides another.
+pub spec fn is_nested(petals: [Petal]) -> Bool {
+  every index, petal in petals {
+    lies_within(petal, petals[0]) and every earlier in petals[..index] {
+      not outlines_cross(petal, earlier) and not lies_within(earlier, petal)
+    }
+  }
 }
