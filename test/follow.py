@@ -11,6 +11,8 @@ import xml.etree.ElementTree as ElementTree
 
 SVG = "{http://www.w3.org/2000/svg}"
 CLOSE = 0.02  # Pictures are 1,000 units wide, and their numbers are rounded.
+LABEL_OFFSET = 11 - 11j
+RED = "#cf3a27"
 
 
 def shapes(root, kind):
@@ -107,6 +109,10 @@ def center_of(piece):
     return start + (middle - start) * (ratio - abs(ratio) ** 2) / (2j * ratio.imag)
 
 
+def middle_of(outline):
+    return sum(piece[0] for piece in outline) / len(outline)
+
+
 def samples(outline):
     """Points along an outline, about a unit apart."""
     for piece in outline:
@@ -149,11 +155,11 @@ def follow_step(root, paper, given):
         assert can_find(at, paper, given), f"{at} can't be located yet"
         assert abs(at) < 451, f"{at} is off the picture"
     for guide in shapes(root, "new"):
-        marks_on_it = sum(passes(guide, at) for at in through)
+        marks = [at for at in through if passes(guide, at)]
         if is_circle(guide):
-            assert point(guide) in centers and marks_on_it >= 1
+            assert point(guide) in centers and marks
         else:
-            assert marks_on_it >= 2
+            assert any(abs(a - b) > 0.4 * abs(given[1]) - CLOSE for a, b in itertools.combinations(marks, 2))
 
 
 def check_outlines(paths, paper, symmetry):
@@ -163,9 +169,10 @@ def check_outlines(paths, paper, symmetry):
         for piece in outline:
             assert any(all(passes(guide, at) for at in piece) for guide in paper), "an edge has no guide"
     # A whole circle's pieces may start anywhere, so turned petals are matched by their centers.
-    centers = [sum(piece[0] for piece in outline) / len(outline) for outline in outlines]
+    centers = [middle_of(outline) for outline in outlines]
     turn = cmath.exp(2j * math.pi / symmetry)
     assert all(any(abs(center * turn - other) < CLOSE for other in centers) for center in centers)
+    assert all(any(abs(-center.conjugate() - other) < CLOSE for other in centers) for center in centers)
     return centers
 
 
@@ -200,6 +207,52 @@ def check_nesting(outlines, symmetry):
             assert other_index < index or True not in sides, f"outline {index} is painted over"
 
 
+def check_instruction(root, words, given):
+    """The words have to give the red guide by its labels, and count the rest of its family."""
+    picture = root.find(SVG + "svg")
+    named = {label.text: point(label, "x", "y") - LABEL_OFFSET for label in picture.iter(SVG + "text")}
+    for name, at in named.items():
+        assert [abs(at - start) < CLOSE for start in given] == [name == "O", name == "A"], f"{name} is misplaced"
+
+    def is_dotted(name, kind):
+        return any(abs(point(dot) - named[name]) < CLOSE for dot in shapes(root, kind))
+
+    *others, red = shapes(root, "new")
+    assert [list(group) for group in picture if group.get("stroke") == RED] == [[red]]
+    assert all(other.tag == red.tag for other in others)
+    first, second = re.findall(r"\b[A-Z]\b", words)
+    assert sorted(named) == sorted([first, second])
+    assert is_dotted(second, "through") and passes(red, named[second])
+    if is_circle(red):
+        assert is_dotted(first, "centers") and abs(named[first] - point(red)) < CLOSE
+        assert len(shapes(root, "centers")) == 1 + len(others)
+        assert all(abs(float(other.get("r")) - float(red.get("r"))) < CLOSE for other in others)
+        sentence = f"Put the compass point on {first}, open it to {second} and draw a circle."
+        dots = "solid dot" if len(others) == 1 else f"{len(others)} solid dots"
+        rest = f" Do the same from the other {dots}, with the same opening, through the points marked."
+    else:
+        assert is_dotted(first, "through") and passes(red, named[first])
+        assert abs(named[first] - named[second]) > 0.4 * abs(given[1]) - CLOSE
+        sentence = f"Rule a line through {first} and {second}."
+        rest = f" Rule {len(others)} more through the other dots, as shown."
+    assert words == sentence + (rest if others else ""), words
+
+
+def check_captions(steps, lines, given):
+    sheet = " ".join(text.text for text in ElementTree.parse("lesson/lesson.svg").iter(SVG + "text"))
+    assert all(line in sheet for line in lines), "the sheet differs from what was printed"
+    for number, (root, line) in enumerate(zip(steps, lines[2:]), 1):
+        caption = root.findall(SVG + "text")
+        assert " ".join(text.text for text in caption) == line and line.startswith(f"{number}. ")
+        assert float(caption[-1].get("y")) < float(root.get("viewBox").split()[3]), "a caption is cut off"
+        if root is not steps[-1]:
+            check_instruction(root, line.split(" ", 1)[1], given)
+
+    # An outline that's centered on O is a medallion, and not a petal.
+    count = sum(abs(middle_of(pieces(path))) > CLOSE for path in shapes(steps[-1], "ink"))
+    assert f"with their {count} petals" in lines[-1]
+
+
 def check_size(steps, preparation, unit):
     """Scales the pictures, where OA is `unit` long, to the millimeters that the lesson gives."""
     unit_mm = int(re.search(r"A about (\d+) mm above", preparation)[1])
@@ -222,6 +275,7 @@ def check(symmetry, budget, seed):
     words = subprocess.check_output([os.environ["PROGRAM"], *options.split()], text=True)
     steps = [ElementTree.parse(name).getroot() for name in sorted(glob.glob("lesson/step-*.svg"))]
     assert len(steps) <= budget and len(steps) == len(words.splitlines()) - 2
+    assert words.startswith(f"Rosette {seed}: symmetry {symmetry}, in {len(steps)} of {budget} steps\n")
 
     given = [0, point(shapes(steps[0], "through")[0])]
     paper = []
@@ -230,6 +284,7 @@ def check(symmetry, budget, seed):
         paper += shapes(root, "new")
 
     check_no_spare_guide(steps, given)
+    check_captions(steps, words.splitlines(), given)
     assert given[1].real == 0 and given[1].imag < 0, "A isn't straight above O"
     check_size(steps, words.splitlines()[1], abs(given[1]))
 
@@ -239,7 +294,7 @@ def check(symmetry, budget, seed):
     scale = abs(painted[0][0][0]) / abs(pieces(shapes(steps[-1], "ink")[0])[0][0])
     assert len(painted) == len(inked) > symmetry
     for outline, center in zip(painted, inked):
-        assert abs(sum(piece[0] for piece in outline) / len(outline) - center * scale) < CLOSE
+        assert abs(middle_of(outline) - center * scale) < CLOSE
     check_nesting(painted, symmetry)
     assert len(list(ElementTree.parse("lesson/lesson.svg").iter(SVG + "path"))) == 2 * len(inked)
 
