@@ -1,5 +1,6 @@
 import ./geometry { Curve, Point, distance, intersections }
 import ./lesson { guides_of, step_count }
+import ./paper { unit_mm }
 
 test "the least budget is always enough, and less is refused" (symmetry: Symmetry, seed: Int) {
   least = least_budget(symmetry)
@@ -61,4 +62,31 @@ test "a student can finish with all the guides, and can't without any one" (
   lesson = invent(symmetry, least_budget(symmetry) + slack, seed, attempts: 1)
   expect can_finish(lesson, none)
   for guide in guides_of(lesson.steps) { expect not can_finish(lesson, guide) }
+}
+
+table most_steps(symmetry: Symmetry) -> Int {
+  4    => 15
+  6    => 14
+  else => 16
+}
+
+type AnySlack = Int where 0 <= it <= 12
+
+test "a lesson keeps to the limits on its size" (symmetry: Symmetry, slack: AnySlack, seed: Int) {
+  set_time_limit(120s)
+  lesson = invent(symmetry, least_budget(symmetry) + slack, seed, attempts: 1)
+  expect lesson.steps.size + 1 <= most_steps(symmetry)
+  expect lesson.rings[0].petals.size == 1 and 1 <= lesson.rings[1..].size <= 7
+
+  unit = F64(unit_mm(lesson))
+  expect unit >= 43.0
+  for stroke in lesson.steps.flat_map(step => step.strokes) {
+    expect stroke.from.length() <= 2.05 and stroke.to.length() <= 2.05
+    span = distance(stroke.from, stroke.to).round_to(9)
+    expect if stroke.curve is :circle(_, _) { 0.15 <= span <= 2.05 } else { span >= 0.4 }
+  }
+
+  // The lesson measures its rim at coarser samples than these, and may miss a tenth of a
+  // millimeter.
+  expect lesson.rings[0].petals[0].samples(0.002).all(point => point.length() * unit <= 90.1)
 }

@@ -7,6 +7,7 @@ import math
 import os
 import re
 import subprocess
+import sys
 import xml.etree.ElementTree as ElementTree
 
 SVG = "{http://www.w3.org/2000/svg}"
@@ -306,5 +307,7 @@ CASES = [
     (4, 7, 213),  # A medallion once lay across the edges that four petals shared.
     (6, 12, 232),  # Two outlines once crossed by a sliver.
 ]
-for case in CASES:
+
+# Given a symmetry, a budget and a seed, it follows just that lesson.
+for case in [map(int, sys.argv[1:])] if sys.argv[1:] else CASES:
     check(*case)
