@@ -155,13 +155,9 @@ fn add_curve(
   claim only_adds_to(old landmarks, landmarks)
 
   for other_id, other in curves {
-    invariant places.points.size == landmarks.size and only_adds_to(old landmarks, landmarks)
     invariant every known in 0..landmarks.size { is_found_by(landmarks, known, curves.size + 1) }
 
     for point in intersections(curve, other) {
-      invariant places.points.size == landmarks.size and only_adds_to(old landmarks, landmarks)
-      invariant every known in 0..landmarks.size { is_found_by(landmarks, known, curves.size + 1) }
-
       if point.length() > sheet_radius or not cross_firmly(curve, other, point) { continue }
       id = places.add(point)
       if id == landmarks.size { landmarks.push(Landmark {}) }

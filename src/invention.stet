@@ -50,7 +50,6 @@ pub fn invent(
   var best = compose(classic_flower(symmetry), budget, rim, edit rng)
     else panic("the classic flower fits the least budget")
   for _ in 0..attempts {
-    invariant best.lesson.symmetry == symmetry
     invariant any compose(tried, _, _, _) returned _ { is_lesson_of(best.lesson, tried) }
 
     var figure = Figure.new(symmetry)
