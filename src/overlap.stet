@@ -6,26 +6,29 @@ import ./petals { Edge, Petal }
 
 // The outlines may touch, or share edges.
 pub fn lies_within(inner: Petal, outer: Petal) -> Bool {
-  stretches_off(inner, outer).all(point => encloses(outer, point))
+  inner.edges.all(edge => stretches_off(edge, outer).all(point => encloses(outer, point)))
 }
 
 // Whether one outline runs both inside and outside the other.
 pub fn outlines_cross(a: Petal, b: Petal) -> Bool {
-  points = stretches_off(a, b)
+  points = a.edges.flat_map(edge => stretches_off(edge, b))
   0 < points.count(point => encloses(b, point)) < points.size
 }
 
-// The middle of each stretch of the petal's outline that's off the other's.
-fn stretches_off(petal: Petal, other: Petal) -> List<Point> {
+// The middle of each stretch of the edge that's off the petal's outline.
+fn stretches_off(edge: Edge, petal: Petal) -> List<Point> {
+  cuts = cuts_along(edge, petal)
   var middles = List<Point>()
-  for edge in petal.edges {
-    cuts = cuts_along(edge, other)
-    for at in 1..cuts.size { middles.push(edge.point_at((cuts[at - 1] + cuts[at]) / 2.0)) }
+  for at in 1..cuts.size {
+    middle = edge.point_at((cuts[at - 1] + cuts[at]) / 2.0)
+    if not is_on_outline(middle, petal) { middles.push(middle) }
   }
 
-  middles.filter(middle => other.edges.all(edge => {
-    not edge.curve.passes_through(middle) or edge.distance_to(middle) >= tolerance
-  }))
+  middles
+}
+
+fn is_on_outline(point: Point, petal: Petal) -> Bool {
+  petal.edges.any(edge => edge.curve.passes_through(point) and edge.distance_to(point) < tolerance)
 }
 
 // The edge's ends, and where it meets the other petal's guides, as rising fractions of its length.
