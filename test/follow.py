@@ -306,6 +306,7 @@ CASES = [
     (6, 6, 4),  # Rounding OA up once opened the compass too far.
     (4, 7, 213),  # A medallion once lay across the edges that four petals shared.
     (6, 12, 232),  # Two outlines once crossed by a sliver.
+    (4, 9, 189),  # This has a medallion besides the plate, which the count of petals leaves out.
 ]
 
 # Given a symmetry, a budget and a seed, it follows just that lesson.
