@@ -26,11 +26,23 @@ The least budget is 6 steps for a symmetry of 4, 5 for 6, and 7 for 12. Those gi
 It divides a circle, adds random families through the points found so far (`growth`, `figure`), and follows their arcs around closed petals (`petals`, `rings`). It picks rings of petals that look well together and fit the budget (`composition`, `taste`), and drops every guide that they don't depend on (`trim`, `lesson`). The best of some forty such figures becomes the lesson (`invention`).
 
 ## How far to trust it
-**Proved.** Trimming works from a record of which guides locate each point, and which points give each guide. By that record, it keeps every guide that's to be inked, it leaves every kept guide drawable from earlier steps if they all were before, and it keeps no other guide unless a later one couldn't be drawn without it. Making the record from the geometry is only tested.
+**Proved.**
+- Each figure keeps a record of which guides locate each point, and which points give each guide. By that record, the lesson draws a guide for every inked edge, each of its guides can be drawn from ones that it drew before, and it draws no other guide unless a later one couldn't be drawn without it. That holds whichever figure wins. It isn't proved that the record matches the geometry, or that the guides are rightly split into steps and given their points. The checks below cover those.
+- At the distance from O to A that's worked out for a lesson, every point used is within 90 mm of O, and no circle needs the compass opened past 100 mm. The plate's radius is within 90 mm too, but measuring it is only tested.
+- The command draws only a lesson that has passed the checks below, for the symmetry and the budget on its command line, and the printed words are for that same lesson. The proofs stop where the lesson is turned into SVG and words.
 
-**Checked on every run,** by measuring the finished lesson before anything is saved:
+**Checked on every run,** by measuring the finished lesson. A fault stops the command before anything is saved.
 - The lesson is within the budget.
-- Every point that it uses is one of the two starting points, or a crossing of earlier steps' guides at 25 degrees or more.
-- Every petal is closed and lies on the lesson's guides, and the ornament has the symmetry asked for.
+- Every point that it uses is one of the two starting points, or a crossing of earlier steps' guides at 25 degrees or more. Each guide is the one that its two points give.
+- No single guide can be skipped, even by drawing later ones through other points.
+- Every petal is closed and lies on the lesson's guides, and the ornament has the turns and mirrors asked for.
+- Every petal lies on the plate, and none crosses another or is painted over the whole of one.
 
-**Only tested:** that a lesson is found for any budget from the least one up; that, by measurement, no single guide can be skipped; and that the saved pictures show a construction that keeps the rules above (`test/follow.py`, which needs Python 3). Whether a rosette is handsome was judged by eye.
+It's proved that these checks pass just the lessons that keep the rules as `src/rules.stet` words them. That wording rests on measurements that are only tested, such as where curves meet (`geometry`) and whether outlines cross (`overlap`).
+
+**Only tested.**
+- A lesson that passes the checks is found for any budget from the least one up.
+- Lessons keep the limits in NOTES.md on lengths, steps and rings.
+- The saved pictures show a construction that keeps the rules above, and fits at the distance that's printed. The captions match the pictures in their counts and in the names of their points. `test/follow.py`, which needs Python 3, checks that for ten lessons, and `slow/survey.sh` for as many as you like.
+
+Whether a rosette is handsome was judged by eye.
