@@ -36,13 +36,13 @@ It divides a circle, adds random families through the points found so far (`grow
 - Every point that it uses is one of the two starting points, or a crossing of earlier steps' guides at 25 degrees or more. Each guide is the one that its two points give.
 - No single guide can be skipped, even by drawing later ones through other points.
 - Every petal is closed and lies on the lesson's guides, and the ornament has the turns and mirrors asked for.
-- Every petal lies on the plate, and none crosses another or is painted over the whole of one.
+- Every petal lies on the plate, and none crosses or hides another.
 
 It's proved that these checks pass just the lessons that keep the rules as `src/rules.stet` words them. That wording rests on measurements that are only tested, such as where curves meet (`geometry`) and whether outlines cross (`overlap`).
 
 **Only tested.**
 - A lesson that passes the checks is found for any budget from the least one up.
 - Lessons keep the limits in NOTES.md on lengths, steps and rings.
-- The saved pictures show a construction that keeps the rules above, and fits at the distance that's printed. The captions match the pictures in their counts and in the names of their points. `test/follow.py`, which needs Python 3, checks that for ten lessons, and `slow/survey.sh` for as many as you like.
+- The saved pictures show a construction that keeps the rules above, and fits at the distance that's printed. The captions match the pictures in their counts and in the names of their points. `test/follow.py`, which needs Python 3, checks that for eleven lessons, and `slow/survey.sh` for as many as you like.
 
 Whether a rosette is handsome was judged by eye.

@@ -11,7 +11,9 @@ import sys
 import xml.etree.ElementTree as ElementTree
 
 SVG = "{http://www.w3.org/2000/svg}"
-CLOSE = 0.02  # Pictures are 1,000 units wide, and their numbers are rounded.
+# Pictures are 1,000 units wide, and their numbers are rounded to 0.001. A guide that misses a point
+# by less than this is taken to pass through it, which could make a needed guide look spare.
+CLOSE = 0.005
 LABEL_OFFSET = 11 - 11j
 RED = "#cf3a27"
 
@@ -307,6 +309,7 @@ CASES = [
     (4, 7, 213),  # A medallion once lay across the edges that four petals shared.
     (6, 12, 232),  # Two outlines once crossed by a sliver.
     (4, 9, 189),  # This has a medallion besides the plate, which the count of petals leaves out.
+    (12, 12, 265),  # A line misses a crossing by 0.011, so it still needs its helper.
 ]
 
 # Given a symmetry, a budget and a seed, it follows just that lesson.
