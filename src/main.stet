@@ -7,6 +7,7 @@ import ./invention { invent }
 import ./lesson { is_lesson_of }
 import ./ornament
 import ./rules { keeps_the_rules }
+import ./saving { save }
 import ./symmetry { Symmetry }
 import ./wording
 
@@ -43,18 +44,6 @@ claim never uses files except [save]
 
 claim before wording.summary(lesson, _) {
   any handout.files_of(drawn, _, _) returned _ { identical(lesson, drawn) }
-}
-
-fn save(files: [handout.File], folder: Path) {
-  io.make_folders(folder)
-  for file in files { io.save("{folder}/{file.name}", file.contents) }
-
-  // The last steps of a longer lesson that was saved here before would pass for part of this one.
-  for name in io.list_names(folder) {
-    if handout.is_step_file_name(name) and not files.any(file => file.name == name) {
-      io.remove("{folder}/{name}")
-    }
-  }
 }
 
 fn main() -> u8 {
