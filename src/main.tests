@@ -57,3 +57,11 @@ test "a longer lesson's last steps are removed, and other files stay" with scena
     expect read_file("out/step-06.svg") is none and read_file("out/step-06-notes.svg") == "mine"
   })
 }
+
+test "the instructor's own step-20.svg isn't taken for part of a lesson" with scenarios {
+  with_tool(() => {
+    write_file("out/step-20.svg", "<svg>my own drawing</svg>")
+    expect run_command("--symmetry 6 --steps 5 --seed 1 --out out").exit_code == 0
+    expect read_file("out/step-20.svg") == "<svg>my own drawing</svg>"
+  })
+}
