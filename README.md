@@ -18,7 +18,7 @@ That takes a few seconds. It prints the steps in words, and saves these in the f
 | `--symmetry` | 4, 6 or 12. The default is 6 |
 | `--steps` | The most steps that the lesson may take. The default is 10. A step is one family of circles or lines, and the last step is the inking |
 | `--seed` | Repeats a rosette, given the same symmetry and budget. Without it, each run picks a seed, and shows it as the rosette's number |
-| `--out` | The folder. An earlier lesson there is replaced, and its extra `step-NN.svg` files are removed |
+| `--out` | The folder. An earlier lesson there is replaced, with all its steps. Any other file stays, unless the new lesson has one of the same name |
 
 The least budget is 6 steps for a symmetry of 4, 5 for 6, and 7 for 12. Those give the classic flowers, and two or three more steps give new ones. The command exits with 2 for a wrong option or too small a budget, and with 1 if it can't save.
 

@@ -22,7 +22,7 @@ pub fn files_of(lesson: Lesson, palette: Palette, title: Str) -> List<File> {
   var panels = List<Html>()
   for index, diagram in diagrams_of(lesson) {
     panels.push(panel(index + 1, diagram))
-    contents = document("Step {index + 1}", picture_size, panel_height, panels[index])
+    contents = step_document(index + 1, panels[index])
     files.push(File { name: step_file_name(index + 1), contents })
   }
 
@@ -33,10 +33,19 @@ pub fn files_of(lesson: Lesson, palette: Palette, title: Str) -> List<File> {
 
 fn step_file_name(number: Int) -> Text { "step-{number.zero_pad(2)}.svg" }
 
-pub fn is_step_file_name(name: Str) -> Bool {
-  name.trim_prefix("step-").trim_suffix(".svg").to_int() is some(number)
-    and number >= 1
-    and name == step_file_name(number)
+// The step that's saved under this name, if any is.
+pub fn step_named(name: Str) -> Int? {
+  number = try name.trim_prefix("step-").trim_suffix(".svg").to_int()
+  if number >= 1 and name == step_file_name(number) { number } else { none }
+}
+
+fn step_document(number: Int, body: Html) -> Text {
+  document("Step {number}", picture_size, panel_height, body)
+}
+
+// Whether this is some lesson's picture of that step. They all begin alike, up to the background.
+pub fn is_picture_of_step(number: Int, contents: [u8]) -> Bool {
+  contents.starts_with(step_document(number, "").cut_text("<rect").0)
 }
 
 fn panel(number: Int, diagram: Diagram) -> Html {

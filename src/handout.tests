@@ -10,8 +10,6 @@ test "the daisy's sheet has the ornament and every step" {
 }
 
 test "only the names that steps are given count as theirs" {
-  expect is_step_file_name("step-07.svg") and is_step_file_name("step-12.svg")
-  expect not is_step_file_name(
-    each("step-7.svg", "step-07.png", "07.svg", "step-00.svg", "step-.svg")
-  )
+  expect step_named("step-07.svg") == 7 and step_named("step-12.svg") == 12
+  expect step_named(each("step-7.svg", "step-07.png", "07.svg", "step-00.svg", "step-.svg")) is none
 }
