@@ -39,3 +39,15 @@ test "a save leaves the new lesson, none of the old one, and all else that was t
   expect Fs.files.keys().sorted() == expected.keys().sorted()
   expect Fs.files == expected
 }
+
+fn holds(file: handout.File) -> Bool {
+  (io.read_text("out/{file.name}") catch io.Error { reason: :missing, .. } { "" }) == file.contents
+}
+
+test "a disk that fills up leaves the old lesson whole"
+    with Fs, Disk, FileInfo, FileControl = FakeDisk.new() {
+  save(lesson_files(4), "out")
+  Fs.free_bytes = 6000
+  expect save(lesson_files(9), "out") fails io.Error { reason: :full, .. }
+  expect lesson_files(4).all(holds) and io.list_names("out").size == 6
+}
