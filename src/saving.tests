@@ -1,4 +1,5 @@
 import system { FakeDisk }
+import server/scenarios { check_concurrent, read_file, run_command }
 import ./figure { first_point }
 import ./samples { daisy }
 
@@ -6,6 +7,7 @@ import ./samples { daisy }
 fn lesson_files(length: Int) -> List<handout.File> {
   var lesson = daisy()
   lesson.steps = List.filled(length - 1, lesson.steps[1])
+  lesson.steps[0].strokes[0].from = first_point
   lesson.steps[0].strokes[0].to = first_point * F64(length)
   handout.files_of(lesson, :lapis, "{length} steps")
 }
@@ -50,4 +52,38 @@ test "a disk that fills up leaves the old lesson whole"
   Fs.free_bytes = 6000
   expect save(lesson_files(9), "out") fails io.Error { reason: :full, .. }
   expect lesson_files(4).all(holds) and io.list_names("out").size == 6
+}
+
+// A command that saves a lesson of the given length, and skips the search.
+fn with_saver(scene: fn()) {
+  scenarios.run(() => {
+    length = Env.args()[0].to_int() else panic("the test gives a length")
+    save(lesson_files(length), "out") catch _ { return 1 }
+    0
+  }, autostart: false, scene)
+}
+
+fn count_saved(length: Int) -> Int {
+  lesson_files(length).count(file => read_file("out/{file.name}") == file.contents)
+}
+
+test "whatever stops a save, two lessons never mix, and the next save mends it" with scenarios {
+  (before, after) = each((2, 4), (4, 2))
+  with_saver(() => {
+    expect run_command("{before}").exit_code == 0
+    result = simulate(() => run_command("{after}"))
+    expect count_saved(before) == 0 or count_saved(after) == 0
+    if result.exit_code == 0 { expect count_saved(after) == after + 2 }
+
+    expect run_command("3").exit_code == 0
+    expect [before, after, 3].map(count_saved) == [0, 0, 5]
+    expect scenarios.main_host()
+        .edit_disk(disk => disk.files.keys())
+        .filter(path => path.contains("out/")).size
+      == 5
+  })
+}
+
+test "two saves to one folder take turns" with scenarios {
+  with_saver(() => check_concurrent("2", "4"))
 }
