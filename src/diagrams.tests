@@ -1,3 +1,6 @@
+import vectors { vec2 }
+import ./geometry { circle_through, distance }
+import ./lesson { Stroke }
 import ./samples { daisy }
 
 fn group_in(diagram: Diagram, class: Str) -> Text {
@@ -21,4 +24,32 @@ test "a picture labels the points that its caption names" {
       expect diagram.picture.text().contains(">{name}</text>") == words.has(name)
     }
   }
+}
+
+// Takes a position from a line of SVG such as `<circle cx="1" cy="2" r="7"/>`.
+fn position_in(line: Str) -> Point {
+  numbers = line.split('"').filter_map(part => part.to_float())
+  vec2(numbers[0], numbers[1])
+}
+
+// A capital and its halo reach about 20 units each way from here.
+fn middle_of_label(line: Str) -> Point { position_in(line) + vec2(16.0, -15.0) }
+
+fn marks_for(circles: [(Point, Point)]) -> Text {
+  strokes = circles.map(((from, to)) => Stroke { curve: circle_through(from, to), from, to })
+  marks(Step { strokes }, View.showing(2.0)).into_text()
+}
+
+fn hides_a_dot(source: Str) -> Bool {
+  lines = source.lines()
+  any at, line in lines {
+    line.starts_with("<text") and lines[..at].any(beneath => {
+      beneath.starts_with("<circle")
+        and distance(position_in(beneath), middle_of_label(line)) < 27.0
+    })
+  }
+}
+
+test "P doesn't hide the center that's above it and to its right" {
+  expect not hides_a_dot(marks_for([(vec2(0.57, 0.66), origin), (vec2(0.66, 0.57), origin)]))
 }
