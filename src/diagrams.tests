@@ -1,7 +1,8 @@
 import vectors { vec2 }
-import ./geometry { circle_through, distance }
+import ./geometry { circle_through, distance, unit_at }
 import ./lesson { Stroke }
 import ./samples { daisy }
+import ./symmetry { Symmetry, motions }
 
 fn group_in(diagram: Diagram, class: Str) -> Text {
   groups =
@@ -52,4 +53,19 @@ fn hides_a_dot(source: Str) -> Bool {
 
 test "P doesn't hide the center that's above it and to its right" {
   expect not hides_a_dot(marks_for([(vec2(0.57, 0.66), origin), (vec2(0.66, 0.57), origin)]))
+}
+
+type Reach = Int where 0 <= it <= 40
+data Spot { reach: Reach, angle: u8 }
+
+fn Spot.point(self) -> Point { unit_at(F64(@angle)) * (F64(@reach) / 20.0) }
+
+test "every dot and label of any family can be seen" (symmetry: Symmetry, from: Spot, to: Spot) {
+  source = marks_for(motions(symmetry).map(motion => {
+    (motion.move_point(from.point()), motion.move_point(to.point()))
+  }))
+
+  expect not hides_a_dot(source)
+  labels = source.lines().filter(line => line.starts_with("<text")).map(middle_of_label)
+  expect labels.size == 2 and labels.all(at => max(at.x.abs(), at.y.abs()) <= 480.0)
 }

@@ -14,7 +14,7 @@ SVG = "{http://www.w3.org/2000/svg}"
 # Pictures are 1,000 units wide, and their numbers are rounded to 0.001. A guide that misses a point
 # by less than this is taken to pass through it, which could make a needed guide look spare.
 CLOSE = 0.005
-LABEL_OFFSET = 11 - 11j
+LABEL_MIDDLE = 16 - 15j  # from where its text starts
 RED = "#cf3a27"
 
 
@@ -213,7 +213,12 @@ def check_nesting(outlines, symmetry):
 def check_instruction(root, words, given):
     """The words have to give the red guide by its labels, and count the rest of its family."""
     picture = root.find(SVG + "svg")
-    named = {label.text: point(label, "x", "y") - LABEL_OFFSET for label in picture.iter(SVG + "text")}
+    labels = {label.text: point(label, "x", "y") + LABEL_MIDDLE for label in picture.iter(SVG + "text")}
+    assert all(abs(a - b) > 36 for a, b in itertools.combinations(labels.values(), 2)), "the labels collide"
+
+    # A student takes a label to name the dot that's nearest to it.
+    marked = [point(dot) for dot in shapes(root, "centers") + shapes(root, "through")]
+    named = {name: min(marked, key=lambda dot: abs(dot - at)) for name, at in labels.items()}
     for name, at in named.items():
         assert [abs(at - start) < CLOSE for start in given] == [name == "O", name == "A"], f"{name} is misplaced"
 
@@ -310,6 +315,7 @@ CASES = [
     (6, 12, 232),  # Two outlines once crossed by a sliver.
     (4, 9, 189),  # This has a medallion besides the plate, which the count of petals leaves out.
     (12, 12, 265),  # A line misses a crossing by 0.011, so it still needs its helper.
+    (4, 12, 1086),  # Two centers are so close that the usual place for P is taken.
 ]
 
 # Given a symmetry, a budget and a seed, it follows just that lesson.
