@@ -1,6 +1,7 @@
 // The construction pictures: one for each step, all at one scale.
 import markup
-import ./geometry { Curve, Point, coincide, origin }
+import vectors { vec2 }
+import ./geometry { Curve, Point, coincide, distance, origin }
 import ./lesson { Lesson, Step, guides_of, reach_of }
 import ./ornament { ring_shapes }
 import ./svg { View, number }
@@ -62,7 +63,8 @@ fn guide_shape(curve: Curve, view: View) -> Html {
   }
 }
 
-// Centers are solid dots, and points to draw through are hollow.
+// Centers are solid dots, and points to draw through are hollow. They lie over the labels, so that
+// none is hidden even where a label has no room.
 fn marks(step: Step, view: View) -> Html {
   var solid = List<Html>(), hollow = List<Html>()
   for stroke in step.strokes {
@@ -71,16 +73,13 @@ fn marks(step: Step, view: View) -> Html {
     group.push_unique(dot(stroke.from, view))
   }
 
-  first = step.strokes[0]
-  (from_name, to_name) = wording.names_in(first)
-  labels: List<Html> = [label(from_name, first.from, view), label(to_name, first.to, view)]
   """
+    <g font-size="42" font-weight="bold" fill="#1b1b1b" stroke="#fffdf8" stroke-width="8" paint-order="stroke">
+    {labels(step, view)}</g>
     <g class="through" fill="#fffdf8" stroke="#1b1b1b" stroke-width="2.5">
     {hollow}</g>
     <g class="centers" fill="#1b1b1b">
     {solid}</g>
-    <g font-size="42" font-weight="bold" fill="#1b1b1b" stroke="#fffdf8" stroke-width="8" paint-order="stroke">
-    {labels}</g>
 
     """
 }
@@ -90,7 +89,45 @@ fn dot(point: Point, view: View) -> Html {
   "<circle cx=\"{number(at.x)}\" cy=\"{number(at.y)}\" r=\"7\"/>\n"
 }
 
-fn label(name: Str, point: Point, view: View) -> Html {
-  at = view.place(point)
-  "<text x=\"{number(at.x + 11.0)}\" y=\"{number(at.y - 11.0)}\">{name}</text>\n"
+fn labels(step: Step, view: View) -> List<Html> {
+  first = step.strokes[0]
+  (from_name, to_name) = wording.names_in(first)
+  dots = step.strokes.flat_map(stroke => [view.place(stroke.from), view.place(stroke.to)])
+  from = room_beside(view.place(first.from), dots)
+  to = room_beside(view.place(first.to), dots + [from])
+  [label(from_name, from), label(to_name, to)]
+}
+
+// From a dot to the middle of its label, in picture units, with the best first.
+const label_offsets: List<Point> = [
+  vec2(27.0, -26.0),
+  vec2(-27.0, -26.0),
+  vec2(27.0, 26.0),
+  vec2(-27.0, 26.0),
+  vec2(0.0, -29.0),
+  vec2(29.0, 0.0),
+  vec2(-29.0, 0.0),
+  vec2(0.0, 29.0),
+]
+
+// A label plainly names its own dot if everything else is this much farther from it.
+const ample_margin = 12.0
+
+fn room_beside(own: Point, taken: [Point]) -> Point {
+  others = taken.filter(other => not coincide(other, own))
+  best = label_offsets.max_by(offset => {
+    var margin = ample_margin
+    for other in others {
+      margin = min(margin, distance(own + offset, other) - offset.length())
+    }
+
+    margin
+  }) else panic("there are offsets")
+
+  own + best
+}
+
+// A capital is about 32 units wide and 30 high.
+fn label(name: Str, middle: Point) -> Html {
+  "<text x=\"{number(middle.x - 16.0)}\" y=\"{number(middle.y + 15.0)}\">{name}</text>\n"
 }
