@@ -4,10 +4,12 @@ import cmath
 import glob
 import itertools
 import math
+import multiprocessing
 import os
 import re
 import subprocess
 import sys
+import tempfile
 import xml.etree.ElementTree as ElementTree
 
 SVG = "{http://www.w3.org/2000/svg}"
@@ -318,6 +320,15 @@ CASES = [
     (4, 12, 1086),  # Two centers are so close that the usual place for P is taken.
 ]
 
-# Given a symmetry, a budget and a seed, it follows just that lesson.
-for case in [map(int, sys.argv[1:])] if sys.argv[1:] else CASES:
-    check(*case)
+
+def enter_new_folder():
+    os.chdir(tempfile.mkdtemp(dir="."))
+
+
+if __name__ == "__main__":
+    # Given a symmetry, a budget and a seed, it follows just that lesson.
+    if sys.argv[1:]:
+        check(*map(int, sys.argv[1:]))
+    else:
+        with multiprocessing.Pool(4, enter_new_folder) as pool:
+            pool.starmap(check, CASES)
