@@ -212,6 +212,18 @@ def check_nesting(outlines, symmetry):
             assert other_index < index or True not in sides, f"outline {index} is painted over"
 
 
+def check_petals_show(outlines):
+    """Each petal is uppermost somewhere. Any patch of it that shows lies beside some outline."""
+    def beside(outline):
+        points = list(samples(outline))
+        return (a + (b - a) * side for a, b in zip(points[1::7], points[2::7]) for side in (0.1j, -0.1j))
+
+    for index, outline in enumerate(outlines[1:], 1):
+        spots = (at for other in outlines[index:] for at in beside(other) if is_inside(at, outline))
+        shows = any(all(is_inside(at, later) is False for later in outlines[index + 1:]) for at in spots)
+        assert shows, f"nothing shows of outline {index}"
+
+
 def check_instruction(root, words, given):
     """The words have to give the red guide by its labels, and count the rest of its family."""
     picture = root.find(SVG + "svg")
@@ -306,6 +318,7 @@ def check(symmetry, budget, seed):
     for outline, center in zip(painted, inked):
         assert abs(middle_of(outline) - center * scale) < CLOSE
     check_nesting(painted, symmetry)
+    check_petals_show(painted)
     assert len(list(ElementTree.parse("lesson/lesson.svg").iter(SVG + "path"))) == 2 * len(inked)
 
 
@@ -318,6 +331,7 @@ CASES = [
     (4, 9, 189),  # This has a medallion besides the plate, which the count of petals leaves out.
     (12, 12, 265),  # A line misses a crossing by 0.011, so it still needs its helper.
     (4, 12, 1086),  # Two centers are so close that the usual place for P is taken.
+    (6, 8, 1163),  # Two rings together once covered a third.
 ]
 
 
