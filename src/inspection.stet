@@ -5,7 +5,7 @@ import ./figure { first_point, min_line_span, sheet_radius }
 import ./geometry { Curve, Point, circle_through, coincide, cross_firmly, line_through, origin }
 import ./geometry { distance, intersections, tolerance, unit_at }
 import ./lesson { Lesson, Step, Stroke, guides_of, step_count }
-import ./overlap { lies_within, outlines_cross }
+import ./overlap { is_painted_over, lies_within, outlines_cross }
 import ./petals { Petal }
 import ./rings { Ring }
 import ./rules
@@ -74,7 +74,7 @@ fn fault_in_petals(lesson: Lesson) -> Fault? {
 }
 
 fn fault_in_nesting(petals: [Petal]) -> Fault? {
-  claim (result is none) == rules.is_nested(petals)
+  claim (result is none) == (rules.is_nested(petals) and rules.shows_every_petal(petals))
 
   for index, petal in petals {
     if not lies_within(petal, petals[0]) { return :off_the_plate }
@@ -82,6 +82,10 @@ fn fault_in_nesting(petals: [Petal]) -> Fault? {
       if outlines_cross(petal, earlier) { return :crossed_outlines }
       if lies_within(earlier, petal) { return :hidden_petal }
     }
+  }
+
+  for index in 1..petals.size {
+    if is_painted_over(petals[index], petals[index + 1..]) { return :hidden_petal }
   }
 
   none

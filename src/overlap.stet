@@ -15,6 +15,19 @@ pub fn outlines_cross(a: Petal, b: Petal) -> Bool {
   0 < points.count(point => encloses(b, point)) < points.size
 }
 
+// Whether the petals that are painted later leave nothing of this one to be seen. None of them may
+// cross another, and each has to come after any that it lies within.
+pub fn is_painted_over(petal: Petal, later: [Petal]) -> Bool {
+  var outermost = List<Petal>()
+  for other in later {
+    if lies_within(other, petal) and not outermost.any(outer => lies_within(other, outer)) {
+      outermost.push(other)
+    }
+  }
+
+  outermost.sum(other => other.area()) > petal.area() - tolerance
+}
+
 // The middle of each stretch of the edge that's off the petal's outline.
 fn stretches_off(edge: Edge, petal: Petal) -> List<Point> {
   cuts = cuts_along(edge, petal)

@@ -43,3 +43,28 @@ test "petals may share an edge, and one that lies across it crosses both" {
     expect outlines_cross(disc_at(origin, 0.5), half) and outlines_cross(half, disc_at(origin, 0.5))
   }
 }
+
+fn slice_of_disc(start: F64, end: F64, radius: F64) -> Petal {
+  Petal {
+    edges: [
+      Edge { curve: :line(origin, unit_at(start)), start: 0.0, end: radius },
+      Edge { curve: :circle(origin, radius), start, end },
+      Edge { curve: :line(origin, unit_at(end)), start: radius, end: 0.0 },
+    ],
+  }
+}
+
+type Layers = Int where 0 <= it <= 3
+type Slices = List<Layers> where 2 <= it.size <= 6
+
+test "a disc is painted over just when every slice of it is, however thickly" (slices: Slices) {
+  sweep = tau / F64(slices.size)
+  var later: List<Petal> = [disc_at(vec2(3.0, 0.0), 2.0)]
+  for at, layers in slices {
+    for layer in 0..layers {
+      later.push(slice_of_disc(sweep * F64(at), sweep * F64(at + 1), 1.0 - 0.1 * F64(layer)))
+    }
+  }
+
+  expect is_painted_over(disc_at(origin, 1.0), later) == not slices.has(0)
+}

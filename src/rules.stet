@@ -4,7 +4,7 @@ import ./figure { first_point, min_line_span, sheet_radius }
 import ./geometry { Curve, Point, circle_through, coincide, line_through, origin, unit_at }
 import ./geometry { distance, intersections, tolerance }
 import ./lesson { Lesson, Step, Stroke }
-import ./overlap { lies_within, outlines_cross }
+import ./overlap { is_painted_over, lies_within, outlines_cross }
 import ./petals { Edge, Petal }
 import ./rings { Ring }
 import ./symmetry { Motion, Symmetry }
@@ -15,6 +15,7 @@ pub spec fn keeps_the_rules(lesson: Lesson, budget: Int) -> Bool {
     and has_closed_petals_on_guides(lesson)
     and needs_every_guide(lesson)
     and is_nested(lesson.rings.flat_map(ring => ring.petals))
+    and shows_every_petal(lesson.rings.flat_map(ring => ring.petals))
     and every ring in lesson.rings { has_symmetry(ring, lesson.symmetry) }
 }
 
@@ -162,4 +163,9 @@ pub spec fn is_nested(petals: [Petal]) -> Bool {
       not outlines_cross(petal, earlier) and not lies_within(earlier, petal)
     }
   }
+}
+
+// Nor do several petals together hide one. The plate is only a backing, and needn't show.
+pub spec fn shows_every_petal(petals: [Petal]) -> Bool {
+  every index in 1..petals.size { not is_painted_over(petals[index], petals[index + 1..]) }
 }
