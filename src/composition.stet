@@ -2,7 +2,7 @@
 import random { Rng }
 import ./figure { Figure }
 import ./lesson { Lesson, is_lesson_of, step_count, trace_steps }
-import ./overlap { outlines_cross }
+import ./overlap { is_painted_over, outlines_cross }
 import ./rings { Ring, find_rings }
 import ./taste { Rim }
 
@@ -71,9 +71,18 @@ fn decorate(plate: Ring, rings: [Ring], figure: Figure, budget: Int, edit rng: R
 
   if chosen.all(ring => ring.is_medallion()) { return none }
   chosen.sort_by(ring => -ring.area())
+  drop_hidden(edit chosen)
   merit -= 3.0 * bareness.sum(bare => bare * bare) / F64(probes.size)
   steps = trace_steps(figure, chosen)
   Design { lesson: Lesson { symmetry: figure.symmetry, steps, rings: chosen }, merit }
+}
+
+// Later rings may fill a petal between them. They then have all its edges, so nothing is lost.
+fn drop_hidden(edit rings: List<Ring>) {
+  for index in reverse 1..rings.size {
+    later = rings[index + 1..].flat_map(ring => ring.petals)
+    if is_painted_over(rings[index].petals[0], later) { _ = rings.remove(index) }
+  }
 }
 
 // Takes candidates from the end of the list, until one can join the chosen rings within the budget.
@@ -103,8 +112,8 @@ fn gain(candidate: Candidate, chosen: [Ring], bareness: [F64]) -> F64 {
   candidate.grace * fit * (filled / F64(bareness.size)).sqrt()
 }
 
-// No outline may cross another. So nothing is hidden, and a student inks every edge in full. Both
-// rings are symmetrical, so one petal stands for all of the first.
+// No outline may cross another, so a student inks every edge in full. Both rings are symmetrical,
+// so one petal stands for all of the first.
 fn rings_cross(a: Ring, b: Ring) -> Bool {
   b.petals.any(petal => outlines_cross(a.petals[0], petal))
 }
