@@ -197,6 +197,12 @@ def check_no_spare_guide(steps, given):
             assert is_needed, f"step {number} needn't draw {guide.attrib}"
 
 
+def check_circles_differ(paper, unit):
+    for a, b in itertools.combinations(filter(is_circle, paper), 2):
+        gap = abs(point(a) - point(b)) + abs(float(a.get("r")) - float(b.get("r")))
+        assert gap > 0.1 * unit - CLOSE, f"{a.attrib} would be taken for {b.attrib}"
+
+
 def check_nesting(outlines, symmetry):
     """No outline crosses another, leaves the plate or is painted over. One sector stands for all."""
     sampled = [list(samples(outline)) for outline in outlines]
@@ -306,6 +312,7 @@ def check(symmetry, budget, seed):
         paper += shapes(root, "new")
 
     check_no_spare_guide(steps, given)
+    check_circles_differ(paper, abs(given[1]))
     check_captions(steps, words.splitlines(), given)
     assert given[1].real == 0 and given[1].imag < 0, "A isn't straight above O"
     check_size(steps, words.splitlines()[1], abs(given[1]))
@@ -332,6 +339,7 @@ CASES = [
     (12, 12, 265),  # A line misses a crossing by 0.011, so it still needs its helper.
     (4, 12, 1086),  # Two centers are so close that the usual place for P is taken.
     (6, 8, 1163),  # Two rings together once covered a third.
+    (12, 9, 1122),  # A family's circle once ran close beside one of the opening's.
 ]
 
 
