@@ -9,7 +9,7 @@ const min_radius = 0.15
 const max_radius = sheet_radius
 
 // Guides that run closer than this all the way would be taken for each other.
-const min_guide_gap = 0.1
+pub const min_guide_gap = 0.1
 
 const tries_per_family = 60
 

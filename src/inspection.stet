@@ -4,6 +4,7 @@ import math { tau }
 import ./figure { first_point, min_line_span, sheet_radius }
 import ./geometry { Curve, Point, circle_through, coincide, cross_firmly, line_through, origin }
 import ./geometry { distance, intersections, tolerance, unit_at }
+import ./growth { min_guide_gap }
 import ./lesson { Lesson, Step, Stroke, guides_of, step_count }
 import ./overlap { is_painted_over, lies_within, outlines_cross }
 import ./petals { Petal }
@@ -19,6 +20,7 @@ pub type Fault =
   | open_petal
   | edge_off_the_guides
   | spare_guide
+  | doubled_guide
   | not_symmetrical
   | off_the_plate
   | crossed_outlines
@@ -31,6 +33,7 @@ pub fn find_fault(lesson: Lesson, budget: Int) -> Fault? {
   if fault_in_steps(lesson.steps) is some(fault) { return fault }
   if fault_in_petals(lesson) is some(fault) { return fault }
   if has_spare_guide(lesson) { return :spare_guide }
+  if has_doubled_guide(guides_of(lesson.steps)) { return :doubled_guide }
   if not lesson.rings.all(ring => is_symmetrical(ring, lesson.symmetry)) { return :not_symmetrical }
   fault_in_nesting(lesson.rings.flat_map(ring => ring.petals))
 }
@@ -182,6 +185,16 @@ fn locate_along(curve: Curve, guides: [Curve]) -> List<Point> {
       and curve.passes_through(point)
       and can_locate(point, guides)
   })
+}
+
+fn has_doubled_guide(guides: [Curve]) -> Bool {
+  claim result == not rules.are_distinct(guides)
+
+  for id, guide in guides {
+    if not guides[..id].all(earlier => guide.gap_to(earlier) >= min_guide_gap) { return true }
+  }
+
+  false
 }
 
 fn is_symmetrical(ring: Ring, symmetry: Symmetry) -> Bool {

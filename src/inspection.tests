@@ -60,6 +60,12 @@ test "a guide that nothing uses is caught" {
   expect find_fault(lesson, 6) == :spare_guide
 }
 
+test "an inked guide that's drawn twice is caught" {
+  var lesson = daisy()
+  lesson.steps.push(lesson.steps[each(0, 2, 3)])
+  expect find_fault(lesson, 6) == :doubled_guide
+}
+
 test "a guide is spare if another point would do as well as the one that it locates" {
   // Only the extra step locates `far`, but the circle through it passes through O too.
   var lesson = daisy()

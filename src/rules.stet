@@ -14,6 +14,7 @@ pub spec fn keeps_the_rules(lesson: Lesson, budget: Int) -> Bool {
     and uses_only_earlier_points(lesson.steps)
     and has_closed_petals_on_guides(lesson)
     and needs_every_guide(lesson)
+    and are_distinct(drawn_in(lesson.steps))
     and is_nested(lesson.rings.flat_map(ring => ring.petals))
     and shows_every_petal(lesson.rings.flat_map(ring => ring.petals))
     and every ring in lesson.rings { has_symmetry(ring, lesson.symmetry) }
@@ -128,6 +129,13 @@ pub spec fn marks_on(curve: Curve, guides: [Curve]) -> [Point] {
       and curve.passes_through(point)
       and is_established(point, guides)
   })
+}
+
+// No guide is drawn twice, or so near another that a student would take them for each other.
+pub spec fn are_distinct(guides: [Curve]) -> Bool {
+  every id, guide in guides {
+    every earlier in guides[..id] { guide.gap_to(earlier) >= 0.1 }
+  }
 }
 
 pub spec fn has_symmetry(ring: Ring, symmetry: Symmetry) -> Bool {
