@@ -17,6 +17,7 @@
 - The two starting points are the center, O, and a point A straight above it. The lesson gives a distance between them, rounded down to a whole millimeter, that keeps the work within 90 mm of O, for A4 or US Letter paper, and suits a compass that opens to 100 mm.
 - Every point used lies within 2.05 times OA of the center. A guide may run off the sheet, and that part of it isn't needed.
 - A circle's radius is from 0.15 to 2.05 times OA. A line's two points are at least 0.4 times OA apart.
+- Any two guides part by at least 0.1 times OA somewhere, so that they can be told apart.
 - Each circle is drawn about one found point and through another, even where the student could just keep the last circle's opening.
 - The first steps divide the first circle, and may draw only part of a family. Trimming may also leave only part of a helper family.
 - An ornament has mirror symmetry as well as turning symmetry. It's a backing plate with up to seven rings of petals on it. Any two petals lie apart or one inside the other, so outlines may touch or share an edge, but never cross.

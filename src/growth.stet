@@ -23,6 +23,10 @@ pub fn add_family(edit figure: Figure, edit rng: Rng) {
   }
 }
 
+// `add_family` lets one member stand for its family, so another may still run beside a guide of the
+// opening, whose families aren't whole.
+pub fn are_legible(guides: [Curve]) -> Bool { guides.all(guide => is_legible(guide, guides)) }
+
 fn is_legible(curve: Curve, others: [Curve]) -> Bool {
   others.all(other => curve.coincides_with(other) or curve.gap_to(other) >= min_guide_gap)
 }

@@ -3,9 +3,9 @@ import random
 import ./composition { Design, compose }
 import ./figure { Figure, first_point }
 import ./geometry { circle_through, origin }
-import ./growth { add_family }
+import ./growth { add_family, are_legible }
 import ./inspection { find_fault }
-import ./lesson { Lesson, is_lesson_of }
+import ./lesson { Lesson, guides_of, is_lesson_of }
 import ./rules { keeps_the_rules }
 import ./symmetry { Symmetry, family_of }
 import ./taste { Rim }
@@ -58,7 +58,7 @@ pub fn invent(
     }
 
     design = compose(figure, budget, rim, edit rng) else continue
-    if design.merit > best.merit { best = design }
+    if design.merit > best.merit and are_legible(guides_of(design.lesson.steps)) { best = design }
   }
 
   if find_fault(best.lesson, budget) is some(fault) { panic("the lesson has a fault: {fault}") }
