@@ -1,6 +1,9 @@
 import ./figure { first_point }
-import ./geometry { origin }
+import ./geometry { origin, unit_at }
+import ./petals { Edge, Petal, find_petals }
+import ./rings { Ring }
 import ./samples { daisy }
+import ./symmetry { Symmetry, family_of }
 
 test "the distance from O to A is rounded down, but not for a rounding error" {
   (reach, unit) = each((1.0, 90), (1.0 + 1e-12, 90), (3.0.sqrt(), 51), (2.05, 43))
@@ -15,4 +18,17 @@ test "a wide circle shrinks the lesson until the compass can draw it" {
   var lesson = daisy()
   lesson.steps[3].strokes[3].curve = :circle(origin, 3.0.sqrt())
   expect unit_mm(lesson) == 57
+}
+
+// The daisy, on the silhouette of a family of circles. That reaches `offset + radius` from O.
+fn on_lobed_plate(symmetry: Symmetry, angle: F64, offset: F64, radius: F64) -> Lesson {
+  petals = find_petals(family_of(:circle(unit_at(angle) * offset, radius), symmetry))
+  rim = petals.max_by(petal => petal.area()) else panic("circles enclose something")
+  var lesson = daisy()
+  lesson.rings[0] = Ring.new(rim, symmetry)
+  lesson
+}
+
+test "lobes that would just pass 90 mm shrink the lesson" {
+  expect unit_mm(on_lobed_plate(4, 0.3, 0.75, 0.75002)) == 59
 }
