@@ -86,7 +86,5 @@ test "a lesson keeps to the limits on its size" (symmetry: Symmetry, slack: AnyS
     expect if stroke.curve is :circle(_, _) { 0.15 <= span <= 2.05 } else { span >= 0.4 }
   }
 
-  // The lesson measures its rim at coarser samples than these, and may miss a tenth of a
-  // millimeter.
-  expect lesson.rings[0].petals[0].samples(0.002).all(point => point.length() * unit <= 90.1)
+  expect lesson.rings[0].petals[0].samples(0.002).all(point => point.length() * unit <= 90.001)
 }

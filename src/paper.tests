@@ -32,3 +32,9 @@ fn on_lobed_plate(symmetry: Symmetry, angle: F64, offset: F64, radius: F64) -> L
 test "lobes that would just pass 90 mm shrink the lesson" {
   expect unit_mm(on_lobed_plate(4, 0.3, 0.75, 0.75002)) == 59
 }
+
+test "a plate's radius is that of its farthest point" (symmetry: Symmetry, angle: u8, size: u8) {
+  offset = 0.5 + F64(size) / 700.0
+  lesson = on_lobed_plate(symmetry, F64(angle).to_radians(), offset, 1.25 * offset)
+  expect ornament_radius(lesson).is_near(2.25 * offset, 1e-9)
+}
