@@ -131,7 +131,7 @@ pub fn guides_of(steps: [Step]) -> List<Curve> {
 }
 
 // The first ring is the plate, which holds all the others.
-pub fn ornament_radius(lesson: Lesson) -> F64 { lesson.rings[0].outer_radius }
+pub fn ornament_radius(lesson: Lesson) -> F64 { lesson.rings[0].petals[0].reach() }
 
 // How far from the center the student works. Parts of guides beyond this aren't needed.
 pub fn reach_of(lesson: Lesson) -> F64 {

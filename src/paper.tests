@@ -1,6 +1,6 @@
 import ./figure { first_point }
 import ./geometry { origin, unit_at }
-import ./petals { Edge, Petal, find_petals }
+import ./petals { find_petals }
 import ./rings { Ring }
 import ./samples { daisy }
 import ./symmetry { Symmetry, family_of }
@@ -8,7 +8,7 @@ import ./symmetry { Symmetry, family_of }
 test "the distance from O to A is rounded down, but not for a rounding error" {
   (reach, unit) = each((1.0, 90), (1.0 + 1e-12, 90), (3.0.sqrt(), 51), (2.05, 43))
   var wide_plate = daisy(), far_center = daisy(), far_mark = daisy()
-  wide_plate.rings[0].outer_radius = reach
+  wide_plate.rings[0].petals[0].edges[0].curve = :circle(origin, reach)
   far_center.steps[3].strokes[3].from = first_point * reach
   far_mark.steps[3].strokes[3].to = first_point * reach
   expect [wide_plate, far_center, far_mark].map(unit_mm) == [unit, unit, unit]

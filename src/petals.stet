@@ -66,6 +66,19 @@ pub fn Petal.area(self) -> F64 { @edges.sum(edge => edge.swept_area()).abs() }
 
 pub fn Petal.perimeter(self) -> F64 { @edges.sum(edge => edge.length()) }
 
+// How far the outline gets from the origin. That's at a corner, or on the far side of a circle.
+pub fn Petal.reach(self) -> F64 {
+  var reach = 0.0
+  for edge in @edges {
+    reach = max(reach, edge.first_point().length())
+    if edge.curve is :circle(center, radius) and edge.spans(center * 2.0) {
+      reach = max(reach, center.length() + radius)
+    }
+  }
+
+  reach
+}
+
 // A point that the petal's own symmetries leave in place, and that tells it from its images.
 pub fn Petal.middle(self) -> Point {
   var total = origin

@@ -9,7 +9,7 @@ import ./symmetry { Symmetry, fold_into_wedge, motions }
 // A petal and all its images. If the petal surrounds the center, it's alone, and is a medallion.
 pub data Ring {
   petals: List<Petal>,
-  inner_radius: F64,
+  inner_radius: F64,  // Both radii are sampled, and only good enough to judge looks by.
   outer_radius: F64,
   outline: List<Point>,  // Samples of the outline, folded into the first wedge.
   footprint: Footprint,
@@ -73,7 +73,7 @@ fn is_worth_inking(petal: Petal, symmetry: Symmetry) -> Bool {
   petal.edges.size <= edge_limit
     and width_of(petal) >= min_width
     and petal.edges.all(edge => edge.length() >= min_edge_length)
-    and petal.samples(sample_spacing).all(sample => sample.length() < sheet_radius)
+    and petal.reach() < sheet_radius
 }
 
 // Returns the rings that one family or two enclose. Other guides may run across those petals, since
