@@ -10,7 +10,7 @@ import ./overlap { is_painted_over, lies_within, outlines_cross }
 import ./petals { Petal }
 import ./rings { Ring }
 import ./rules
-import ./symmetry { Motion, Symmetry }
+import ./symmetry { Motion, Symmetry, family_of }
 
 pub type Fault =
   | over_budget
@@ -21,6 +21,7 @@ pub type Fault =
   | edge_off_the_guides
   | spare_guide
   | doubled_guide
+  | not_one_family
   | not_symmetrical
   | off_the_plate
   | crossed_outlines
@@ -34,6 +35,7 @@ pub fn find_fault(lesson: Lesson, budget: Int) -> Fault? {
   if fault_in_petals(lesson) is some(fault) { return fault }
   if has_spare_guide(lesson) { return :spare_guide }
   if has_doubled_guide(guides_of(lesson.steps)) { return :doubled_guide }
+  if not lesson.steps.all(step => is_uniform(step, lesson.symmetry)) { return :not_one_family }
   if not lesson.rings.all(ring => is_symmetrical(ring, lesson.symmetry)) { return :not_symmetrical }
   fault_in_nesting(lesson.rings.flat_map(ring => ring.petals))
 }
@@ -195,6 +197,14 @@ fn has_doubled_guide(guides: [Curve]) -> Bool {
   }
 
   false
+}
+
+fn is_uniform(step: Step, symmetry: Symmetry) -> Bool {
+  claim result == rules.is_one_family(step, symmetry)
+
+  if step.strokes.is_empty() { return false }
+  family = family_of(step.strokes[0].curve, symmetry)
+  step.strokes.all(stroke => family.any(member => member.coincides_with(stroke.curve)))
 }
 
 fn is_symmetrical(ring: Ring, symmetry: Symmetry) -> Bool {

@@ -99,3 +99,12 @@ test "a petal that leaves the plate, or crosses or hides another, is caught" {
   disc = Petal { edges: [Edge { curve: :circle(center, radius), start: 0.0, end: tau }] }
   expect fault_in_nesting(daisy().rings.flat_map(ring => ring.petals) + [disc]) == fault
 }
+
+test "a step can't slip a second family under the budget, or be empty" {
+  var lumped = daisy(), padded = daisy()
+  line = lumped.steps.remove(1)
+  lumped.steps[0].strokes.append(line.strokes)
+  expect find_fault(lumped, 4) == :not_one_family
+  padded.steps.push(Step { strokes: [] })
+  expect find_fault(padded, 6) == :not_one_family
+}

@@ -7,10 +7,11 @@ import ./lesson { Lesson, Step, Stroke }
 import ./overlap { is_painted_over, lies_within, outlines_cross }
 import ./petals { Edge, Petal }
 import ./rings { Ring }
-import ./symmetry { Motion, Symmetry }
+import ./symmetry { Motion, Symmetry, family_of }
 
 pub spec fn keeps_the_rules(lesson: Lesson, budget: Int) -> Bool {
   is_within_budget(lesson, budget)
+    and (every step in lesson.steps { is_one_family(step, lesson.symmetry) })
     and uses_only_earlier_points(lesson.steps)
     and has_closed_petals_on_guides(lesson)
     and needs_every_guide(lesson)
@@ -23,6 +24,13 @@ pub spec fn keeps_the_rules(lesson: Lesson, budget: Int) -> Bool {
 // The inking is a step too.
 pub spec fn is_within_budget(lesson: Lesson, budget: Int) -> Bool {
   lesson.steps.size + 1 <= budget
+}
+
+// A budget would mean little if a step could hold any guides at all.
+pub spec fn is_one_family(step: Step, symmetry: Symmetry) -> Bool {
+  step.strokes.size > 0 and every stroke in step.strokes {
+    any member in family_of(step.strokes[0].curve, symmetry) { member.coincides_with(stroke.curve) }
+  }
 }
 
 pub spec fn uses_only_earlier_points(steps: [Step]) -> Bool {
