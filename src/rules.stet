@@ -183,5 +183,6 @@ pub spec fn is_nested(petals: [Petal]) -> Bool {
 
 // Nor do several petals together hide one. The plate is only a backing, and needn't show.
 pub spec fn shows_every_petal(petals: [Petal]) -> Bool {
-  every index in 1..petals.size { not is_painted_over(petals[index], petals[index + 1..]) }
+  petals.size <= Size.max_items()
+    and every index in 1..petals.size { not is_painted_over(petals[index], petals[index + 1..]) }
 }
