@@ -46,6 +46,16 @@ claim before wording.summary(lesson, _) {
   any handout.files_of(drawn, _, _) returned _ { identical(lesson, drawn) }
 }
 
+// The title has the budget and the seed that repeat the lesson.
+claim before wording.title(_, budget, seed) {
+  any invent(_, used_budget, used_seed, _) returned _ {
+    budget == used_budget and seed == used_seed
+  }
+}
+
+// A lesson is only put into words once its pictures are saved.
+claim before wording.summary(_, _) { save returned _ }
+
 fn main() -> u8 {
   options = cli.read<Options>("rosette") catch e { return cli.report(e) }
   seed = options.seed else Random.below(fresh_seeds)

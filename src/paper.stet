@@ -13,6 +13,9 @@ const longest_unit_mm = 90
 pub fn unit_mm(lesson: Lesson) -> Int {
   claim result >= 1
 
+  // A tiny lesson would fit too, but nobody could draw it.
+  claim every longer in result + 1..=90 { not fits(lesson, F64(longer)) }
+
   // The student never has to work beyond the paper, or open the compass wider than it goes.
   claim ornament_radius(lesson) * F64(result) <= 90.001
   claim every step in lesson.steps {
