@@ -137,8 +137,9 @@ def cross(a, b):
 def is_inside(at, outline):
     """Counts the chords to the right of a point, and the arcs that bulge over it. None if too close to call."""
     count = 0
-    for piece in outline:
-        start, middle, end = piece
+    # Each chord ends where the next starts, since an outline's two ends may be rounded apart.
+    for piece, (end, _, _) in zip(outline, outline[1:] + outline[:1]):
+        start, middle, _ = piece
         center = center_of(piece)
         off_chord = cross(end - start, at - start) / abs(end - start)
         if abs(off_chord) < CLOSE:
@@ -340,6 +341,7 @@ CASES = [
     (4, 12, 1086),  # Two centers are so close that the usual place for P is taken.
     (6, 8, 1163),  # Two rings together once covered a third.
     (12, 9, 1122),  # A family's circle once ran close beside one of the opening's.
+    (4, 8, 1152),  # An outline's ends are rounded 0.001 apart, level with another's corner.
 ]
 
 
