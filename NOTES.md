@@ -3,7 +3,11 @@
 ## Open questions about the spec
 - **What is one step?** Taken to be one symmetrical family of circles or lines, with one picture, and not a single stroke. Inking the petals counts as a step too. Marking the two starting points doesn't.
 - **How shallow is too shallow?** Taken to be under 25 degrees. The spec forbids such crossings as centers. They aren't used to set the compass or lay the straightedge either, since they are just as hard to find.
-- **When is a guide needed?** When a petal's edge lies on it, or when some later guide couldn't be drawn without it, through any points at all, with the steps in the same order. The lesson needn't be the shortest possible one for its ornament.
+- **When is a guide needed?** When a petal's edge lies on it, or when some later guide couldn't be drawn without it, through any points at all, with the steps in the same order. The lesson needn't be the shortest possible one for its ornament. There are two stricter readings, and each would shorten about one lesson in 18, and change what its seed gives:
+  - *May steps be reordered?* Then a whole step of helpers could sometimes go, as step 4 could for `--symmetry 6 --steps 9 --seed 1024`.
+  - *May the compass keep its opening?* The spec speaks of circles through found points, so each circle gets a point to pass through. But the captions also say "with the same opening", and a student who relies on that can skip the guides that only locate those points, as for `--symmetry 12 --steps 10 --seed 1023`.
+- **Must a center stand clear of other crossings?** Taken as no, since the spec only rules out shallow ones. In about one lesson in 14, a center's dot also covers another firm crossing, 0.5 to 1.4 mm away on paper, as in step 8 of `--symmetry 6 --steps 10 --seed 1035`. Refusing such centers would make lessons easier to follow, and less varied.
+- **May a save overwrite a file that no lesson made?** Taken as yes, if it has the name of one of the new files, such as `ornament.svg`. The alternative is to refuse the folder.
 
 ## Rules that must always hold
 1. A student is never asked to use a point that an earlier step hasn't established, apart from the two starting points.

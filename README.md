@@ -30,21 +30,24 @@ It divides a circle, adds random families through the points found so far (`grow
 ## How far to trust it
 **Proved.**
 - Each figure keeps a record of which guides locate each point, and which points give each guide. By that record, the lesson draws a guide for every inked edge, each of its guides can be drawn from ones that it drew before, and it draws no other guide unless a later one couldn't be drawn without it. That holds whichever figure wins. It isn't proved that the record matches the geometry, or that the guides are rightly split into steps and given their points. The checks below cover those.
-- At the distance from O to A that's worked out for a lesson, every point used is within 90 mm of O, and no circle needs the compass opened past 100 mm. The plate's radius is within 90 mm too, but measuring it is only tested.
-- The command draws only a lesson that has passed the checks below, for the symmetry and the budget on its command line, and the printed words are for that same lesson. The proofs stop where the lesson is turned into SVG and words.
+- At the distance from O to A that's worked out for a lesson, every point used is within 90 mm of O, and no circle needs the compass opened past 100 mm. The plate's radius is within 90 mm too, but measuring it is only tested. No greater number of whole millimeters would do.
+- The command draws only a lesson that has passed the checks below, for the symmetry and the budget on its command line. It puts that same lesson into words, and only once the save has succeeded. The title is made from the budget and the seed that were used. The proofs stop where the lesson is turned into SVG and words, so they don't cover what's printed, or what a save does.
 
 **Checked on every run,** by measuring the finished lesson. A fault stops the command before anything is saved.
-- The lesson is within the budget.
+- The lesson is within the budget, and each step draws guides of just one family.
 - Every point that it uses is one of the two starting points, or a crossing of earlier steps' guides at 25 degrees or more. Each guide is the one that its two points give.
-- No single guide can be skipped, even by drawing later ones through other points.
+- No single guide can be skipped, even by drawing later ones through other points. That's with the steps in their order, and each circle drawn through a found point (see NOTES.md).
+- No guide repeats another, or stays within 0.1 times OA of it.
 - Every petal is closed and lies on the lesson's guides, and the ornament has the turns and mirrors asked for.
-- Every petal lies on the plate, and none crosses or hides another.
+- Every petal lies on the plate, and none crosses another. None is wholly painted over, by one petal or by several.
 
 It's proved that these checks pass just the lessons that keep the rules as `src/rules.stet` words them. That wording rests on measurements that are only tested, such as where curves meet (`geometry`) and whether outlines cross (`overlap`).
 
 **Only tested.**
 - A lesson that passes the checks is found for any budget from the least one up.
 - Lessons keep the limits in NOTES.md on lengths, steps and rings.
-- The saved pictures show a construction that keeps the rules above, and fits at the distance that's printed. The captions match the pictures in their counts and in the names of their points. `test/follow.py`, which needs Python 3, checks that for eleven lessons, and `slow/survey.sh` for as many as you like.
+- The saved pictures show a construction that keeps the rules above, and fits at the distance that's printed. The captions match the pictures in their counts and in the names of their points. `test/follow.py`, which needs Python 3, checks that for fifteen lessons, and `slow/survey.sh` for as many as you like.
+- No label hides a dot, and in those lessons each label is nearest to the dot that it names.
+- A save keeps other files and never mixes two lessons, through simulated kills, power cuts, bad disks and a second run.
 
 Whether a rosette is handsome was judged by eye.
