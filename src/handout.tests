@@ -13,3 +13,12 @@ test "only the names that steps are given count as theirs" {
   expect step_named("step-07.svg") == 7 and step_named("step-12.svg") == 12
   expect step_named(each("step-7.svg", "step-07.png", "07.svg", "step-00.svg", "step-.svg")) is none
 }
+
+test "a step that's already in someone's folder is still recognized" {
+  saved = """
+    <svg xmlns="http://www.w3.org/2000/svg" viewBox="0 0 1000 1260" font-family="Georgia, serif">
+    <title>Step 11</title>
+    <rect width="1000" height="1260" fill="#fffdf8"/>
+    """
+  expect is_picture_of_step(11, saved) and not is_picture_of_step(1, saved)
+}
