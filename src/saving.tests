@@ -68,6 +68,7 @@ fn count_saved(length: Int) -> Int {
 }
 
 test "whatever stops a save, two lessons never mix, and the next save mends it" with scenarios {
+  set_time_limit(120s)
   (before, after) = each((2, 4), (4, 2))
   with_saver(() => {
     expect run_command("{before}").exit_code == 0
