@@ -65,3 +65,46 @@ test "the instructor's own step-20.svg isn't taken for part of a lesson" with sc
     expect read_file("out/step-20.svg") == "<svg>my own drawing</svg>"
   })
 }
+
+const own_drawing = """
+  <svg xmlns="http://www.w3.org/2000/svg" viewBox="0 0 100 100">
+  <title>My own drawing</title>
+  <circle cx="50" cy="50" r="40"/>
+  </svg>
+
+  """
+
+fn all_files() -> Map<Text, List<u8>> { scenarios.main_host().edit_disk(disk => disk.files) }
+
+fn refusal_for(name: Str) -> CommandResult {
+  CommandResult {
+    exit_code: 1,
+    stderr: "rosette: \"out/{name}\" isn't a lesson's file, so nothing was saved. "
+      + "Move it, or choose another folder\n",
+  }
+}
+
+test "a save is refused if the instructor's own drawing has one of its names" with scenarios {
+  name = each("ornament.svg", "lesson.svg", "step-02.svg")
+  with_tool(() => {
+    write_file("out/{name}", own_drawing)
+    before = all_files()
+    expect run_command("--symmetry 6 --steps 5 --seed 1 --out out") == refusal_for(name)
+    expect all_files() == before
+  })
+}
+
+test "her step-06.svg only stops a lesson of six steps, and the earlier one stays" with scenarios {
+  with_tool(() => {
+    write_file("out/step-06.svg", own_drawing)
+    write_file("out/class.txt", "Bring a compass.\n")
+    shorter = run_command("--symmetry 6 --steps 5 --seed 1 --out out")
+    expect shorter.exit_code == 0 and read_file("out/step-06.svg") == own_drawing
+
+    before = all_files()
+    expect run_command("--symmetry 4 --steps 6 --seed 2 --out out") == refusal_for("step-06.svg")
+    expect all_files() == before
+    expect run_command("--symmetry 6 --steps 5 --seed 1 --out out") == shorter
+    expect all_files() == before
+  })
+}
