@@ -1,7 +1,9 @@
+import file_details
 import system { FakeDisk }
 import server/scenarios { check_concurrent, read_file, run_command }
 import ./figure { first_point }
 import ./samples { daisy }
+import ./wording
 
 // Each length is drawn at its own scale, so that two lessons have no file in common.
 fn lesson_files(length: Int) -> List<handout.File> {
@@ -9,7 +11,7 @@ fn lesson_files(length: Int) -> List<handout.File> {
   lesson.steps = List.filled(length - 1, lesson.steps[1])
   lesson.steps[0].strokes[0].from = first_point
   lesson.steps[0].strokes[0].to = first_point * F64(length)
-  handout.files_of(lesson, :lapis, "{length} steps")
+  handout.files_of(lesson, :lapis, wording.title(lesson, length, 1))
 }
 
 type Length = Int where 2 <= it <= 16
@@ -40,6 +42,61 @@ test "a save leaves the new lesson, none of the old one, and all else that was t
   expected[path] = contents
   expect Fs.files.keys().sorted() == expected.keys().sorted()
   expect Fs.files == expected
+}
+
+type OwnFile =
+  | bytes(List<u8>)
+  | retitled_picture
+  | renamed_picture
+  | link_to_picture
+  | broken_link
+  | empty_folder
+
+// Puts something of the instructor's in the folder, where a lesson would put this picture.
+fn plant(own: OwnFile, picture: handout.File, other: handout.File) {
+  path: Path = "out/{picture.name}"
+  io.remove(path)
+  match own {
+    :bytes(bytes) => io.save(path, bytes)
+    :retitled_picture => io.save(path, picture.contents.replace("</title>", ", for Ann</title>"))
+    :renamed_picture => io.save(path, other.contents)
+    :link_to_picture => {
+      io.save("out/kept.svg", picture.contents)
+      file_details.make_symlink("kept.svg", path)
+    }
+    :broken_link => file_details.make_symlink("gone.svg", path)
+    :empty_folder => io.make_folders(path)
+  }
+}
+
+fn entries() -> List<io.Entry> { io.Folder.open_to_read("out").list() }
+
+type Place = Int where 0 <= it <= 17
+
+test "whatever the instructor keeps under any of a lesson's names, no save touches it" (
+  old_length: Length,
+  new_length: Length,
+  place: Place,
+  own: OwnFile,
+) with Fs, Disk, FileInfo, FileControl = FakeDisk.new() {
+  pictures = lesson_files(16)
+  name = pictures[place].name
+  save(lesson_files(old_length), "out")
+  plant(own, pictures[place], pictures[(place + 1) % pictures.size])
+  Fs.write_file("out/.lesson.svg.0123456789abcdef.saving~", "left by a run that was killed")
+  (old_entries, old_contents) = (entries(), copy Fs.files)
+
+  files = lesson_files(new_length)
+  if files.any(file => file.name == name) {
+    expect save(files, "out") fails _
+    expect entries() == old_entries and Fs.files == old_contents
+  } else {
+    save(files, "out")
+    expect files.all(holds)
+    expect entries().filter(entry => not files.any(file => file.name == entry.name))
+      == old_entries.filter(entry => entry.name == name or entry.name == "kept.svg")
+    expect Fs.files.get("out/{name}") == old_contents.get("out/{name}")
+  }
 }
 
 fn holds(file: handout.File) -> Bool {
