@@ -7,7 +7,6 @@
   - *May steps be reordered?* Then a whole step of helpers could sometimes go, as step 4 could for `--symmetry 6 --steps 9 --seed 1024`.
   - *May the compass keep its opening?* The spec speaks of circles through found points, so each circle gets a point to pass through. But the captions also say "with the same opening", and a student who relies on that can skip the guides that only locate those points, as for `--symmetry 12 --steps 10 --seed 1023`.
 - **Must a center stand clear of other crossings?** Taken as no, since the spec only rules out shallow ones. In about one lesson in 14, a center's dot also covers another firm crossing, 0.5 to 1.4 mm away on paper, as in step 8 of `--symmetry 6 --steps 10 --seed 1035`. Refusing such centers would make lessons easier to follow, and less varied.
-- **May a save overwrite a file that no lesson made?** Taken as yes, if it has the name of one of the new files, such as `ornament.svg`. The alternative is to refuse the folder.
 
 ## Rules that must always hold
 1. A student is never asked to use a point that an earlier step hasn't established, apart from the two starting points.
@@ -16,6 +15,7 @@
 4. A student never draws a guide that the ornament doesn't need.
 5. Every petal is closed, and its edges lie on guides that the lesson draws.
 6. The ornament has the symmetry that was asked for.
+7. A save never changes or removes a file that no lesson saved, within the limit that README.md gives.
 
 ## Other rules
 - The two starting points are the center, O, and a point A straight above it. The lesson gives a distance between them, rounded down to a whole millimeter, that keeps the work within 90 mm of O, for A4 or US Letter paper, and suits a compass that opens to 100 mm.
@@ -27,3 +27,4 @@
 - An ornament has mirror symmetry as well as turning symmetry. It's a backing plate with up to seven rings of petals on it. Any two petals lie apart or one inside the other, so outlines may touch or share an edge, but never cross.
 - A lesson may use fewer steps than the budget. It never uses more than 14 for a symmetry of 6, 15 for 4, or 16 for 12.
 - The seed also chooses the colors, and whether a round, lobed or pointed rim is preferred.
+- A file that can't be read is taken to be the instructor's own. If several of hers are in the way, a refusal names the first.

@@ -18,11 +18,13 @@ That takes a few seconds. It prints the steps in words, and saves these in the f
 | `--symmetry` | 4, 6 or 12. The default is 6 |
 | `--steps` | The most steps that the lesson may take. The default is 10. A step is one family of circles or lines, and the last step is the inking |
 | `--seed` | Repeats a rosette, given the same symmetry and budget. Without it, each run picks a seed, and shows it as the rosette's number |
-| `--out` | The folder. An earlier lesson there is replaced, with all its steps. Any other file stays, unless the new lesson has one of the same name |
+| `--out` | The folder. An earlier lesson there is replaced, with all its steps. Any other file stays |
 
 The least budget is 6 steps for a symmetry of 4, 5 for 6, and 7 for 12. Those give the classic flowers, and two or three more steps give new ones. The command exits with 2 for a wrong option or too small a budget, and with 1 if it can't save.
 
-A save that can't write its files leaves the earlier lesson as it was. One that's killed may leave part of either lesson, but never a mix of the two, and running it again mends that. Runs that save to one folder take turns.
+If a file that no lesson saved has the name of one of the new files, the command names it, exits with 1 and leaves the folder as it was. **A file counts as a lesson's if its first two lines, the `<svg>` tag and the title, are ones that a lesson writes under that name.** So a picture that you've retouched is replaced or removed like any other if those lines are unchanged. To keep it, rename it or change its title. A link or a folder never counts as a lesson's. The folder is looked at as the save begins, so don't save a drawing under one of these names at that same moment.
+
+A save that can't write its files leaves the earlier lesson as it was. One that's killed may leave part of either lesson, but never a mix of the two, and running it again mends that, and clears away the hidden `.saving~` files of any unfinished save. Runs that save to one folder take turns.
 
 ## How it works
 It divides a circle, adds random families through the points found so far (`growth`, `figure`), and follows their arcs around closed petals (`petals`, `rings`). It picks rings of petals that look well together and fit the budget (`composition`, `taste`), and drops every guide that they don't depend on (`trim`, `lesson`). The best of some forty such figures becomes the lesson (`invention`).
@@ -48,6 +50,7 @@ It's proved that these checks pass just the lessons that keep the rules as `src/
 - Lessons keep the limits in NOTES.md on lengths, steps and rings.
 - The saved pictures show a construction that keeps the rules above, and fits at the distance that's printed. The captions match the pictures in their counts and in the names of their points. `test/follow.py`, which needs Python 3, checks that for fifteen lessons, and `slow/survey.sh` for as many as you like.
 - No label hides a dot, and in those lessons each label is nearest to the dot that it names.
-- A save keeps other files and never mixes two lessons, through simulated kills, power cuts, bad disks and a second run.
+- A save never touches a file that doesn't count as a lesson's, and a refusal changes nothing.
+- A save never mixes two lessons, through simulated kills, power cuts, bad disks and a second run.
 
 Whether a rosette is handsome was judged by eye.

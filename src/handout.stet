@@ -22,7 +22,7 @@ pub fn files_of(lesson: Lesson, palette: Palette, title: Str) -> List<File> {
   var panels = List<Html>()
   for index, diagram in diagrams_of(lesson) {
     panels.push(panel(index + 1, diagram))
-    contents = step_document(index + 1, panels[index])
+    contents = document("Step {index + 1}", picture_size, panel_height, panels[index])
     files.push(File { name: step_file_name(index + 1), contents })
   }
 
@@ -34,18 +34,50 @@ pub fn files_of(lesson: Lesson, palette: Palette, title: Str) -> List<File> {
 fn step_file_name(number: Int) -> Text { "step-{number.zero_pad(2)}.svg" }
 
 // The step that's saved under this name, if any is.
-pub fn step_named(name: Str) -> Int? {
+fn step_named(name: Str) -> Int? {
   number = try name.trim_prefix("step-").trim_suffix(".svg").to_int()
   if number >= 1 and name == step_file_name(number) { number } else { none }
 }
 
-fn step_document(number: Int, body: Html) -> Text {
-  document("Step {number}", picture_size, panel_height, body)
+// How a lesson's file of this name may begin, with # for any number. Such files are already in
+// people's folders, so a new layout has to add to these, and not change them.
+pub fn headers_of(name: Str) -> List<Text> {
+  title = "Rosette #: symmetry #, in # of # steps"
+  if name == "ornament.svg" { return [header("1000 1000", title)] }
+  if name == "lesson.svg" { return [header("3200 #", title)] }
+  number = step_named(name) else return []
+  [header("1000 1260", "Step {number}"), header("1000 1220", "Step {number}")]
 }
 
-// Whether this is some lesson's picture of that step. They all begin alike, up to the background.
-pub fn is_picture_of_step(number: Int, contents: [u8]) -> Bool {
-  contents.starts_with(step_document(number, "").cut_text("<rect").0)
+fn header(size: Str, title: Str) -> Text {
+  """
+    <svg xmlns="http://www.w3.org/2000/svg" viewBox="0 0 {size}" font-family="Georgia, serif">
+    <title>{title}</title>
+
+    """
+}
+
+// Whether a lesson saved this file, as far as its first two lines can tell.
+pub fn is_from_a_lesson(name: Str, contents: [u8]) -> Bool {
+  headers_of(name).any(pattern => begins_like(contents, pattern))
+}
+
+const numeral = ascii_set("-0123456789")
+
+fn begins_like(contents: [u8], pattern: Str) -> Bool {
+  var at = 0
+  for byte in pattern.bytes {
+    if byte == '#' {
+      end = contents.skip(at, numeral)
+      if end == at { return false }
+      at = end
+    } else {
+      if contents.get(at) != byte { return false }
+      at += 1
+    }
+  }
+
+  true
 }
 
 fn panel(number: Int, diagram: Diagram) -> Html {

@@ -20,5 +20,26 @@ test "a step that's already in someone's folder is still recognized" {
     <title>Step 11</title>
     <rect width="1000" height="1260" fill="#fffdf8"/>
     """
-  expect is_picture_of_step(11, saved) and not is_picture_of_step(1, saved)
+  expect is_from_a_lesson("step-11.svg", saved) and not is_from_a_lesson("step-01.svg", saved)
+  expect is_from_a_lesson("step-11.svg", saved.replace("1260", "1220"))  // The first were shorter.
+}
+
+test "so are an ornament and a sheet, under their own names and with a lesson's title" {
+  (name, other_name, size) =
+    each(("ornament.svg", "lesson.svg", "1000 1000"), ("lesson.svg", "ornament.svg", "3200 6480"))
+  saved = """
+    <svg xmlns="http://www.w3.org/2000/svg" viewBox="0 0 {size}" font-family="Georgia, serif">
+    <title>Rosette 5: symmetry 12, in 12 of 16 steps</title>
+
+    """
+  expect is_from_a_lesson(name, saved) and not is_from_a_lesson(other_name, saved)
+  expect not is_from_a_lesson(name, saved.replace("Rosette 5", each("Rosette ", "Rosette for Ann")))
+  for size_kept in 0..saved.size { expect not is_from_a_lesson(name, saved.bytes[..size_kept]) }
+}
+
+test "every file of a lesson is recognized, whatever its numbers" (budget: Int, seed: Int) {
+  lesson = daisy()
+  for file in files_of(lesson, :lapis, wording.title(lesson, budget, seed)) {
+    expect is_from_a_lesson(file.name, file.contents)
+  }
 }

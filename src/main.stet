@@ -7,7 +7,7 @@ import ./invention { invent }
 import ./lesson { is_lesson_of }
 import ./ornament
 import ./rules { keeps_the_rules }
-import ./saving { save }
+import ./saving { NameTaken, save }
 import ./symmetry { Symmetry }
 import ./wording
 
@@ -65,7 +65,13 @@ fn main() -> u8 {
 
   title = wording.title(lesson, options.steps, seed)
   files = handout.files_of(lesson, ornament.palette_for(seed), title)
-  save(files, options.out.path()) catch e { return io.report(1, "rosette: {e}") }
+  save(files, options.out.path()) catch e {
+    return match e {
+      NameTaken(taken) => io.report(1, "rosette: won't replace {taken.path}, which no lesson saved")
+      io.Error(error) => io.report(1, "rosette: {error}")
+    }
+  }
+
   Console.print(wording.summary(lesson, title).trim_end())
   0
 }

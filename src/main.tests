@@ -79,8 +79,7 @@ fn all_files() -> Map<Text, List<u8>> { scenarios.main_host().edit_disk(disk => 
 fn refusal_for(name: Str) -> CommandResult {
   CommandResult {
     exit_code: 1,
-    stderr: "rosette: \"out/{name}\" isn't a lesson's file, so nothing was saved. "
-      + "Move it, or choose another folder\n",
+    stderr: "rosette: won't replace out/{name}, which no lesson saved\n",
   }
 }
 

@@ -3,12 +3,22 @@ import file_changes
 import io
 import ./handout
 
+// Something that no lesson saved has the name of one of the new files.
+pub data NameTaken { path: Text }
+
 // Steps of two lessons would pass for one lesson, so the old files all go before a new one appears.
 // The new ones are written first, out of sight, so that a full disk leaves the old lesson whole.
 pub fn save(files: [handout.File], path: Path) {
   io.make_folders(path)
   folder = io.Folder.open_to_edit(path)
   _lock = folder.lock()
+  old_names = folder.list_names().filter(name => is_lesson_file(folder, name))
+  for file in files {
+    if folder.exists(file.name) and not old_names.has(file.name) {
+      fail NameTaken { path: folder.name_of(file.name) }
+    }
+  }
+
   _ = file_changes.remove_temps(path)  // A run that was killed leaves some.
   file_changes.save_many((edit batch) => {
     for file in files {
@@ -20,20 +30,13 @@ pub fn save(files: [handout.File], path: Path) {
       )
     }
 
-    for name in saved_steps(folder) { folder.remove(name) }
-    for file in files { folder.remove(file.name) }
+    for name in old_names { folder.remove(name) }
   })
 }
 
 // A name alone doesn't make a file a lesson's, since the instructor may keep her own here too.
-fn saved_steps(folder: io.Folder) -> List<Text> {
-  var names = List<Text>()
-  for entry in folder.list() {
-    number = handout.step_named(entry.name) else continue
-    if entry.stat.kind is :file and handout.is_picture_of_step(number, folder.read(entry.name)) {
-      names.push(entry.name)
-    }
-  }
-
-  names
+fn is_lesson_file(folder: io.Folder, name: Str) -> Bool {
+  if handout.headers_of(name).is_empty() or folder.stat(name)?.kind != :file { return false }
+  contents = folder.read(name) catch io.Error { reason: :denied, .. } { return false }
+  handout.is_from_a_lesson(name, contents)
 }

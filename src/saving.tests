@@ -88,7 +88,7 @@ test "whatever the instructor keeps under any of a lesson's names, no save touch
 
   files = lesson_files(new_length)
   if files.any(file => file.name == name) {
-    expect save(files, "out") fails _
+    expect save(files, "out") fails NameTaken { .. }
     expect entries() == old_entries and Fs.files == old_contents
   } else {
     save(files, "out")
@@ -101,6 +101,14 @@ test "whatever the instructor keeps under any of a lesson's names, no save touch
 
 fn holds(file: handout.File) -> Bool {
   (io.read_text("out/{file.name}") catch io.Error { reason: :missing, .. } { "" }) == file.contents
+}
+
+test "a file of hers that can't be read is no obstacle under another name"
+    with Fs, Disk, FileInfo, FileControl = FakeDisk.new() {
+  Fs.write_file("out/step-09.svg", "mine")
+  file_details.chmod("out/step-09.svg", 0)
+  save(lesson_files(4), "out")
+  expect lesson_files(4).all(holds) and Fs.files.has("out/step-09.svg")
 }
 
 test "a disk that fills up leaves the old lesson whole"
