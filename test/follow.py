@@ -182,20 +182,26 @@ def check_outlines(paths, paper, symmetry):
     return centers
 
 
+def can_draw_without(skipped, steps, given):
+    """Takes any step that can be taken, until none can. Drawing a guide never loses a point."""
+    def is_ready(root, guides):
+        dots = [point(dot) for dot in shapes(root, "centers") + shapes(root, "through")]
+        return all(can_find(at, paper, given) for at in dots) or all(can_draw(g, paper, given) for g in guides)
+
+    left = [(root, [guide for guide in shapes(root, "new") if guide is not skipped]) for root in steps]
+    paper = []
+    while step := next((step for step in left if is_ready(*step)), None):
+        left.remove(step)
+        paper += step[1]
+    return not left
+
+
 def check_no_spare_guide(steps, given):
     edges = [piece for path in shapes(steps[-1], "ink") for piece in pieces(path)]
-
-    def is_stuck(root, skipped):
-        paper = [guide for guide in shapes(root, "earlier") if guide.attrib != skipped.attrib]
-        dots = [point(dot) for dot in shapes(root, "centers") + shapes(root, "through")]
-        loses_a_dot = any(passes(skipped, at) and not can_find(at, paper, given) for at in dots)
-        return loses_a_dot and not all(can_draw(guide, paper, given) for guide in shapes(root, "new"))
-
     for number, root in enumerate(steps, 1):
         for guide in shapes(root, "new"):
             is_inked = any(all(passes(guide, at) for at in piece) for piece in edges)
-            is_needed = is_inked or any(is_stuck(later, guide) for later in steps[number:])
-            assert is_needed, f"step {number} needn't draw {guide.attrib}"
+            assert is_inked or not can_draw_without(guide, steps, given), f"step {number} needn't draw {guide.attrib}"
 
 
 def check_circles_differ(paper, unit):
@@ -342,6 +348,8 @@ CASES = [
     (6, 8, 1163),  # Two rings together once covered a third.
     (12, 9, 1122),  # A family's circle once ran close beside one of the opening's.
     (4, 8, 1152),  # An outline's ends are rounded 0.001 apart, level with another's corner.
+    (6, 9, 1024),  # A whole step could once be skipped, by taking a later one early.
+    (4, 10, 574504),  # So could one guide of a step.
 ]
 
 
