@@ -129,10 +129,8 @@ fn lies_on(petal: Petal, guides: [Curve]) -> Bool {
 fn has_spare_guide(lesson: Lesson) -> Bool {
   claim result == not rules.needs_every_guide(lesson)
 
-  for id, guide in guides_of(lesson.steps) {
-    if not carries_an_edge(guide, lesson.rings) and not helps_later(id, lesson.steps) {
-      return true
-    }
+  for guide in guides_of(lesson.steps) {
+    if not carries_an_edge(guide, lesson.rings) and can_skip(guide, lesson.steps) { return true }
   }
 
   false
@@ -146,23 +144,31 @@ fn carries_an_edge(guide: Curve, rings: [Ring]) -> Bool {
   }))
 }
 
-fn helps_later(id: Size, steps: [Step]) -> Bool {
-  claim result == rules.is_a_helper(id, steps)
+// Drawing a guide never loses a point, so it can't hurt to take any step that can be taken.
+fn can_skip(skipped: Curve, steps: [Step]) -> Bool {
+  claim result == rules.can_be_skipped(skipped, steps)
 
-  for index, step in steps {
-    if is_stuck_without(step, id, guides_of(steps[..index])) { return true }
+  var order = List<Size>(), paper = List<Curve>()
+  while next_step(steps, order, paper, skipped) is some(index) {
+    order.push(index)
+    paper += guides_of(steps[index..=index]).filter(guide => not guide.coincides_with(skipped))
   }
 
-  false
+  every index in 0..steps.size { order.has(index) }
 }
 
-fn is_stuck_without(step: Step, id: Size, earlier: [Curve]) -> Bool {
-  claim result == rules.relies_on(step, id, earlier)
+fn next_step(steps: [Step], taken: [Size], paper: [Curve], skipped: Curve) -> Size? {
+  for index, step in steps {
+    if not taken.has(index) and can_take(step, paper, skipped) { return index }
+  }
 
-  if id >= earlier.size { return false }
-  var others = copy earlier
-  _ = others.remove(id)
-  step.strokes.any(stroke => not can_draw(stroke, others))
+  none
+}
+
+fn can_take(step: Step, paper: [Curve], skipped: Curve) -> Bool {
+  claim result == rules.can_be_taken(step, paper, skipped)
+
+  step.strokes.all(stroke => stroke.curve.coincides_with(skipped) or can_draw(stroke, paper))
 }
 
 // Other points only count if they're clear of the limits, so that rounding can't make a guide look

@@ -79,6 +79,31 @@ test "a guide is spare if another point would do as well as the one that it loca
   expect find_fault(lesson, 6) == :spare_guide
 }
 
+test "a guide is spare if a later step, taken early, would do its work" {
+  // The line only serves to find the point opposite A. Walking around the circle finds it too.
+  corner = List.filled_by(6, at => unit_at(tau * F64(at) / 6.0))
+  var lesson = daisy()
+  lesson.steps.truncate(2)
+  groups: List<List<Size>> = [[3], [0], [1, 5], [2, 4]]
+  for group in groups {
+    lesson.steps.push(Step { strokes: group.map(at => circle_stroke(corner[at], origin)) })
+  }
+
+  expect find_fault(lesson, 7) == :spare_guide
+  _ = lesson.steps.remove(1)
+  expect find_fault(lesson, 7) == :unlocated_point
+  lesson.steps.push(lesson.steps.remove(1))
+  expect find_fault(lesson, 7) is none
+}
+
+test "a guide is needed if only splitting a step would save it" {
+  steps = daisy().steps
+  line = steps[1].strokes[0].curve
+  var split = List<Step>()
+  for stroke in steps.flat_map(step => step.strokes) { split.push(Step { strokes: [stroke] }) }
+  expect not can_skip(line, steps) and can_skip(line, split)
+}
+
 test "a line can be ruled through other points, unless they're too close together" {
   (radius, is_enough) = each((0.19, false), (0.21, true))
   far = vec2(0.0, 2.0)

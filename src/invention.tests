@@ -39,29 +39,59 @@ fn can_draw(curve: Curve, paper: [Curve]) -> Bool {
   }
 }
 
-fn can_finish(lesson: Lesson, skipped: Curve?) -> Bool {
-  var paper = List<Curve>()
-  for step in lesson.steps {
-    curves = step.strokes.map(stroke => stroke.curve).filter(curve => skipped != curve)
-    if not curves.all(curve => can_draw(curve, paper)) { return false }
-    paper.append(curves)
-  }
+fn curves_by_step(lesson: Lesson, skipped: Curve?) -> List<List<Curve>> {
+  lesson.steps.map(
+    step => step.strokes.map(stroke => stroke.curve).filter(curve => skipped != curve)
+  )
+}
 
+fn can_ink(lesson: Lesson, paper: [Curve]) -> Bool {
   edges = lesson.rings.flat_map(ring => ring.petals.flat_map(petal => petal.edges))
   edges.all(edge => paper.any(guide => guide.coincides_with(edge.curve)))
 }
 
+fn can_finish_in_order(lesson: Lesson) -> Bool {
+  var paper = List<Curve>()
+  for curves in curves_by_step(lesson, none) {
+    if not curves.all(curve => can_draw(curve, paper)) { return false }
+    paper.extend(curves)
+  }
+
+  can_ink(lesson, paper)
+}
+
+// The student goes through the lesson again and again, and puts off any step that she can't take.
+fn can_finish_without(skipped: Curve, lesson: Lesson) -> Bool {
+  var left = curves_by_step(lesson, skipped), paper = List<Curve>()
+  if not can_ink(lesson, left.flat_map(curves => curves)) { return false }
+  while not left.is_empty() {
+    var put_off = List<List<Curve>>()
+    for curves in left {
+      if curves.all(curve => can_draw(curve, paper)) {
+        paper.extend(curves)
+      } else {
+        put_off.push(curves)
+      }
+    }
+
+    if put_off.size == left.size { return false }
+    left = put_off
+  }
+
+  true
+}
+
 type Slack = Int where 0 <= it <= 6
 
-test "a student can finish with all the guides, and can't without any one" (
+test "a student can finish with all the guides, and in no order without any one" (
   symmetry: Symmetry,
   slack: Slack,
   seed: Int,
 ) {
   set_time_limit(120s)
   lesson = invent(symmetry, least_budget(symmetry) + slack, seed, attempts: 1)
-  expect can_finish(lesson, none)
-  for guide in guides_of(lesson.steps) { expect not can_finish(lesson, guide) }
+  expect can_finish_in_order(lesson)
+  for guide in guides_of(lesson.steps) { expect not can_finish_without(guide, lesson) }
 }
 
 table most_steps(symmetry: Symmetry) -> Int {

@@ -94,10 +94,10 @@ pub spec fn is_on_guides(petal: Petal, guides: [Curve]) -> Bool {
   }
 }
 
-// Each guide carries an edge, or a later stroke couldn't be drawn without it.
+// Each guide carries an edge, or the others couldn't be drawn without it.
 pub spec fn needs_every_guide(lesson: Lesson) -> Bool {
-  every id, guide in drawn_in(lesson.steps) {
-    is_inked(guide, lesson.rings) or is_a_helper(id, lesson.steps)
+  every guide in drawn_in(lesson.steps) {
+    is_inked(guide, lesson.rings) or not can_be_skipped(guide, lesson.steps)
   }
 }
 
@@ -109,13 +109,37 @@ pub spec fn is_inked(guide: Curve, rings: [Ring]) -> Bool {
   }
 }
 
-pub spec fn is_a_helper(id: Int, steps: [Step]) -> Bool {
-  any index, step in steps { relies_on(step, id, drawn_in(steps[..index])) }
+// Some order of the steps, given by their indexes, draws all the other guides.
+pub spec fn can_be_skipped(skipped: Curve, steps: [Step]) -> Bool {
+  any order: List<Size> {
+    (every index in 0..steps.size { order.has(index) }) and can_be_followed(order, steps, skipped)
+  }
 }
 
-pub spec fn relies_on(step: Step, id: Int, earlier: [Curve]) -> Bool {
-  0 <= id < earlier.size
-    and any stroke in step.strokes { not is_drawable(stroke, earlier.without(id)) }
+pub spec fn can_be_followed(order: [Size], steps: [Step], skipped: Curve) -> Bool {
+  every turn, index in order {
+    index < steps.size
+      and can_be_taken(steps[index], drawn_by(order[..turn], steps, skipped), skipped)
+  }
+}
+
+// A step stays whole, so none of its guides helps another.
+pub spec fn can_be_taken(step: Step, guides: [Curve], skipped: Curve) -> Bool {
+  every stroke in step.strokes {
+    stroke.curve.coincides_with(skipped) or is_drawable(stroke, guides)
+  }
+}
+
+pub spec fn drawn_by(order: [Size], steps: [Step], skipped: Curve) -> [Curve] {
+  order.flat_map(index => if index < steps.size {
+    drawn_without(skipped, steps[index])
+  } else {
+    []
+  })
+}
+
+pub spec fn drawn_without(skipped: Curve, step: Step) -> [Curve] {
+  step.strokes.map(stroke => stroke.curve).filter(curve => not curve.coincides_with(skipped))
 }
 
 // The guides give the stroke's own two points, or others that would do as well.
