@@ -1,18 +1,14 @@
 # Notes
 
 ## Open questions about the spec
-- **What is one step?** Taken to be one symmetrical family of circles or lines, with one picture, and not a single stroke. Inking the petals counts as a step too. Marking the two starting points doesn't.
-- **How shallow is too shallow?** Taken to be under 25 degrees. The spec forbids such crossings as centers. They aren't used to set the compass or lay the straightedge either, since they are just as hard to find.
-- **When is a guide needed?** When a petal's edge lies on it, or when some later guide couldn't be drawn without it, through any points at all, with the steps in the same order. The lesson needn't be the shortest possible one for its ornament. There are two stricter readings, and each would shorten about one lesson in 18, and change what its seed gives:
-  - *May steps be reordered?* Then a whole step of helpers could sometimes go, as step 4 could for `--symmetry 6 --steps 9 --seed 1024`.
-  - *May the compass keep its opening?* The spec speaks of circles through found points, so each circle gets a point to pass through. But the captions also say "with the same opening", and a student who relies on that can skip the guides that only locate those points, as for `--symmetry 12 --steps 10 --seed 1023`.
+- **May a point off the sheet make a guide spare?** The ticket lets a reordered step use "any points that the steps before it establish". Taken to mean points that a lesson could use, within 2.05 times OA of the center. With points farther out, about one lesson in 300 would have a spare guide and change, such as `--symmetry 6 --steps 13 --seed 930364`.
 - **Must a center stand clear of other crossings?** Taken as no, since the spec only rules out shallow ones. In about one lesson in 14, a center's dot also covers another firm crossing, 0.5 to 1.4 mm away on paper, as in step 8 of `--symmetry 6 --steps 10 --seed 1035`. Refusing such centers would make lessons easier to follow, and less varied.
 
 ## Rules that must always hold
 1. A student is never asked to use a point that an earlier step hasn't established, apart from the two starting points.
-2. A student is never asked to put the compass on a crossing that's too shallow to locate by hand.
-3. A lesson never has more steps than the budget.
-4. A student never draws a guide that the ornament doesn't need.
+2. A student is never asked to use a crossing that's too shallow to locate by hand, which is under 25 degrees, whether as a center, to open the compass or to lay the straightedge.
+3. A lesson never has more steps than the budget. A step is one symmetrical family of circles or lines. The inking counts as a step, and marking the two starting points doesn't.
+4. A student never draws a guide that could be skipped, even by taking the steps in another order.
 5. Every petal is closed, and its edges lie on guides that the lesson draws.
 6. The ornament has the symmetry that was asked for.
 7. A save never changes or removes a file that no lesson saved, within the limit that README.md gives.
@@ -22,7 +18,8 @@
 - Every point used lies within 2.05 times OA of the center. A guide may run off the sheet, and that part of it isn't needed.
 - A circle's radius is from 0.15 to 2.05 times OA. A line's two points are at least 0.4 times OA apart.
 - Any two guides part by at least 0.1 times OA somewhere, so that they can be told apart.
-- Each circle is drawn about one found point and through another, even where the student could just keep the last circle's opening.
+- Each circle is drawn about one found point and through another, even where the student could just keep the last circle's opening. So keeping the opening doesn't make a guide spare.
+- A guide that isn't inked is needed only if, without it, the other guides can't be drawn in any order of the steps. Each step stays whole, and may use any points that the steps before it establish, crowded or not. The lesson needn't be the shortest possible one for its ornament.
 - The first steps divide the first circle, and may draw only part of a family. Trimming may also leave only part of a helper family.
 - An ornament has mirror symmetry as well as turning symmetry. It's a backing plate with up to seven rings of petals on it. Any two petals lie apart or one inside the other, so outlines may touch or share an edge, but never cross.
 - A lesson may use fewer steps than the budget. It never uses more than 14 for a symmetry of 6, 15 for 4, or 16 for 12.

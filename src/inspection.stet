@@ -126,7 +126,7 @@ fn lies_on(petal: Petal, guides: [Curve]) -> Bool {
   petal.edges.all(edge => guides.any(guide => guide.coincides_with(edge.curve)))
 }
 
-fn has_spare_guide(lesson: Lesson) -> Bool {
+pub fn has_spare_guide(lesson: Lesson) -> Bool {
   claim result == not rules.needs_every_guide(lesson)
 
   for guide in guides_of(lesson.steps) {

@@ -4,7 +4,7 @@ import ./composition { Design, compose }
 import ./figure { Figure, first_point }
 import ./geometry { circle_through, origin }
 import ./growth { add_family, are_legible }
-import ./inspection { find_fault }
+import ./inspection { find_fault, has_spare_guide }
 import ./lesson { Lesson, guides_of, is_lesson_of }
 import ./rules { keeps_the_rules }
 import ./symmetry { Symmetry, family_of }
@@ -58,11 +58,18 @@ pub fn invent(
     }
 
     design = compose(figure, budget, rim, edit rng) else continue
-    if design.merit > best.merit and are_legible(guides_of(design.lesson.steps)) { best = design }
+    if design.merit > best.merit and is_fit_to_teach(design.lesson) { best = design }
   }
 
   if find_fault(best.lesson, budget) is some(fault) { panic("the lesson has a fault: {fault}") }
   best.lesson
+}
+
+// Growth and trimming don't rule these faults out. They're only looked for in a finished design,
+// because refusing one any sooner would shift the random choices after it, and so change sound
+// rosettes whose numbers are on handouts.
+fn is_fit_to_teach(lesson: Lesson) -> Bool {
+  are_legible(guides_of(lesson.steps)) and not has_spare_guide(lesson)
 }
 
 // Circles through the center, about each division. This is the design to beat.
