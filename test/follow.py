@@ -204,6 +204,19 @@ def check_no_spare_guide(steps, given):
             assert is_inked or not can_draw_without(guide, steps, given), f"step {number} needn't draw {guide.attrib}"
 
 
+def check_points_stand_clear(steps, given, unit_mm):
+    """No dot but O or A has another firm crossing of earlier guides within 2 mm."""
+    clearance = 2 * abs(given[1]) / unit_mm - CLOSE
+    for number, root in enumerate(steps, 1):
+        dots = [point(dot) for dot in shapes(root, "centers") + shapes(root, "through")]
+        dots = [at for at in dots if all(abs(at - start) > CLOSE for start in given)]
+        for a, b in itertools.combinations(shapes(root, "earlier"), 2):
+            for crossing in meetings(a, b):
+                for at in dots:
+                    if abs(crossing - at) < clearance and not (passes(a, at) and passes(b, at)):
+                        assert not can_find(crossing, [a, b], []), f"{at} is crowded in step {number}"
+
+
 def check_circles_differ(paper, unit):
     for a, b in itertools.combinations(filter(is_circle, paper), 2):
         gap = abs(point(a) - point(b)) + abs(float(a.get("r")) - float(b.get("r")))
@@ -288,9 +301,8 @@ def check_captions(steps, lines, given):
     assert f"with their {count} petals" in lines[-1]
 
 
-def check_size(steps, preparation, unit):
+def check_size(steps, unit_mm, unit):
     """Scales the pictures, where OA is `unit` long, to the millimeters that the lesson gives."""
-    unit_mm = int(re.search(r"A about (\d+) mm above", preparation)[1])
     dots = [dot for root in steps for dot in shapes(root, "centers") + shapes(root, "through")]
     inked = [at for path in shapes(steps[-1], "ink") for at in samples(pieces(path))]
     reach = max(abs(at) for at in inked + [point(dot) for dot in dots]) / unit
@@ -322,7 +334,9 @@ def check(symmetry, budget, seed):
     check_circles_differ(paper, abs(given[1]))
     check_captions(steps, words.splitlines(), given)
     assert given[1].real == 0 and given[1].imag < 0, "A isn't straight above O"
-    check_size(steps, words.splitlines()[1], abs(given[1]))
+    unit_mm = int(re.search(r"A about (\d+) mm above", words.splitlines()[1])[1])
+    check_size(steps, unit_mm, abs(given[1]))
+    check_points_stand_clear(steps, given, unit_mm)
 
     # The finished ornament is what was inked, at another scale.
     inked = check_outlines(shapes(steps[-1], "ink"), paper, symmetry)
@@ -350,6 +364,9 @@ CASES = [
     (4, 8, 1152),  # An outline's ends are rounded 0.001 apart, level with another's corner.
     (6, 9, 1024),  # A whole step could once be skipped, by taking a later one early.
     (4, 10, 574504),  # So could one guide of a step.
+    (6, 10, 1035),  # A center's dot once covered another crossing, 1.2 mm away.
+    (4, 7, 23162),  # So did one here, where the budget leaves few designs to choose from.
+    (12, 10, 233129),  # Here the gap was 0.3 mm.
 ]
 
 
