@@ -7,6 +7,7 @@ import ./geometry { distance, intersections, tolerance, unit_at }
 import ./growth { min_guide_gap }
 import ./lesson { Lesson, Step, Stroke, guides_of, step_count }
 import ./overlap { is_painted_over, lies_within, outlines_cross }
+import ./paper { unit_mm }
 import ./petals { Petal }
 import ./rings { Ring }
 import ./rules
@@ -26,6 +27,7 @@ pub type Fault =
   | off_the_plate
   | crossed_outlines
   | hidden_petal
+  | crowded_point
 
 pub fn find_fault(lesson: Lesson, budget: Int) -> Fault? {
   claim (result is none) == rules.keeps_the_rules(lesson, budget)
@@ -37,7 +39,9 @@ pub fn find_fault(lesson: Lesson, budget: Int) -> Fault? {
   if has_doubled_guide(guides_of(lesson.steps)) { return :doubled_guide }
   if not lesson.steps.all(step => is_uniform(step, lesson.symmetry)) { return :not_one_family }
   if not lesson.rings.all(ring => is_symmetrical(ring, lesson.symmetry)) { return :not_symmetrical }
-  fault_in_nesting(lesson.rings.flat_map(ring => ring.petals))
+  if fault_in_nesting(lesson.rings.flat_map(ring => ring.petals)) is some(fault) { return fault }
+  if has_crowded_point(lesson.steps, unit_mm(lesson)) { return :crowded_point }
+  none
 }
 
 fn fault_in_steps(steps: [Step]) -> Fault? {
@@ -102,6 +106,47 @@ fn can_locate(point: Point, guides: [Curve]) -> Bool {
   if coincide(point, origin) or coincide(point, first_point) { return true }
   through = guides.filter(guide => guide.passes_through(point))
   through.any(a => through.any(b => cross_firmly(a, b, point)))
+}
+
+// A student could take another crossing for the one that's meant, if it's any nearer than this.
+const min_clearance_mm = 2.0
+
+// `unit` is the distance from O to A, in millimeters.
+fn has_crowded_point(steps: [Step], unit: Int) -> Bool {
+  claim result == not rules.uses_only_clear_points(steps, unit)
+
+  for index, step in steps {
+    if is_crowded_step(step, guides_of(steps[..index]), unit) { return true }
+  }
+
+  false
+}
+
+fn is_crowded_step(step: Step, earlier: [Curve], unit: Int) -> Bool {
+  claim result == not rules.has_clear_points(step, earlier, unit)
+
+  for a in earlier {
+    for b in earlier {
+      for crossing in intersections(a, b) {
+        if cross_firmly(a, b, crossing) and step.strokes.any(stroke => {
+          crowds(crossing, stroke.from, unit) or crowds(crossing, stroke.to, unit)
+        }) {
+          return true
+        }
+      }
+    }
+  }
+
+  false
+}
+
+// The student marked O and A herself, so she can't mistake them.
+fn crowds(crossing: Point, point: Point, unit: Int) -> Bool {
+  is_clear = distance(crossing, point) * F64(unit) >= min_clearance_mm - tolerance
+  not (is_clear
+    or coincide(crossing, point)
+    or coincide(point, origin)
+    or coincide(point, first_point))
 }
 
 fn follows_its_points(stroke: Stroke) -> Bool {

@@ -133,3 +133,45 @@ test "a step can't slip a second family under the budget, or be empty" {
   padded.steps.push(Step { strokes: [] })
   expect find_fault(padded, 6) == :not_one_family
 }
+
+// Two lines that cross at this angle, `gap` to the right of the point.
+fn crossing_beside(point: Point, gap: F64, degrees: F64) -> List<Curve> {
+  crossing = point + vec2(gap, 0.0)
+  [:line(crossing, unit_at(0.0)), :line(crossing, unit_at(degrees.to_radians()))]
+}
+
+test "a point is crowded by another firm crossing that's under 2 mm away on paper" {
+  (gap, degrees, unit, is_crowded) = each(
+    (0.039, 90.0, 50, true),
+    (0.04, 90.0, 50, false),
+    (0.04, 90.0, 49, true),
+    (1e-6, 90.0, 50, true),
+    (0.0, 90.0, 50, false),
+    (0.02, 25.1, 50, true),
+    (0.02, 24.9, 50, false),
+  )
+  point = each(vec2(0.3, 0.7), vec2(-2.05, 0.0))
+  ruled = Stroke {
+    curve: line_through(first_point + vec2(0.0, 1.0), point),
+    from: first_point + vec2(0.0, 1.0),
+    to: point,
+  }
+
+  step = Step { strokes: [each(circle_stroke(point, origin), circle_stroke(origin, point), ruled)] }
+  expect is_crowded_step(step, crossing_beside(point, gap, degrees), unit) == is_crowded
+}
+
+test "O and A are never crowded" {
+  step = Step { strokes: [circle_stroke(origin, first_point)] }
+  expect not is_crowded_step(step, crossing_beside(each(origin, first_point), 0.02, 90.0), 50)
+}
+
+test "only the guides of earlier steps crowd a point" {
+  var steps = daisy().steps
+  beside = steps[3].strokes[0].from * 1.02
+  extra = Stroke { curve: line_through(origin, beside), from: origin, to: first_point }
+  wide = Stroke { curve: circle_through(origin, beside), from: origin, to: first_point }
+  at = each(3, 4)
+  steps.insert(at, Step { strokes: [extra, wide] })
+  expect has_crowded_point(steps, 45) == (at == 3)
+}

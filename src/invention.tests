@@ -21,13 +21,16 @@ test "a seed repeats its lesson, and another seed gives another" {
 // A plain account of what a student can do, which uses neither the plan nor the inspection.
 fn can_find(point: Point, paper: [Curve]) -> Bool {
   if distance(point, origin) < 1e-9 or distance(point, first_point) < 1e-9 { return true }
+  point.length() <= 2.05 and is_steep(point, paper)
+}
+
+fn is_steep(point: Point, paper: [Curve]) -> Bool {
   slopes = paper.filter(guide => guide.distance_to(point) < 1e-9).map(guide => match guide {
     :circle(center, _) => (point.y - center.y).atan2(point.x - center.x).to_degrees() + 90.0
     :line(_, direction) => direction.y.atan2(direction.x).to_degrees()
   })
 
-  point.length() <= 2.05
-    and slopes.any(a => slopes.any(b => 25.0 <= (a - b).floor_mod(180.0) <= 155.0))
+  slopes.any(a => slopes.any(b => 25.0 <= (a - b).floor_mod(180.0) <= 155.0))
 }
 
 fn can_draw(curve: Curve, paper: [Curve]) -> Bool {
@@ -92,6 +95,29 @@ test "a student can finish with all the guides, and in no order without any one"
   lesson = invent(symmetry, least_budget(symmetry) + slack, seed, attempts: 1)
   expect can_finish_in_order(lesson)
   for guide in guides_of(lesson.steps) { expect not can_finish_without(guide, lesson) }
+}
+
+// Only two guides that both come within 2 mm of a point can cross that near it.
+fn is_crowded(point: Point, paper: [Curve], unit: F64) -> Bool {
+  near = paper.filter(guide => guide.distance_to(point) * unit < 2.0)
+  near.any(a => near.any(b => intersections(a, b).any(crossing => {
+    1e-6 < distance(crossing, point) * unit < 2.0 - 1e-6 and is_steep(crossing, [a, b])
+  })))
+}
+
+test "a student never has to choose between crossings that are within 2 mm" (
+  symmetry: Symmetry,
+  slack: AnySlack,
+  seed: Int,
+) {
+  set_time_limit(120s)
+  lesson = invent(symmetry, least_budget(symmetry) + slack, seed, attempts: 1)
+  for index, step in lesson.steps {
+    for point in step.strokes.flat_map(stroke => [stroke.from, stroke.to]) {
+      if distance(point, origin) < 1e-9 or distance(point, first_point) < 1e-9 { continue }
+      expect not is_crowded(point, guides_of(lesson.steps[..index]), F64(unit_mm(lesson)))
+    }
+  }
 }
 
 table most_steps(symmetry: Symmetry) -> Int {

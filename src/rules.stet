@@ -5,6 +5,7 @@ import ./geometry { Curve, Point, circle_through, coincide, line_through, origin
 import ./geometry { distance, intersections, tolerance }
 import ./lesson { Lesson, Step, Stroke }
 import ./overlap { is_painted_over, lies_within, outlines_cross }
+import ./paper { unit_mm }
 import ./petals { Edge, Petal }
 import ./rings { Ring }
 import ./symmetry { Motion, Symmetry, family_of }
@@ -18,7 +19,8 @@ pub spec fn keeps_the_rules(lesson: Lesson, budget: Int) -> Bool {
     and are_distinct(drawn_in(lesson.steps))
     and is_nested(lesson.rings.flat_map(ring => ring.petals))
     and shows_every_petal(lesson.rings.flat_map(ring => ring.petals))
-    and every ring in lesson.rings { has_symmetry(ring, lesson.symmetry) }
+    and (every ring in lesson.rings { has_symmetry(ring, lesson.symmetry) })
+    and uses_only_clear_points(lesson.steps, unit_mm(lesson))
 }
 
 // The inking is a step too.
@@ -58,6 +60,30 @@ pub spec fn is_established(point: Point, guides: [Curve]) -> Bool {
       a.passes_through(point)
         and b.passes_through(point)
         and a.tangent_at(point).cross(b.tangent_at(point)).abs() >= sine_of_25_degrees
+    }
+  }
+}
+
+// `unit` is the distance from O to A, in millimeters.
+pub spec fn uses_only_clear_points(steps: [Step], unit: Int) -> Bool {
+  every index, step in steps { has_clear_points(step, drawn_in(steps[..index]), unit) }
+}
+
+pub spec fn has_clear_points(step: Step, guides: [Curve], unit: Int) -> Bool {
+  every stroke in step.strokes {
+    stands_clear(stroke.from, guides, unit) and stands_clear(stroke.to, guides, unit)
+  }
+}
+
+// The point is O or A, or every other firm crossing of the guides is at least 2 mm away.
+pub spec fn stands_clear(point: Point, guides: [Curve], unit: Int) -> Bool {
+  coincide(point, origin) or coincide(point, first_point) or every a in guides {
+    every b in guides {
+      every crossing in intersections(a, b) {
+        if a.tangent_at(crossing).cross(b.tangent_at(crossing)).abs() >= sine_of_25_degrees {
+          coincide(crossing, point) or distance(crossing, point) * F64(unit) >= 2.0 - tolerance
+        }
+      }
     }
   }
 }
