@@ -27,7 +27,7 @@ If a file that no lesson saved has the name of one of the new files, the command
 A save that can't write its files leaves the earlier lesson as it was. One that's killed may leave part of either lesson, but never a mix of the two, and running it again mends that, and clears away the hidden `.saving~` files of any unfinished save. Runs that save to one folder take turns.
 
 ## How it works
-It divides a circle, adds random families through the points found so far (`growth`, `figure`), and follows their arcs around closed petals (`petals`, `rings`). It picks rings of petals that look well together and fit the budget (`composition`, `taste`), and drops every guide that they don't depend on (`trim`, `lesson`). The best of some forty such figures becomes the lesson (`invention`), passing over any with a guide that another order of the steps would save.
+It divides a circle, adds random families through the points found so far (`growth`, `figure`), and follows their arcs around closed petals (`petals`, `rings`). It picks rings of petals that look well together and fit the budget (`composition`, `taste`), and drops every guide that they don't depend on (`trim`, `lesson`). The best of some forty such figures becomes the lesson (`invention`), passing over any with a crowded point, or with a guide that another order of the steps would save.
 
 ## How far to trust it
 **Proved.**
@@ -38,6 +38,7 @@ It divides a circle, adds random families through the points found so far (`grow
 **Checked on every run,** by measuring the finished lesson. A fault stops the command before anything is saved.
 - The lesson is within the budget, and each step draws guides of just one family.
 - Every point that it uses is one of the two starting points, or a crossing of earlier steps' guides at 25 degrees or more. Each guide is the one that its two points give.
+- Every point that it uses, but for O and A, is at least 2 mm on paper from every other such crossing.
 - No guide can be skipped, even by taking the steps in another order and drawing through other points. Each step stays whole, and each circle is drawn through a found point (see NOTES.md).
 - No guide repeats another, or stays within 0.1 times OA of it.
 - Every petal is closed and lies on the lesson's guides, and the ornament has the turns and mirrors asked for.

@@ -112,7 +112,7 @@ fn can_locate(point: Point, guides: [Curve]) -> Bool {
 const min_clearance_mm = 2.0
 
 // `unit` is the distance from O to A, in millimeters.
-fn has_crowded_point(steps: [Step], unit: Int) -> Bool {
+pub fn has_crowded_point(steps: [Step], unit: Int) -> Bool {
   claim result == not rules.uses_only_clear_points(steps, unit)
 
   for index, step in steps {

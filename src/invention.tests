@@ -13,6 +13,28 @@ test "a lesson stays within its budget" {
   expect step_count(invent(each(4, 6, 12), budget, 1, attempts: 1).steps) <= budget
 }
 
+// The flower is the one design that can't be passed over.
+test "the classic flower passes the inspection at any budget" (
+  symmetry: Symmetry,
+  slack: AnySlack,
+  seed: Int,
+) {
+  budget = least_budget(symmetry) + slack
+  expect find_fault(invent(symmetry, budget, seed, attempts: 0), budget) is none
+}
+
+test "a number whose best design has a fault gets another, and not the classic flower" {
+  set_time_limit(120s)
+  (symmetry, budget, seed) = each<(Symmetry, Int, Int)>(
+    (6, 9, 1024),
+    (4, 10, 574504),
+    (6, 10, 1035),
+    (4, 7, 23162),
+    (12, 10, 233129),
+  )
+  expect step_count(invent(symmetry, budget, seed).steps) > least_budget(symmetry)
+}
+
 test "a seed repeats its lesson, and another seed gives another" {
   expect invent(4, 9, 1, attempts: 2) == invent(4, 9, 1, attempts: 2)
   expect invent(4, 9, 1, attempts: 2) != invent(4, 9, 2, attempts: 2)
