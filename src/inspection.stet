@@ -6,6 +6,7 @@ import ./geometry { Curve, Point, circle_through, coincide, cross_firmly, line_t
 import ./geometry { distance, intersections, tolerance, unit_at }
 import ./growth { min_guide_gap }
 import ./lesson { Lesson, Step, Stroke, guides_of, step_count }
+import ./ordering { can_be_followed_further, gets_no_further }
 import ./overlap { is_painted_over, lies_within, outlines_cross }
 import ./paper { unit_mm }
 import ./petals { Petal }
@@ -40,7 +41,7 @@ pub fn find_fault(lesson: Lesson, budget: Int) -> Fault? {
   if not lesson.steps.all(step => is_uniform(step, lesson.symmetry)) { return :not_one_family }
   if not lesson.rings.all(ring => is_symmetrical(ring, lesson.symmetry)) { return :not_symmetrical }
   if fault_in_nesting(lesson.rings.flat_map(ring => ring.petals)) is some(fault) { return fault }
-  if has_crowded_point(lesson.steps, unit_mm(lesson)) { return :crowded_point }
+  if has_crowded_point(lesson) { return :crowded_point }
   none
 }
 
@@ -111,8 +112,14 @@ fn can_locate(point: Point, guides: [Curve]) -> Bool {
 // A student could take another crossing for the one that's meant, if it's any nearer than this.
 const min_clearance_mm = 2.0
 
+pub fn has_crowded_point(lesson: Lesson) -> Bool {
+  claim result == not rules.is_clear_on_paper(lesson)
+
+  has_crowded_step(lesson.steps, unit_mm(lesson))
+}
+
 // `unit` is the distance from O to A, in millimeters.
-pub fn has_crowded_point(steps: [Step], unit: Int) -> Bool {
+fn has_crowded_step(steps: [Step], unit: Int) -> Bool {
   claim result == not rules.uses_only_clear_points(steps, unit)
 
   for index, step in steps {
@@ -125,19 +132,11 @@ pub fn has_crowded_point(steps: [Step], unit: Int) -> Bool {
 fn is_crowded_step(step: Step, earlier: [Curve], unit: Int) -> Bool {
   claim result == not rules.has_clear_points(step, earlier, unit)
 
-  for a in earlier {
-    for b in earlier {
-      for crossing in intersections(a, b) {
-        if cross_firmly(a, b, crossing) and step.strokes.any(stroke => {
-          crowds(crossing, stroke.from, unit) or crowds(crossing, stroke.to, unit)
-        }) {
-          return true
-        }
-      }
-    }
-  }
-
-  false
+  earlier.any(a => earlier.any(b => intersections(a, b).any(crossing => {
+    cross_firmly(a, b, crossing) and step.strokes.any(stroke => {
+      crowds(crossing, stroke.from, unit) or crowds(crossing, stroke.to, unit)
+    })
+  })))
 }
 
 // The student marked O and A herself, so she can't mistake them.
@@ -195,14 +194,36 @@ fn can_skip(skipped: Curve, steps: [Step]) -> Bool {
 
   var order = List<Size>(), paper = List<Curve>()
   while next_step(steps, order, paper, skipped) is some(index) {
+    invariant identical(paper, rules.drawn_by(order, steps, skipped))
+    invariant rules.can_be_followed(order, steps, skipped)
+
+    proof can_be_followed_further(order, index, steps, skipped)
     order.push(index)
-    paper += guides_of(steps[index..=index]).filter(guide => not guide.coincides_with(skipped))
+    paper += steps[index].strokes
+      .map(stroke => stroke.curve)
+      .filter(guide => not guide.coincides_with(skipped))
+  }
+
+  prove every other: List<Size> {
+    if rules.can_be_followed(other, steps, skipped) {
+      every index in other { order.has(index) }
+    }
+  } by {
+    gets_no_further(other, order, steps, skipped)
   }
 
   every index in 0..steps.size { order.has(index) }
 }
 
 fn next_step(steps: [Step], taken: [Size], paper: [Curve], skipped: Curve) -> Size? {
+  claim if result is some(index) {
+    index < steps.size and rules.can_be_taken(steps[index], paper, skipped)
+  } else {
+    every index, step in steps {
+      taken.has(index) or not rules.can_be_taken(step, paper, skipped)
+    }
+  }
+
   for index, step in steps {
     if not taken.has(index) and can_take(step, paper, skipped) { return index }
   }

@@ -173,5 +173,5 @@ test "only the guides of earlier steps crowd a point" {
   wide = Stroke { curve: circle_through(origin, beside), from: origin, to: first_point }
   at = each(3, 4)
   steps.insert(at, Step { strokes: [extra, wide] })
-  expect has_crowded_point(steps, 45) == (at == 3)
+  expect has_crowded_step(steps, 45) == (at == 3)
 }

@@ -6,7 +6,6 @@ import ./geometry { circle_through, origin }
 import ./growth { add_family, are_legible }
 import ./inspection { find_fault, has_crowded_point, has_spare_guide }
 import ./lesson { Lesson, guides_of, is_lesson_of }
-import ./paper { unit_mm }
 import ./rules { keeps_the_rules }
 import ./symmetry { Symmetry, family_of }
 import ./taste { Rim }
@@ -71,7 +70,7 @@ pub fn invent(
 // rosettes whose numbers are on handouts.
 fn is_fit_to_teach(lesson: Lesson) -> Bool {
   are_legible(guides_of(lesson.steps))
-    and not has_crowded_point(lesson.steps, unit_mm(lesson))
+    and not has_crowded_point(lesson)
     and not has_spare_guide(lesson)
 }
 

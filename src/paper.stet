@@ -14,7 +14,7 @@ pub fn unit_mm(lesson: Lesson) -> Int {
   claim result >= 1
 
   // A tiny lesson would fit too, but nobody could draw it.
-  claim every longer in result + 1..=90 { not fits(lesson, F64(longer)) }
+  claim is_largest_fit(lesson, result)
 
   // The student never has to work beyond the paper, or open the compass wider than it goes.
   claim ornament_radius(lesson) * F64(result) <= 90.001
@@ -33,7 +33,24 @@ pub fn unit_mm(lesson: Lesson) -> Int {
   panic("a lesson stays within a few times OA of its center")
 }
 
+pub spec fn is_largest_fit(lesson: Lesson, unit: Int) -> Bool {
+  1 <= unit <= 90
+    and is_on_paper(lesson, F64(unit))
+    and every longer in unit + 1..=90 { not is_on_paper(lesson, F64(longer)) }
+}
+
+spec fn is_on_paper(lesson: Lesson, unit: F64) -> Bool {
+  lesson.rings.first() is some(plate)
+    and plate.petals.first() is some(rim)
+    and rim.reach() * unit <= 90.001
+    and every step in lesson.steps {
+      every stroke in step.strokes { stroke_fits(stroke, unit) }
+    }
+}
+
 fn fits(lesson: Lesson, unit: F64) -> Bool {
+  claim result == is_on_paper(lesson, unit)
+
   ornament_radius(lesson) * unit <= paper_radius_mm
     and lesson.steps.all(step => step.strokes.all(stroke => stroke_fits(stroke, unit)))
 }

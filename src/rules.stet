@@ -5,7 +5,7 @@ import ./geometry { Curve, Point, circle_through, coincide, line_through, origin
 import ./geometry { distance, intersections, tolerance }
 import ./lesson { Lesson, Step, Stroke }
 import ./overlap { is_painted_over, lies_within, outlines_cross }
-import ./paper { unit_mm }
+import ./paper { is_largest_fit }
 import ./petals { Edge, Petal }
 import ./rings { Ring }
 import ./symmetry { Motion, Symmetry, family_of }
@@ -20,7 +20,7 @@ pub spec fn keeps_the_rules(lesson: Lesson, budget: Int) -> Bool {
     and is_nested(lesson.rings.flat_map(ring => ring.petals))
     and shows_every_petal(lesson.rings.flat_map(ring => ring.petals))
     and (every ring in lesson.rings { has_symmetry(ring, lesson.symmetry) })
-    and uses_only_clear_points(lesson.steps, unit_mm(lesson))
+    and is_clear_on_paper(lesson)
 }
 
 // The inking is a step too.
@@ -64,12 +64,20 @@ pub spec fn is_established(point: Point, guides: [Curve]) -> Bool {
   }
 }
 
-// `unit` is the distance from O to A, in millimeters.
+// `unit` is the distance from O to A that the lesson prints, in millimeters.
+pub spec fn is_clear_on_paper(lesson: Lesson) -> Bool {
+  any unit in 1..=90 {
+    is_largest_fit(lesson, unit) and uses_only_clear_points(lesson.steps, unit)
+  }
+}
+
 pub spec fn uses_only_clear_points(steps: [Step], unit: Int) -> Bool {
   every index, step in steps { has_clear_points(step, drawn_in(steps[..index]), unit) }
 }
 
 pub spec fn has_clear_points(step: Step, guides: [Curve], unit: Int) -> Bool {
+  opaque
+
   every stroke in step.strokes {
     stands_clear(stroke.from, guides, unit) and stands_clear(stroke.to, guides, unit)
   }
