@@ -6,7 +6,7 @@ import ./geometry { Curve, Point, circle_through, coincide, cross_firmly, line_t
 import ./geometry { distance, intersections, tolerance, unit_at }
 import ./growth { min_guide_gap }
 import ./lesson { Lesson, Step, Stroke, guides_of, step_count }
-import ./ordering { can_be_followed_further, gets_no_further }
+import ./ordering { gets_no_further }
 import ./overlap { is_painted_over, lies_within, outlines_cross }
 import ./paper { unit_mm }
 import ./petals { Petal }
@@ -197,7 +197,6 @@ fn can_skip(skipped: Curve, steps: [Step]) -> Bool {
     invariant identical(paper, rules.drawn_by(order, steps, skipped))
     invariant rules.can_be_followed(order, steps, skipped)
 
-    proof can_be_followed_further(order, index, steps, skipped)
     order.push(index)
     paper += steps[index].strokes
       .map(stroke => stroke.curve)

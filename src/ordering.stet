@@ -4,14 +4,6 @@ import ./geometry { Curve, Point, intersections, origin }
 import ./lesson { Step, Stroke }
 import ./rules { can_be_followed, can_be_taken, drawn_by, is_drawable, is_established, marks_on }
 
-pub proof fn can_be_followed_further(order: [Size], next: Size, steps: [Step], skipped: Curve) {
-  require can_be_followed(order, steps, skipped)
-  require next < steps.size and can_be_taken(steps[next], drawn_by(order, steps, skipped), skipped)
-  claim can_be_followed(order + [next], steps, skipped)
-
-  prove every turn in 0..=order.size { (order + [next])[..turn] == order[..turn] }
-}
-
 // If no further step can follow those that were taken, then no other order reaches one.
 pub proof fn gets_no_further(order: [Size], taken: [Size], steps: [Step], skipped: Curve) {
   require can_be_followed(order, steps, skipped)
@@ -60,13 +52,11 @@ proof fn keeps_its_marks(curve: Curve, fewer: [Curve], more: [Curve]) {
   met = fewer.flat_map(guide => intersections(curve, guide))
   more_met = more.flat_map(guide => intersections(curve, guide))
   prove is_among(met, more_met)
-  prove is_among(met + [origin, first_point], more_met + [origin, first_point])
   prove every point in marks_on(curve, fewer) {
     any other in marks_on(curve, more) { identical(point, other) }
   } by {
     stays_established(point, fewer, more)
     prove any other in met + [origin, first_point] { identical(point, other) }
-    prove any other in more_met + [origin, first_point] { identical(point, other) }
   }
 }
 
