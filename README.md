@@ -44,12 +44,13 @@ It divides a circle, adds random families through the points found so far (`grow
 - Every petal is closed and lies on the lesson's guides, and the ornament has the turns and mirrors asked for.
 - Every petal lies on the plate, and none crosses another. None is wholly painted over, by one petal or by several.
 
-It's proved that these checks pass just the lessons that keep the rules as `src/rules.stet` words them. That wording rests on measurements that are only tested, such as where curves meet (`geometry`) and whether outlines cross (`overlap`).
+It's proved that these checks pass just the lessons that keep the rules as `src/rules.stet` words them. So the one order of the steps that the check tries without a guide answers for every order. The wording rests on measurements that are only tested, such as where curves meet (`geometry`) and whether outlines cross (`overlap`).
 
 **Only tested.**
 - A lesson that passes the checks is found for any budget from the least one up.
 - Lessons keep the limits in NOTES.md on lengths, steps and rings.
-- The saved pictures show a construction that keeps the rules above, and fits at the distance that's printed. The captions match the pictures in their counts and in the names of their points. `test/follow.py`, which needs Python 3, checks that for fifteen lessons, and `slow/survey.sh` for as many as you like.
+- A number whose lesson had no fault gives the same words and files as before. `test/handouts.sh` checks four.
+- The saved pictures show a construction that keeps the rules above, and fits at the distance that's printed. The captions match the pictures in their counts and in the names of their points. `test/follow.py`, which needs Python 3, checks that for 21 lessons, and `slow/survey.sh` for as many as you like.
 - No label hides a dot, and in those lessons each label is nearest to the dot that it names.
 - A save never touches a file that doesn't count as a lesson's, and a refusal changes nothing.
 - A save never mixes two lessons, through simulated kills, power cuts, bad disks and a second run.

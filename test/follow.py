@@ -357,8 +357,7 @@ CASES = [
     (4, 7, 213),  # A medallion once lay across the edges that four petals shared.
     (6, 12, 232),  # Two outlines once crossed by a sliver.
     (4, 9, 189),  # This has a medallion besides the plate, which the count of petals leaves out.
-    (12, 12, 265),  # A line misses a crossing by 0.011, so it still needs its helper.
-    (4, 12, 1086),  # Two centers are so close that the usual place for P is taken.
+    (4, 13, 847190),  # Two dots are so close that the usual place for P is taken.
     (6, 8, 1163),  # Two rings together once covered a third.
     (12, 9, 1122),  # A family's circle once ran close beside one of the opening's.
     (4, 8, 1152),  # An outline's ends are rounded 0.001 apart, level with another's corner.
@@ -367,6 +366,7 @@ CASES = [
     (6, 10, 1035),  # A center's dot once covered another crossing, 1.2 mm away.
     (4, 7, 23162),  # So did one here, where the budget leaves few designs to choose from.
     (12, 10, 233129),  # Here the gap was 0.3 mm.
+    (12, 12, 265), (4, 12, 1086),  # These had crowded points too.
 ]
 
 
