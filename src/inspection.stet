@@ -9,7 +9,7 @@ import ./lesson { Lesson, Step, Stroke, guides_of, step_count }
 import ./ordering { gets_no_further }
 import ./overlap { is_painted_over, lies_within, outlines_cross }
 import ./paper { unit_mm }
-import ./petals { Petal }
+import ./petals { Edge, Petal }
 import ./rings { Ring }
 import ./rules
 import ./symmetry { Motion, Symmetry, family_of }
@@ -300,4 +300,53 @@ fn maps_onto_itself(ring: Ring, motion: Motion) -> Bool {
         and (image.is_whole_circle() or coincide(image.point_at(0.5), middle))
     }))
   }))
+}
+
+pub fn is_enough_pencil(pieces: [Edge], lesson: Lesson) -> Bool {
+  claim result == rules.has_enough_pencil(lesson, pieces)
+
+  can_mark_every_point(pieces, lesson.steps, unit_mm(lesson)) and can_ink(pieces, lesson.rings)
+}
+
+fn can_mark_every_point(pieces: [Edge], steps: [Step], unit: Int) -> Bool {
+  claim result == rules.shows_every_point(pieces, steps, unit)
+
+  for index, step in steps {
+    earlier = guides_of(steps[..index])
+    for stroke in step.strokes {
+      if not can_mark(pieces, stroke.from, earlier, unit) { return false }
+      if not can_mark(pieces, stroke.to, earlier, unit) { return false }
+    }
+  }
+
+  true
+}
+
+// A crossing is plain to see if both guides run on this far each way.
+const min_arm_mm = 8.0
+
+fn can_mark(pieces: [Edge], point: Point, guides: [Curve], unit: Int) -> Bool {
+  claim result == rules.shows_point(pieces, point, guides, unit)
+
+  arm = min_arm_mm / F64(unit)
+  can_locate(point, guides.filter(guide => has_piece_past(pieces, guide, point, arm)))
+}
+
+fn can_ink(pieces: [Edge], rings: [Ring]) -> Bool {
+  claim result == rules.shows_every_edge(pieces, rings)
+
+  rings.all(ring => ring.petals.all(petal => petal.edges.all(edge => {
+    has_piece_past(pieces, edge.curve, edge.point_at(0.5), edge.length() / 2.0)
+  })))
+}
+
+// A piece's ends were rounded to nanometers, and this is at least forty of them.
+const piece_tolerance = 1e-6
+
+fn has_piece_past(pieces: [Edge], guide: Curve, point: Point, length: F64) -> Bool {
+  claim result == rules.is_drawn_past(pieces, guide, point, length)
+
+  pieces.any(piece => {
+    guide.coincides_with(piece.curve) and piece.runs_past(point, length - piece_tolerance)
+  })
 }

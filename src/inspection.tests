@@ -1,5 +1,5 @@
 import vectors { vec2 }
-import ./petals { Edge }
+import ./pencil { needed_pieces }
 import ./samples { daisy }
 
 test "the daisy passes, in five steps and no fewer" {
@@ -174,4 +174,26 @@ test "only the guides of earlier steps crowd a point" {
   at = each(3, 4)
   steps.insert(at, Step { strokes: [extra, wide] })
   expect has_crowded_step(steps, 45) == (at == 3)
+}
+
+// The daisy's pieces are its first circle, its line and six arcs. OA and each radius are 90 mm.
+fn is_enough_with_less(index: Int, mm: F64) -> Bool {
+  var pieces = needed_pieces(daisy())
+  if each(true, false) { pieces[index].start += mm / 90.0 } else { pieces[index].end -= mm / 90.0 }
+  is_enough_pencil(pieces, daisy())
+}
+
+test "pencil work has to reach both ends of an inked edge" {
+  (mm, is_enough) = each((7.99, true), (8.01, false))
+  expect is_enough_with_less(each(4..8), mm) == is_enough
+}
+
+test "it has to run on 8 mm each way from a point in use" {
+  expect not is_enough_with_less(each(2, 3), 0.01)
+}
+
+test "later pencil work doesn't locate a point" {
+  var pieces = needed_pieces(daisy())
+  _ = pieces.remove(1)  // Two arcs of the last step also cross where this line meets the circle.
+  expect not is_enough_pencil(pieces, daisy())
 }

@@ -33,6 +33,12 @@ pub fn Edge.fraction_at(self, point: Point) -> F64? {
   if @end < @start { 1.0 - along / sweep } else { along / sweep }
 }
 
+// Whether the edge goes on for this length each way from that nearest point.
+pub fn Edge.runs_past(self, point: Point, length: F64) -> Bool {
+  if @is_whole_circle() { return true }
+  @fraction_at(point) is some(fraction) and min(fraction, 1.0 - fraction) * @length() >= length
+}
+
 pub fn Edge.distance_to(self, point: Point) -> F64 {
   if @spans(point) { return @curve.distance_to(point) }
   min(distance(@first_point(), point), distance(@last_point(), point))

@@ -244,3 +244,44 @@ pub spec fn shows_every_petal(petals: [Petal]) -> Bool {
   petals.size <= Size.max_items()
     and every index in 1..petals.size { not is_painted_over(petals[index], petals[index + 1..]) }
 }
+
+// A student who draws only these pieces of the guides can still follow the lesson.
+pub spec fn has_enough_pencil(lesson: Lesson, pieces: [Edge]) -> Bool {
+  (any unit in 1..=90 {
+    is_largest_fit(lesson, unit) and shows_every_point(pieces, lesson.steps, unit)
+  }) and shows_every_edge(pieces, lesson.rings)
+}
+
+pub spec fn shows_every_point(pieces: [Edge], steps: [Step], unit: Int) -> Bool {
+  every index, step in steps {
+    every stroke in step.strokes {
+      shows_point(pieces, stroke.from, drawn_in(steps[..index]), unit)
+        and shows_point(pieces, stroke.to, drawn_in(steps[..index]), unit)
+    }
+  }
+}
+
+// The point is O or A, or two of the guides cross firmly there, with 8 mm of both on each side.
+pub spec fn shows_point(pieces: [Edge], point: Point, guides: [Curve], unit: Int) -> Bool {
+  is_established(
+    point,
+    guides.filter(guide => is_drawn_past(pieces, guide, point, 8.0 / F64(unit))),
+  )
+}
+
+pub spec fn shows_every_edge(pieces: [Edge], rings: [Ring]) -> Bool {
+  every ring in rings {
+    every petal in ring.petals {
+      every edge in petal.edges {
+        is_drawn_past(pieces, edge.curve, edge.point_at(0.5), edge.length() / 2.0)
+      }
+    }
+  }
+}
+
+// One piece of the guide runs this far each way from the point, to within a millionth of OA.
+pub spec fn is_drawn_past(pieces: [Edge], guide: Curve, point: Point, length: F64) -> Bool {
+  any piece in pieces {
+    guide.coincides_with(piece.curve) and piece.runs_past(point, length - 1e-6)
+  }
+}
