@@ -15,7 +15,8 @@ pub fn diagrams_of(lesson: Lesson) -> List<Diagram> {
   for index, step in lesson.steps {
     picture: Html =
       "{earlier_guides(lesson.steps[..index], view)}{new_guides(step, view)}{marks(step, view)}"
-    diagrams.push(Diagram { picture, caption: wording.instruction(step) })
+    caption = wording.instruction(step, lesson.steps[..index], :whole_guides)
+    diagrams.push(Diagram { picture, caption })
   }
 
   outlines = lesson.rings.flat_map(ring => ring_shapes(ring, view, "none"))

@@ -51,6 +51,19 @@ fn crossings_in_use(steps: [Step]) -> List<Edge> {
   needs
 }
 
+// The numbers of the two steps whose guides are the first to locate the point, the lesser first.
+pub fn steps_locating(point: Point, steps: [Step]) -> (Int, Int)? {
+  for later, step in steps {
+    for earlier, other in steps[..later + 1] {
+      if step.strokes.any(a => other.strokes.any(b => locate(a.curve, b.curve, point))) {
+        return (earlier + 1, later + 1)
+      }
+    }
+  }
+
+  none
+}
+
 fn locate(a: Curve, b: Curve, point: Point) -> Bool {
   a.passes_through(point) and b.passes_through(point) and cross_firmly(a, b, point)
 }

@@ -77,3 +77,13 @@ test "O and A need no guide" {
   expect points.size == 10
   expect not points.any(point => coincide(point, origin) or coincide(point, first_point))
 }
+
+test "a point is placed by the pair whose later step is earliest, and then whose other one is" {
+  expect steps_locating(spot, [10.0, 0.0, 30.0, 90.0].map(passing_at)) == (2, 3)
+  expect steps_locating(spot, [10.0, 0.0, 90.0].map(passing_at)) == (1, 3)
+  expect steps_locating(spot, [10.0, 0.0].map(passing_at)) is none
+
+  both = Step { strokes: passing_at(0.0).strokes + passing_at(30.0).strokes }
+  expect steps_locating(spot, [passing_at(10.0), both]) == (2, 2)
+  expect steps_locating(spot, [passing_at(90.0), both]) == (1, 2)
+}

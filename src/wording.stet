@@ -3,6 +3,7 @@ import ./figure { first_point }
 import ./geometry { Point, coincide, origin }
 import ./lesson { Lesson, Step, Stroke, step_count }
 import ./paper { unit_mm }
+import ./pencil { Pencil, lying_on, steps_locating }
 
 pub fn title(lesson: Lesson, budget: Int, seed: Int) -> Text {
   "Rosette {seed}: symmetry {lesson.symmetry}, in {step_count(lesson.steps)} of {budget} steps"
@@ -24,20 +25,55 @@ fn given_name(point: Point) -> Text? {
 }
 
 // A step spells out its first stroke, and leaves the rest of the family to its picture.
-pub fn instruction(step: Step) -> Text {
+pub fn instruction(step: Step, earlier: [Step], pencil: Pencil) -> Text {
   first = step.strokes[0]
+  action = if first.curve is :line(_, _) { ruling(step, pencil) } else { swinging(step, pencil) }
+  if pencil is :whole_guides { return action }
   (from, to) = names_in(first)
+  "{whereabouts(from, first.from, earlier)}{whereabouts(to, first.to, earlier)}{action}"
+}
+
+// A sentence and the space after it, or nothing for O and A.
+fn whereabouts(name: Str, point: Point, earlier: [Step]) -> Text {
+  if given_name(point) is not none { return "" }
+  (first, second) = steps_locating(point, earlier) else panic("a step uses only earlier points")
+  steps = if first == second { "step {first}" } else { "steps {first} and {second}" }
+  "{name} is where guides of {steps} cross. "
+}
+
+fn ruling(step: Step, pencil: Pencil) -> Text {
+  (from, to) = names_in(step.strokes[0])
   others = step.strokes.size - 1
-  if first.curve is :line(_, _) {
-    sentence = "Rule a line through {from} and {to}."
-    if others == 0 { return sentence }
-    return "{sentence} Rule {others} more through the other dots, as shown."
+  extent = if pencil is :whole_guides { "" } else { ", only as far as shown" }
+  sentence = "Rule a line through {from} and {to}{extent}."
+  if others == 0 { return sentence }
+  "{sentence} Rule {others} more through the other dots, as shown."
+}
+
+fn swinging(step: Step, pencil: Pencil) -> Text {
+  (from, to) = names_in(step.strokes[0])
+  others = step.strokes.size - 1
+  dots = if others == 1 { "the other solid dot" } else { "the other {others} solid dots" }
+  (action, repeat) = if count_arcs(step, pencil) is some((red, blue)) {
+    ("swing {arcs(red, "red")}", "Keep the opening, and swing {arcs(blue, "blue")} from {dots}.")
+  } else {
+    ("draw a circle", "Do the same from {dots}, with the same opening, through the points marked.")
   }
 
-  sentence = "Put the compass point on {from}, open it to {to} and draw a circle."
-  if others == 0 { return sentence }
-  rest = if others == 1 { "the other solid dot" } else { "the other {others} solid dots" }
-  "{sentence} Do the same from {rest}, with the same opening, through the points marked."
+  sentence = "Put the compass point on {from}, open it to {to} and {action}."
+  if others == 0 { sentence } else { "{sentence} {repeat}" }
+}
+
+// How many arcs the first circle has, and how many the others have, unless they're all whole.
+fn count_arcs(step: Step, pencil: Pencil) -> (Int, Int)? {
+  :pieces(pieces) = pencil else return none
+  by_circle = step.strokes.map(stroke => lying_on(stroke.curve, pieces))
+  if by_circle.all(drawn => drawn[0].is_whole_circle()) { return none }
+  (by_circle[0].size, by_circle[1..].sum(drawn => drawn.size))
+}
+
+fn arcs(count: Int, color: Str) -> Text {
+  if count == 1 { "the {color} arc" } else { "the {count} {color} arcs" }
 }
 
 pub fn inking(lesson: Lesson) -> Text {
@@ -46,9 +82,12 @@ pub fn inking(lesson: Lesson) -> Text {
 }
 
 // The whole lesson, with a line for each step.
-pub fn summary(lesson: Lesson, title: Str) -> Text {
+pub fn summary(lesson: Lesson, title: Str, pencil: Pencil = :whole_guides) -> Text {
   var text = "{title}\n{preparation(lesson)}\n"
-  for index, step in lesson.steps { text.add("{index + 1}. {instruction(step)}\n") }
+  for index, step in lesson.steps {
+    text.add("{index + 1}. {instruction(step, lesson.steps[..index], pencil)}\n")
+  }
+
   text + "{step_count(lesson.steps)}. {inking(lesson)}\n"
 }
 

@@ -1,3 +1,6 @@
+import math { tau }
+import ./pencil { needed_pieces }
+import ./petals { Edge }
 import ./samples { daisy }
 
 test "the daisy's lesson, in words" {
@@ -10,6 +13,33 @@ test "the daisy's lesson, in words" {
     "4. Put the compass point on P, open it to O and draw a circle. Do the same from the other 3 solid dots, with the same opening, through the points marked.",
     "5. Ink the outlines shown, with their 6 petals. Then rub out the guides, and add color.",
   ]
+}
+
+test "the same lesson, with arcs" {
+  expect summary(daisy(), "Daisy", :pieces(needed_pieces(daisy()))).lines() == [
+    "Daisy",
+    "Mark O in the middle of the sheet, and A about 90 mm above it. Draw the guides lightly, in pencil.",
+    "1. Put the compass point on O, open it to A and draw a circle.",
+    "2. Rule a line through O and A, only as far as shown.",
+    "3. Put the compass point on A, open it to O and swing the red arc. Keep the opening, and swing the blue arc from the other solid dot.",
+    "4. P is where guides of steps 1 and 3 cross. Put the compass point on P, open it to O and swing the red arc. Keep the opening, and swing the 3 blue arcs from the other 3 solid dots.",
+    "5. Ink the outlines shown, with their 6 petals. Then rub out the guides, and add color.",
+  ]
+}
+
+test "a whole circle counts as one arc, in a step that has others" {
+  (whole, red, blue) = each((0, "red arc", "2 blue arcs"), (1, "2 red arcs", "blue arc"))
+  steps = daisy().steps
+  strokes = steps[2].strokes
+  pencil = Pencil.pieces([
+    Edge { curve: strokes[whole].curve, start: 0.0, end: tau },
+    Edge { curve: strokes[1 - whole].curve, start: 0.0, end: 1.0 },
+    Edge { curve: strokes[1 - whole].curve, start: 2.0, end: 3.0 },
+  ])
+
+  expect instruction(steps[2], steps[..2], pencil)
+    == "Put the compass point on A, open it to O and swing the {red}. "
+      + "Keep the opening, and swing the {blue} from the other solid dot."
 }
 
 test "wrapping fills each line and loses no word" {
