@@ -4,24 +4,26 @@ import vectors { vec2 }
 import ./geometry { Curve, Point, coincide, distance, origin }
 import ./lesson { Lesson, Step, guides_of, reach_of }
 import ./ornament { ring_shapes }
+import ./pencil { Pencil, gaps_between, lying_on }
+import ./petals { Edge }
 import ./svg { View, number }
 import ./wording
 
 pub data Diagram { picture: Html, caption: Text }
 
-pub fn diagrams_of(lesson: Lesson) -> List<Diagram> {
-  view = View.showing(reach_of(lesson))
+pub fn diagrams_of(lesson: Lesson, pencil: Pencil = :whole_guides) -> List<Diagram> {
+  view = view_of(lesson, pencil)
   var diagrams = List<Diagram>()
   for index, step in lesson.steps {
-    picture: Html =
-      "{earlier_guides(lesson.steps[..index], view)}{new_guides(step, view)}{marks(step, view)}"
-    caption = wording.instruction(step, lesson.steps[..index], :whole_guides)
-    diagrams.push(Diagram { picture, caption })
+    earlier = lesson.steps[..index]
+    guides: Html = "{earlier_guides(earlier, pencil, view)}{new_guides(step, pencil, view)}"
+    picture: Html = "{rest_of_red_circle(step, pencil, view)}{guides}{marks(step, view)}"
+    diagrams.push(Diagram { picture, caption: wording.instruction(step, earlier, pencil) })
   }
 
   outlines = lesson.rings.flat_map(ring => ring_shapes(ring, view, "none"))
   picture: Html = """
-    {earlier_guides(lesson.steps, view)}<g class="ink" stroke="#1b1b1b" stroke-width="4" stroke-linejoin="round">
+    {earlier_guides(lesson.steps, pencil, view)}<g class="ink" stroke="#1b1b1b" stroke-width="4" stroke-linejoin="round">
     {outlines}</g>
 
     """
@@ -29,14 +31,24 @@ pub fn diagrams_of(lesson: Lesson) -> List<Diagram> {
   diagrams
 }
 
-fn earlier_guides(steps: [Step], view: View) -> Html {
-  shapes = guides_of(steps).map(curve => guide_shape(curve, view))
+// A whole guide may run out of the picture, but a student has to see where each piece ends.
+fn view_of(lesson: Lesson, pencil: Pencil) -> View {
+  var reach = reach_of(lesson)
+  if pencil is :pieces(pieces) {
+    for piece in pieces { reach = max(reach, piece.reach()) }
+  }
+
+  View.showing(reach)
+}
+
+fn earlier_guides(steps: [Step], pencil: Pencil, view: View) -> Html {
+  shapes = guides_of(steps).map(curve => pencil_shapes(curve, pencil, view))
   "<g class=\"earlier\" fill=\"none\" stroke=\"#aaa59a\" stroke-width=\"1.3\">\n{shapes}</g>\n"
 }
 
 // The stroke that the caption spells out is red, and lies over the rest of its family.
-fn new_guides(step: Step, view: View) -> Html {
-  shapes = step.strokes.map(stroke => guide_shape(stroke.curve, view))
+fn new_guides(step: Step, pencil: Pencil, view: View) -> Html {
+  shapes = step.strokes.map(stroke => pencil_shapes(stroke.curve, pencil, view))
   """
     <g class="new" fill="none" stroke="#2a62b0" stroke-width="2.2">
     {shapes[1..]}</g>
@@ -44,6 +56,35 @@ fn new_guides(step: Step, view: View) -> Html {
     {shapes[0]}</g>
 
     """
+}
+
+// This shows which center the red arcs belong to. It isn't pencil work, so it lies under all that.
+fn rest_of_red_circle(step: Step, pencil: Pencil, view: View) -> Html {
+  :pieces(pieces) = pencil else return ""
+  red = step.strokes[0].curve
+  if red is :line(_, _) { return "" }
+  shapes = gaps_between(lying_on(red, pieces)).map(gap => piece_shape(gap, view))
+  if shapes.is_empty() { return "" }
+  """
+    <g class="rest" fill="none" stroke="#cf3a27" stroke-width="1.6" stroke-opacity="0.4" stroke-dasharray="8 8">
+    {shapes}</g>
+
+    """
+}
+
+fn pencil_shapes(guide: Curve, pencil: Pencil, view: View) -> Html {
+  match pencil {
+    :whole_guides => guide_shape(guide, view)
+    :pieces(pieces) => "{lying_on(guide, pieces).map(piece => piece_shape(piece, view))}"
+  }
+}
+
+fn piece_shape(piece: Edge, view: View) -> Html {
+  if piece.is_whole_circle() { return guide_shape(piece.curve, view) }
+  match piece.curve {
+    :circle(_, _) => "<path d=\"{view.open_path_of(piece)}\"/>\n"
+    :line(_, _) => line_shape(piece.first_point(), piece.last_point(), view)
+  }
 }
 
 // Far enough from the center to leave the picture, in picture units.
@@ -57,11 +98,16 @@ fn guide_shape(curve: Curve, view: View) -> Html {
     }
     :line(_, direction) => {
       middle = curve.nearest_to(origin)
-      a = view.place(middle - direction * (line_reach / view.scale))
-      b = view.place(middle + direction * (line_reach / view.scale))
-      "<line x1=\"{number(a.x)}\" y1=\"{number(a.y)}\" x2=\"{number(b.x)}\" y2=\"{number(b.y)}\"/>\n"
+      half = direction * (line_reach / view.scale)
+      line_shape(middle - half, middle + half, view)
     }
   }
+}
+
+fn line_shape(from: Point, to: Point, view: View) -> Html {
+  a = view.place(from)
+  b = view.place(to)
+  "<line x1=\"{number(a.x)}\" y1=\"{number(a.y)}\" x2=\"{number(b.x)}\" y2=\"{number(b.y)}\"/>\n"
 }
 
 // Centers are solid dots, and points to draw through are hollow. They lie over the labels, so that

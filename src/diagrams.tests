@@ -1,6 +1,7 @@
 import vectors { vec2 }
 import ./geometry { circle_through, distance, unit_at }
 import ./lesson { Stroke }
+import ./pencil { needed_pieces }
 import ./samples { daisy }
 import ./symmetry { Symmetry, motions }
 
@@ -16,6 +17,33 @@ test "each picture shows the earlier guides, the new ones and their centers" {
   expect diagrams.map(diagram => group_in(diagram, "new").count("/>")) == [1, 1, 2, 4, 0]
   expect diagrams.map(diagram => group_in(diagram, "centers").count("/>")) == [1, 0, 2, 4, 0]
   expect diagrams.map(diagram => diagram.picture.text().count("<path")) == [0, 0, 0, 0, 7]
+}
+
+fn daisy_with_arcs() -> List<Diagram> { diagrams_of(daisy(), :pieces(needed_pieces(daisy()))) }
+
+fn counts_in(class: Str, tag: Str) -> List<Int> {
+  daisy_with_arcs().map(diagram => group_in(diagram, class).count(tag))
+}
+
+test "with arcs, only the circle about O is shown whole" {
+  expect counts_in("new", "<circle") == [1, 0, 0, 0, 0]
+  expect counts_in("new", "<path") == [0, 0, 2, 4, 0]
+  expect counts_in("earlier", "<circle") == [0, 1, 1, 1, 1]
+  expect counts_in("earlier", "<path") == [0, 0, 0, 2, 6]
+}
+
+test "the rest of a red circle is dashed in its own step only" {
+  expect counts_in("rest", "/>") == [0, 0, 1, 1, 0]
+}
+
+test "the scale makes room for a line that runs on past the plate" {
+  expect group_in(daisy_with_arcs()[1], "new").contains(`<line x1="0" y1="450" x2="0" y2="-450"/>`)
+}
+
+test "it makes room for the bulge of an arc, and not for the rest of its circle" {
+  (start, end, reach) = each((-1.0, 1.0, 2.0), (2.5, 3.5, 1.0), (1.0, 3.0, 2.0 * 0.5.cos()))
+  arc = Edge { curve: circle_through(vec2(1.0, 0.0), origin), start, end }
+  expect view_of(daisy(), :pieces([arc])).scale.is_near(450.0 / reach, 1e-6)
 }
 
 test "a picture labels the points that its caption names" {

@@ -33,6 +33,16 @@ pub fn lying_on(guide: Curve, edges: [Edge]) -> List<Edge> {
   edges.filter(edge => guide.coincides_with(edge.curve))
 }
 
+// What one circle's arcs leave out. They have to be in the order that `needed_pieces` gives.
+pub fn gaps_between(arcs: [Edge]) -> List<Edge> {
+  if arcs[0].is_whole_circle() { return [] }
+  List.filled_by(arcs.size, at => Edge {
+    curve: arcs[at].curve,
+    start: arcs[at].end,
+    end: if at + 1 < arcs.size { arcs[at + 1].start } else { arcs[0].start + tau },
+  })
+}
+
 // Where guides locate the points in use, as edges of no length. A point is marked when it's first
 // used, so no later guide is needed there.
 fn crossings_in_use(steps: [Step]) -> List<Edge> {

@@ -44,6 +44,17 @@ pub fn Edge.distance_to(self, point: Point) -> F64 {
   min(distance(@first_point(), point), distance(@last_point(), point))
 }
 
+// How far the edge gets from the origin.
+pub fn Edge.reach(self) -> F64 {
+  @far_side() else max(@first_point().length(), @last_point().length())
+}
+
+// How far its circle gets from the origin, if the edge includes that point.
+fn Edge.far_side(self) -> F64? {
+  :circle(center, radius) = @curve else return none
+  if @spans(center * 2.0) { center.length() + radius } else { none }
+}
+
 fn Edge.moved(self, motion: Motion) -> Edge {
   curve = motion.move_curve(@curve)
   start = curve.position_of(motion.move_point(@first_point()))
@@ -77,9 +88,7 @@ pub fn Petal.reach(self) -> F64 {
   var reach = 0.0
   for edge in @edges {
     reach = max(reach, edge.first_point().length())
-    if edge.curve is :circle(center, radius) and edge.spans(center * 2.0) {
-      reach = max(reach, center.length() + radius)
-    }
+    if edge.far_side() is some(far_side) { reach = max(reach, far_side) }
   }
 
   reach

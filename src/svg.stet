@@ -25,6 +25,10 @@ pub fn View.path_of(self, petal: Petal) -> Text {
   "M{start}{petal.edges.map(edge => @path_along(edge)).join("")}Z"
 }
 
+pub fn View.open_path_of(self, edge: Edge) -> Text {
+  "M{@coordinates(edge.first_point())}{@path_along(edge)}"
+}
+
 fn View.path_along(self, edge: Edge) -> Text {
   :circle(_, radius) = edge.curve else return "L{@coordinates(edge.last_point())}"
 
