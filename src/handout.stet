@@ -3,6 +3,7 @@ import markup
 import ./diagrams { Diagram, diagrams_of }
 import ./lesson { Lesson }
 import ./ornament { Palette }
+import ./pencil { Pencil }
 import ./svg { document, framed }
 import ./wording
 
@@ -13,20 +14,33 @@ const panel_height = 1260
 const columns = 3
 const gutter = 50
 
-pub fn files_of(lesson: Lesson, palette: Palette, title: Str) -> List<File> {
+// The longer captions for arcs get smaller type and not a taller panel, since a new size of panel
+// would be one more way for a file of the instructor's to pass for a lesson's.
+table Lettering | font_size: Int | line_height: Int | letters_per_line: Int {
+  large         | 36             | 48               | 50
+  small         | 32             | 42               | 56
+}
+
+pub fn files_of(
+  lesson: Lesson,
+  palette: Palette,
+  title: Str,
+  pencil: Pencil = :whole_guides,
+) -> List<File> {
   finished = framed(0, 0, picture_size, ornament.picture(lesson, palette))
   var files: List<File> = [
     File { name: "ornament.svg", contents: document(title, picture_size, picture_size, finished) },
   ]
 
+  lettering: Lettering = if pencil is :whole_guides { :large } else { :small }
   var panels = List<Html>()
-  for index, diagram in diagrams_of(lesson) {
-    panels.push(panel(index + 1, diagram))
+  for index, diagram in diagrams_of(lesson, pencil) {
+    panels.push(panel(index + 1, diagram, lettering))
     contents = document("Step {index + 1}", picture_size, panel_height, panels[index])
     files.push(File { name: step_file_name(index + 1), contents })
   }
 
-  opening: Html = "{finished}{caption(wording.preparation(lesson))}"
+  opening: Html = "{finished}{caption(wording.preparation(lesson), lettering)}"
   files.push(File { name: "lesson.svg", contents: sheet(title, [opening] + panels) })
   files
 }
@@ -80,19 +94,18 @@ fn begins_like(contents: [u8], pattern: Str) -> Bool {
   true
 }
 
-fn panel(number: Int, diagram: Diagram) -> Html {
+fn panel(number: Int, diagram: Diagram, lettering: Lettering) -> Html {
   """
     {framed(0, 0, picture_size, diagram.picture)}<rect x="1" y="1" width="998" height="998" fill="none" stroke="#d8d2c4" stroke-width="2"/>
-    {caption("{number}. {diagram.caption}")}
+    {caption("{number}. {diagram.caption}", lettering)}
     """
 }
 
-fn caption(text: Str) -> List<Html> {
+fn caption(text: Str, lettering: Lettering) -> List<Html> {
   var lines = List<Html>()
-  for index, line in wording.wrap(text, 50) {
-    lines.push(
-      "<text x=\"20\" y=\"{picture_size + 58 + 48 * index}\" font-size=\"36\">{line}</text>\n"
-    )
+  for index, line in wording.wrap(text, lettering.letters_per_line) {
+    y = picture_size + 58 + lettering.line_height * index
+    lines.push("<text x=\"20\" y=\"{y}\" font-size=\"{lettering.font_size}\">{line}</text>\n")
   }
 
   lines

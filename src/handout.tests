@@ -1,3 +1,4 @@
+import ./pencil { needed_pieces }
 import ./samples { daisy }
 
 test "the daisy's sheet has the ornament and every step" {
@@ -7,6 +8,15 @@ test "the daisy's sheet has the ornament and every step" {
   sheet = files[6].contents
   expect sheet.count("translate(") == 6 and sheet.contains("fill=\"#f2c14e\"")
   for number in 1..=5 { expect sheet.contains(">{number}. ") }
+}
+
+// Every number has as many digits as it could.
+test "the longest caption for arcs fits its panel" {
+  longest = "15. P is where guides of steps 11 and 12 cross. "
+    + "Q is where guides of steps 13 and 14 cross. "
+    + "Put the compass point on P, open it to Q and swing the 17 red arcs. "
+    + "Keep the opening, and swing the 391 blue arcs from the other 23 solid dots."
+  expect caption(longest, :small).last() is some(line) and line.text().contains(`y="1226"`)
 }
 
 test "only the names that steps are given count as theirs" {
@@ -39,7 +49,8 @@ test "so are an ornament and a sheet, under their own names and with a lesson's 
 
 test "every file of a lesson is recognized, whatever its numbers" (budget: Int, seed: Int) {
   lesson = daisy()
-  for file in files_of(lesson, :lapis, wording.title(lesson, budget, seed)) {
+  pencil = each(Pencil.whole_guides, Pencil.pieces(needed_pieces(lesson)))
+  for file in files_of(lesson, :lapis, wording.title(lesson, budget, seed), pencil) {
     expect is_from_a_lesson(file.name, file.contents)
   }
 }

@@ -107,3 +107,25 @@ test "her step-06.svg only stops a lesson of six steps, and the earlier one stay
     expect all_files() == before
   })
 }
+
+test "a lesson with arcs replaces a longer one without, and the reverse" with scenarios {
+  (earlier, later) = each(("", " --arcs"), (" --arcs", ""))
+  with_tool(() => {
+    expect run_command("--symmetry 6 --steps 5 --seed 1 --out out{later}").exit_code == 0
+    fresh = all_files()
+    expect run_command("--symmetry 4 --steps 6 --seed 1 --out out{earlier}").exit_code == 0
+    expect read_file("out/step-06.svg") is not none
+    expect run_command("--symmetry 6 --steps 5 --seed 1 --out out{later}").exit_code == 0
+    expect all_files() == fresh
+  })
+}
+
+test "a lesson with arcs doesn't replace the instructor's own drawing either" with scenarios {
+  with_tool(() => {
+    write_file("out/step-03.svg", own_drawing)
+    before = all_files()
+    expect run_command("--symmetry 6 --steps 5 --seed 1 --arcs --out out")
+      == refusal_for("step-03.svg")
+    expect all_files() == before
+  })
+}
