@@ -4,7 +4,7 @@
 set -eu
 
 export PROGRAM="${PROGRAM:-$PWD/tmp/main}"
-follow="$PWD/test/follow.py"
+tests="$PWD/test"
 folder=$(mktemp -d)
 trap 'rm -r "$folder"' EXIT
 cd "$folder"
@@ -13,7 +13,9 @@ status=0
 for seed in $(seq "${1:-0}" "${2:-49}"); do
   slack=$((seed % 10))
   for options in "4 $((6 + slack))" "6 $((5 + slack))" "12 $((7 + slack))"; do
-    python3 "$follow" $options "$seed" > log 2>&1 || { cat log; status=1; }
+    for script in follow.py follow_arcs.py; do
+      python3 "$tests/$script" $options "$seed" > log 2>&1 || { cat log; status=1; }
+    done
   done
 done
 exit $status

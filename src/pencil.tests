@@ -1,6 +1,8 @@
 import vectors { vec2 }
 import ./geometry { circle_through, line_through, unit_at }
+import ./invention { invent, least_budget }
 import ./samples { daisy }
+import ./symmetry { Symmetry }
 
 fn lengths_in(step: Step, pieces: [Edge]) -> List<F64> {
   step.strokes
@@ -86,4 +88,12 @@ test "a point is placed by the pair whose later step is earliest, and then whose
   both = Step { strokes: passing_at(0.0).strokes + passing_at(30.0).strokes }
   expect steps_locating(spot, [passing_at(10.0), both]) == (2, 2)
   expect steps_locating(spot, [passing_at(90.0), both]) == (1, 2)
+}
+
+type Slack = Int where 0 <= it <= 12
+
+test "any lesson can be followed from its pieces" (symmetry: Symmetry, slack: Slack, seed: Int) {
+  set_time_limit(120s)
+  lesson = invent(symmetry, least_budget(symmetry) + slack, seed, attempts: 1)
+  expect is_enough_pencil(cut_guides(lesson), lesson)
 }
