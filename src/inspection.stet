@@ -312,14 +312,18 @@ fn can_mark_every_point(pieces: [Edge], steps: [Step], unit: Int) -> Bool {
   claim result == rules.shows_every_point(pieces, steps, unit)
 
   for index, step in steps {
-    earlier = guides_of(steps[..index])
-    for stroke in step.strokes {
-      if not can_mark(pieces, stroke.from, earlier, unit) { return false }
-      if not can_mark(pieces, stroke.to, earlier, unit) { return false }
-    }
+    if not can_mark_points_of(pieces, step, guides_of(steps[..index]), unit) { return false }
   }
 
   true
+}
+
+fn can_mark_points_of(pieces: [Edge], step: Step, earlier: [Curve], unit: Int) -> Bool {
+  claim result == rules.shows_points_of(pieces, step, earlier, unit)
+
+  step.strokes.all(stroke => {
+    can_mark(pieces, stroke.from, earlier, unit) and can_mark(pieces, stroke.to, earlier, unit)
+  })
 }
 
 // A crossing is plain to see if both guides run on this far each way.

@@ -254,15 +254,22 @@ pub spec fn has_enough_pencil(lesson: Lesson, pieces: [Edge]) -> Bool {
 
 pub spec fn shows_every_point(pieces: [Edge], steps: [Step], unit: Int) -> Bool {
   every index, step in steps {
-    every stroke in step.strokes {
-      shows_point(pieces, stroke.from, drawn_in(steps[..index]), unit)
-        and shows_point(pieces, stroke.to, drawn_in(steps[..index]), unit)
-    }
+    shows_points_of(pieces, step, drawn_in(steps[..index]), unit)
+  }
+}
+
+pub spec fn shows_points_of(pieces: [Edge], step: Step, guides: [Curve], unit: Int) -> Bool {
+  opaque
+
+  every stroke in step.strokes {
+    shows_point(pieces, stroke.from, guides, unit) and shows_point(pieces, stroke.to, guides, unit)
   }
 }
 
 // The point is O or A, or two of the guides cross firmly there, with 8 mm of both on each side.
 pub spec fn shows_point(pieces: [Edge], point: Point, guides: [Curve], unit: Int) -> Bool {
+  opaque
+
   is_established(
     point,
     guides.filter(guide => is_drawn_past(pieces, guide, point, 8.0 / F64(unit))),
