@@ -50,6 +50,7 @@ pub fn invent(
   var best = compose(classic_flower(symmetry), budget, rim, edit rng)
     else panic("the classic flower fits the least budget")
   for _ in 0..attempts {
+    // The best lesson so far comes from one of the figures tried.
     invariant any compose(tried, _, _, _) returned _ { is_lesson_of(best.lesson, tried) }
 
     var figure = Figure.new(symmetry)
