@@ -93,6 +93,7 @@ fn cut_down(stroke: Stroke, needs: [Edge], unit: F64) -> List<Edge> {
   }
 }
 
+// Every circle has a need, or the inspection would have found that it could be skipped.
 fn cut_circle(curve: Curve, needs: [Edge], around: Int) -> List<Edge> {
   scale = F64(around) / tau
   needed = needs.map(need => {
