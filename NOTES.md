@@ -1,7 +1,8 @@
 # Notes
 
 ## Open questions about the spec
-None.
+- Should a rosette be refused on paper so small that it crowds a point? The ticket for `--paper` doesn't name rule 8, and forbids giving another rosette instead, so it's refused. That's common: with a symmetry of 12, it's nearly every rosette at 100 mm, and many at 148 mm.
+- Should a run without `--seed` then try other numbers? It doesn't, since on the smallest paper that could go on for a very long time.
 
 ## Rules that must always hold
 1. A student is never asked to use a point that an earlier step hasn't established, apart from the two starting points.
@@ -11,23 +12,27 @@ None.
 5. Every petal is closed, and its edges lie on guides that the lesson draws.
 6. The ornament has the symmetry that was asked for.
 7. A save never changes or removes a file that no lesson saved, within the limit that README.md gives.
-8. A student never has to pick a point, other than O or A, that has another firm crossing within 2 mm.
+8. A student never has to pick a point, other than O or A, that has another firm crossing within 2 mm on her own paper.
 9. With `--arcs`, a student who draws only the pencil work shown finds every point in use, but O and A, at a crossing of 25 degrees or more from earlier steps, with 8 mm of both guides on each side.
 10. With `--arcs`, every inked edge lies wholly on pencil work that the student has drawn.
 11. With `--arcs`, a student draws no more pencil than the rules below call for.
+12. Every point in use and the whole ornament lie at least 15 mm inside the sheet, and the compass never has to open past 100 mm.
+13. A rosette's number never stands for a different rosette on different paper.
 
 ## Other rules
-- The two starting points are the center, O, and a point A straight above it. The lesson gives a distance between them, rounded down to a whole millimeter, that keeps the points and the ornament within 90 mm of O, for A4 or US Letter paper, and suits a compass that opens to 100 mm.
+- The two starting points are the center, O, and a point A straight above it. The lesson gives the most whole millimeters between them that keep rule 12, with O in the middle of the sheet's shorter side.
+- An exact fit counts, and so does one that's over by a millionth of a millimeter, for rounding. On 210 mm paper that's a thousandth, which the numbers on handouts were chosen with.
+- A number's rosette is always chosen as for 210 mm paper. On paper where one of its points would be crowded, it's refused, and the message gives its number and the least paper that would do.
 - Every point used lies within 2.05 times OA of the center. A guide may run off the sheet, and that part of it isn't needed.
 - A circle's radius is from 0.15 to 2.05 times OA. A line's two points are at least 0.4 times OA apart.
 - A point is crowded if it's under 2 mm from another crossing, at 25 degrees or more, of the guides of earlier steps. That's measured at the distance from O to A that the lesson prints. Guides that meet at the point itself don't crowd it.
 - Any two guides part by at least 0.1 times OA somewhere, so that they can be told apart.
 - Each circle is drawn about one found point and through another, even where the student could just keep the last circle's opening. So keeping the opening doesn't make a guide spare, even where a lesson with arcs says to keep it.
-- A guide that isn't inked is needed only if, without it, the other guides can't be drawn in any order of the steps. Each step stays whole, and may use any points that the steps before it establish, crowded or not. A point off the sheet, past 2.05 times OA, never makes a guide spare. The lesson needn't be the shortest possible one for its ornament.
+- A guide that isn't inked is needed only if, without it, the other guides can't be drawn in any order of the steps. Each step stays whole, and may use any points that the steps before it establish, crowded or not. A point past 2.05 times OA never makes a guide spare, even if large paper has room for it. The lesson needn't be the shortest possible one for its ornament.
 - The first steps divide the first circle, and may draw only part of a family. Trimming may also leave only part of a helper family.
 - An ornament has mirror symmetry as well as turning symmetry. It's a backing plate with up to seven rings of petals on it. Any two petals lie apart or one inside the other, so outlines may touch or share an edge, but never cross.
 - A lesson may use fewer steps than the budget. It never uses more than 14 for a symmetry of 6, 15 for 4, or 16 for 12.
-- Rosettes' numbers are on handouts, so a number whose lesson keeps these rules must go on giving the same words and files. One whose best design breaks a rule gives the next best.
+- Rosettes' numbers are on handouts, so a number whose lesson keeps these rules must go on giving the same words and files. One whose best design breaks a rule on 210 mm paper gives the next best.
 - The seed also chooses the colors, and whether a round, lobed or pointed rim is preferred.
 - A file that can't be read is taken to be the instructor's own. If several of hers are in the way, a refusal names the first.
 
@@ -35,7 +40,7 @@ None.
 Lengths are along the guide, on paper, at the printed distance from O to A.
 - A guide is needed along every inked edge that lies on it, the plate's too.
 - It's also needed at each point in use (any dot), but O and A, where it crosses another guide at 25 degrees or more, if both come before the step that first uses that point.
-- The pencil runs on 8 mm each way past whatever is needed, even beyond the 90 mm limit.
+- The pencil runs on 8 mm each way past whatever is needed, even into the 15 mm margin.
 - On a circle, any gap then left that's under 20 mm is drawn too. A circle about O is always whole.
 - A line is one piece, and is needed at its own two points too, even if they're O or A.
 - A step first says where its P and its Q are. Of the pairs of earlier guides that cross there at 25 degrees or more, it names the one whose later step is earliest, and then whose other step is earliest.
