@@ -8,7 +8,7 @@ import ./growth { min_guide_gap }
 import ./lesson { Lesson, Step, Stroke, guides_of, step_count }
 import ./ordering { gets_no_further }
 import ./overlap { is_painted_over, lies_within, outlines_cross }
-import ./paper { unit_mm }
+import ./paper { a4, unit_mm }
 import ./petals { Edge, Petal }
 import ./rings { Ring }
 import ./rules
@@ -115,7 +115,7 @@ const min_clearance_mm = 2.0
 pub fn has_crowded_point(lesson: Lesson) -> Bool {
   claim result == not rules.is_clear_on_paper(lesson)
 
-  has_crowded_step(lesson.steps, unit_mm(lesson))
+  has_crowded_step(lesson.steps, unit_mm(lesson, a4))
 }
 
 // `unit` is the distance from O to A, in millimeters.
@@ -305,7 +305,7 @@ fn maps_onto_itself(ring: Ring, motion: Motion) -> Bool {
 pub fn is_enough_pencil(pieces: [Edge], lesson: Lesson) -> Bool {
   claim result == rules.has_enough_pencil(lesson, pieces)
 
-  can_mark_every_point(pieces, lesson.steps, unit_mm(lesson)) and can_ink(pieces, lesson.rings)
+  can_mark_every_point(pieces, lesson.steps, unit_mm(lesson, a4)) and can_ink(pieces, lesson.rings)
 }
 
 fn can_mark_every_point(pieces: [Edge], steps: [Step], unit: Int) -> Bool {

@@ -1,6 +1,6 @@
 import ./geometry { Curve, Point, distance, intersections }
 import ./lesson { guides_of, step_count }
-import ./paper { unit_mm }
+import ./paper { a4, unit_mm }
 
 test "the least budget is always enough, and less is refused" (symmetry: Symmetry, seed: Int) {
   least = least_budget(symmetry)
@@ -137,7 +137,7 @@ test "a student never has to choose between crossings that are within 2 mm" (
   for index, step in lesson.steps {
     for point in step.strokes.flat_map(stroke => [stroke.from, stroke.to]) {
       if distance(point, origin) < 1e-9 or distance(point, first_point) < 1e-9 { continue }
-      expect not is_crowded(point, guides_of(lesson.steps[..index]), F64(unit_mm(lesson)))
+      expect not is_crowded(point, guides_of(lesson.steps[..index]), F64(unit_mm(lesson, a4)))
     }
   }
 }
@@ -156,7 +156,7 @@ test "a lesson keeps to the limits on its size" (symmetry: Symmetry, slack: AnyS
   expect lesson.steps.size + 1 <= most_steps(symmetry)
   expect lesson.rings[0].petals.size == 1 and 1 <= lesson.rings[1..].size <= 7
 
-  unit = F64(unit_mm(lesson))
+  unit = F64(unit_mm(lesson, a4))
   expect unit >= 43.0
   for stroke in lesson.steps.flat_map(step => step.strokes) {
     expect stroke.from.length() <= 2.05 and stroke.to.length() <= 2.05

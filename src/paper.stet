@@ -1,63 +1,86 @@
 // How large a lesson is drawn on real paper.
 import ./lesson { Lesson, Stroke, ornament_radius }
 
-// What fits on A4 or US Letter paper, and what a school compass opens to. The extra thousandth
-// keeps an exact fit from losing a whole millimeter to a rounding error.
-const paper_radius_mm = 90.001
-const widest_opening_mm = 100.001
+// The sheet's shorter side, in millimeters.
+pub type Paper = Int where 100 <= it <= 420
 
-// A itself has to be on the paper.
-const longest_unit_mm = 90
+pub const a4: Paper = 210
+
+const margin_mm = 15.0
+
+// What a school compass opens to. The first circle's radius is OA, so that's no longer either.
+const widest_opening_mm = 100
 
 // The distance from O to A: the most whole millimeters at which the lesson can be drawn.
-pub fn unit_mm(lesson: Lesson) -> Int {
+pub fn unit_mm(lesson: Lesson, paper: Paper) -> Int {
   claim result >= 1
 
   // A tiny lesson would fit too, but nobody could draw it.
-  claim is_largest_fit(lesson, result)
+  claim is_largest_fit(lesson, paper, result)
 
-  // The student never has to work beyond the paper, or open the compass wider than it goes.
-  claim ornament_radius(lesson) * F64(result) <= 90.001
+  // The student never has to work in the margin, or open the compass wider than it goes.
+  claim clears_the_margin(ornament_radius(lesson) * F64(result), paper)
   claim every step in lesson.steps {
     every stroke in step.strokes {
-      stroke.from.length() * F64(result) <= 90.001
-        and stroke.to.length() * F64(result) <= 90.001
-        and if stroke.curve is :circle(_, radius) { radius * F64(result) <= 100.001 }
+      clears_the_margin(stroke.from.length() * F64(result), paper)
+        and clears_the_margin(stroke.to.length() * F64(result), paper)
+        and if stroke.curve is :circle(_, radius) { is_at_most(radius * F64(result), 100.0, paper) }
     }
   }
 
-  for unit in reverse 1..=longest_unit_mm {
-    if fits(lesson, F64(unit)) { return unit }
+  for unit in reverse 1..=widest_opening_mm {
+    if fits(lesson, paper, F64(unit)) { return unit }
   }
 
   panic("a lesson stays within a few times OA of its center")
 }
 
-pub spec fn is_largest_fit(lesson: Lesson, unit: Int) -> Bool {
-  1 <= unit <= 90
-    and is_on_paper(lesson, F64(unit))
-    and every longer in unit + 1..=90 { not is_on_paper(lesson, F64(longer)) }
+pub spec fn is_largest_fit(lesson: Lesson, paper: Paper, unit: Int) -> Bool {
+  1 <= unit <= 100
+    and is_on_paper(lesson, paper, F64(unit))
+    and every longer in unit + 1..=100 { not is_on_paper(lesson, paper, F64(longer)) }
 }
 
-spec fn is_on_paper(lesson: Lesson, unit: F64) -> Bool {
+spec fn is_on_paper(lesson: Lesson, paper: Paper, unit: F64) -> Bool {
   lesson.rings.first() is some(plate)
     and plate.petals.first() is some(rim)
-    and rim.reach() * unit <= 90.001
+    and clears_the_margin(rim.reach() * unit, paper)
     and every step in lesson.steps {
-      every stroke in step.strokes { stroke_fits(stroke, unit) }
+      every stroke in step.strokes {
+        clears_the_margin(stroke.from.length() * unit, paper)
+          and clears_the_margin(stroke.to.length() * unit, paper)
+          and if stroke.curve is :circle(_, radius) { is_at_most(radius * unit, 100.0, paper) }
+      }
     }
 }
 
-fn fits(lesson: Lesson, unit: F64) -> Bool {
-  claim result == is_on_paper(lesson, unit)
-
-  ornament_radius(lesson) * unit <= paper_radius_mm
-    and lesson.steps.all(step => step.strokes.all(stroke => stroke_fits(stroke, unit)))
+spec fn clears_the_margin(mm_from_center: F64, paper: Paper) -> Bool {
+  is_at_most(mm_from_center, F64(paper) / 2.0 - 15.0, paper)
 }
 
-fn stroke_fits(stroke: Stroke, unit: F64) -> Bool {
+spec fn is_at_most(mm: F64, limit: F64, paper: Paper) -> Bool {
+  mm <= limit + if paper == 210 { 0.001 } else { 1e-6 }
+}
+
+fn fits(lesson: Lesson, paper: Paper, unit: F64) -> Bool {
+  claim result == is_on_paper(lesson, paper, unit)
+
+  ornament_radius(lesson) * unit <= room_mm(paper)
+    and lesson.steps.all(step => step.strokes.all(stroke => stroke_fits(stroke, paper, unit)))
+}
+
+fn stroke_fits(stroke: Stroke, paper: Paper, unit: F64) -> Bool {
   opening = if stroke.curve is :circle(_, radius) { radius * unit } else { 0.0 }
-  opening <= widest_opening_mm
-    and stroke.from.length() * unit <= paper_radius_mm
-    and stroke.to.length() * unit <= paper_radius_mm
+  opening <= F64(widest_opening_mm) + leeway_mm(paper)
+    and stroke.from.length() * unit <= room_mm(paper)
+    and stroke.to.length() * unit <= room_mm(paper)
+}
+
+// How far from O the student may work.
+fn room_mm(paper: Paper) -> F64 { F64(paper) / 2.0 - margin_mm + leeway_mm(paper) }
+
+// This keeps an exact fit from losing a whole millimeter to a rounding error. A thousandth also
+// lets in some true misses, but the numbers on handouts were chosen with it, so A4 keeps it.
+fn leeway_mm(paper: Paper) -> F64 {
+  if paper == a4 { 0.001 } else { 1e-6 }
 }

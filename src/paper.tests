@@ -6,18 +6,37 @@ import ./samples { daisy }
 import ./symmetry { Symmetry, family_of }
 
 test "the distance from O to A is rounded down, but not for a rounding error" {
-  (reach, unit) = each((1.0, 90), (1.0 + 1e-12, 90), (3.0.sqrt(), 51), (2.05, 43))
+  (paper, reach, unit) = each<(Paper, F64, Int)>(
+    (210, 1.0, 90),
+    (210, 1.0 + 1e-12, 90),
+    (210, 3.0.sqrt(), 51),
+    (210, 2.05, 43),
+    (148, 1.0 + 1e-12, 59),
+    (127, 3.0.sqrt(), 28),  // That's 48.497 mm, so the half millimeter counts.
+    (126, 3.0.sqrt(), 27),
+    (127, 1.94, 25),
+    (100, 2.05, 17),
+    (420, 2.0, 97),
+    (115, 2.0 * 15.0.to_radians().cos(), 21),  // 22 would be 0.0007 mm into the margin.
+    (210, 90.0007 / 50.0, 50),                 // A4 has always allowed that much.
+  )
   var wide_plate = daisy(), far_center = daisy(), far_mark = daisy()
   wide_plate.rings[0].petals[0].edges[0].curve = :circle(origin, reach)
   far_center.steps[3].strokes[3].from = first_point * reach
   far_mark.steps[3].strokes[3].to = first_point * reach
-  expect [wide_plate, far_center, far_mark].map(unit_mm) == [unit, unit, unit]
+  expect [wide_plate, far_center, far_mark].map(lesson => unit_mm(lesson, paper))
+    == [unit, unit, unit]
 }
 
 test "a wide circle shrinks the lesson until the compass can draw it" {
   var lesson = daisy()
   lesson.steps[3].strokes[3].curve = :circle(origin, 3.0.sqrt())
-  expect unit_mm(lesson) == 57
+  expect unit_mm(lesson, each<Paper>(210, 297, 420)) == 57
+}
+
+test "larger paper gives a larger daisy, until the compass is fully open" {
+  paper = each(100..=420)
+  expect unit_mm(daisy(), paper) == min((paper - 30) / 2, 100)
 }
 
 // The daisy, on the silhouette of a family of circles. That reaches `offset + radius` from O.
@@ -30,7 +49,7 @@ fn on_lobed_plate(symmetry: Symmetry, angle: F64, offset: F64, radius: F64) -> L
 }
 
 test "lobes that would just pass 90 mm shrink the lesson" {
-  expect unit_mm(on_lobed_plate(4, 0.3, 0.75, 0.75002)) == 59
+  expect unit_mm(on_lobed_plate(4, 0.3, 0.75, 0.75002), a4) == 59
 }
 
 test "a plate's radius is that of its farthest point" (symmetry: Symmetry, angle: u8, size: u8) {

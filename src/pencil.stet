@@ -4,7 +4,7 @@ import ./figure { first_point }
 import ./geometry { Curve, Point, coincide, cross_firmly, origin }
 import ./inspection { is_enough_pencil }
 import ./lesson { Lesson, Step, Stroke, guides_of }
-import ./paper { unit_mm }
+import ./paper { a4, unit_mm }
 import ./petals { Edge }
 import ./rules { has_enough_pencil }
 import ./spans { Span, arcs_of_circle, piece_of_line }
@@ -21,7 +21,7 @@ pub fn needed_pieces(lesson: Lesson) -> List<Edge> {
 }
 
 fn cut_guides(lesson: Lesson) -> List<Edge> {
-  unit = F64(unit_mm(lesson) * spans.per_mm)
+  unit = F64(unit_mm(lesson, a4) * spans.per_mm)
   inked = lesson.rings.flat_map(ring => ring.petals.flat_map(petal => petal.edges))
   needs = inked + crossings_in_use(lesson.steps)
   lesson.steps.flat_map(step => step.strokes.flat_map(stroke => {

@@ -5,7 +5,7 @@ import ./geometry { Curve, Point, circle_through, coincide, line_through, origin
 import ./geometry { distance, intersections, tolerance }
 import ./lesson { Lesson, Step, Stroke }
 import ./overlap { is_painted_over, lies_within, outlines_cross }
-import ./paper { is_largest_fit }
+import ./paper { a4, is_largest_fit }
 import ./petals { Edge, Petal }
 import ./rings { Ring }
 import ./symmetry { Motion, Symmetry, family_of }
@@ -66,8 +66,8 @@ pub spec fn is_established(point: Point, guides: [Curve]) -> Bool {
 
 // `unit` is the distance from O to A that the lesson prints, in millimeters.
 pub spec fn is_clear_on_paper(lesson: Lesson) -> Bool {
-  any unit in 1..=90 {
-    is_largest_fit(lesson, unit) and uses_only_clear_points(lesson.steps, unit)
+  any unit in 1..=100 {
+    is_largest_fit(lesson, a4, unit) and uses_only_clear_points(lesson.steps, unit)
   }
 }
 
@@ -247,8 +247,8 @@ pub spec fn shows_every_petal(petals: [Petal]) -> Bool {
 
 // A student who draws only these pieces of the guides can still follow the lesson.
 pub spec fn has_enough_pencil(lesson: Lesson, pieces: [Edge]) -> Bool {
-  (any unit in 1..=90 {
-    is_largest_fit(lesson, unit) and shows_every_point(pieces, lesson.steps, unit)
+  (any unit in 1..=100 {
+    is_largest_fit(lesson, a4, unit) and shows_every_point(pieces, lesson.steps, unit)
   }) and shows_every_edge(pieces, lesson.rings)
 }
 

@@ -2,7 +2,7 @@
 import ./figure { first_point }
 import ./geometry { Point, coincide, origin }
 import ./lesson { Lesson, Step, Stroke, step_count }
-import ./paper { unit_mm }
+import ./paper { a4, unit_mm }
 import ./pencil { Pencil, lying_on, steps_locating }
 
 pub fn title(lesson: Lesson, budget: Int, seed: Int) -> Text {
@@ -10,7 +10,7 @@ pub fn title(lesson: Lesson, budget: Int, seed: Int) -> Text {
 }
 
 pub fn preparation(lesson: Lesson) -> Text {
-  "Mark O in the middle of the sheet, and A about {unit_mm(lesson)} mm above it. "
+  "Mark O in the middle of the sheet, and A about {unit_mm(lesson, a4)} mm above it. "
     + "Draw the guides lightly, in pencil."
 }
 
