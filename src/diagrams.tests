@@ -1,6 +1,7 @@
 import vectors { vec2 }
 import ./geometry { circle_through, distance, unit_at }
 import ./lesson { Stroke }
+import ./paper { a4 }
 import ./pencil { needed_pieces }
 import ./samples { daisy }
 import ./symmetry { Symmetry, motions }
@@ -19,7 +20,7 @@ test "each picture shows the earlier guides, the new ones and their centers" {
   expect diagrams.map(diagram => diagram.picture.text().count("<path")) == [0, 0, 0, 0, 7]
 }
 
-fn daisy_with_arcs() -> List<Diagram> { diagrams_of(daisy(), :pieces(needed_pieces(daisy()))) }
+fn daisy_with_arcs() -> List<Diagram> { diagrams_of(daisy(), :pieces(needed_pieces(daisy(), a4))) }
 
 fn counts_in(class: Str, tag: Str) -> List<Int> {
   daisy_with_arcs().map(diagram => group_in(diagram, class).count(tag))

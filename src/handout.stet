@@ -3,6 +3,7 @@ import markup
 import ./diagrams { Diagram, diagrams_of }
 import ./lesson { Lesson }
 import ./ornament { Palette }
+import ./paper { Paper }
 import ./pencil { Pencil }
 import ./svg { document, framed }
 import ./wording
@@ -23,6 +24,7 @@ table Lettering | font_size: Int | line_height: Int | letters_per_line: Int {
 
 pub fn files_of(
   lesson: Lesson,
+  paper: Paper,
   palette: Palette,
   title: Str,
   pencil: Pencil = :whole_guides,
@@ -40,7 +42,7 @@ pub fn files_of(
     files.push(File { name: step_file_name(index + 1), contents })
   }
 
-  opening: Html = "{finished}{caption(wording.preparation(lesson), lettering)}"
+  opening: Html = "{finished}{caption(wording.preparation(lesson, paper), lettering)}"
   files.push(File { name: "lesson.svg", contents: sheet(title, [opening] + panels) })
   files
 }

@@ -1,13 +1,22 @@
+import ./paper { a4 }
 import ./pencil { needed_pieces }
 import ./samples { daisy }
 
 test "the daisy's sheet has the ornament and every step" {
-  files = files_of(daisy(), :lapis, "Daisy")
+  files = files_of(daisy(), a4, :lapis, "Daisy")
   expect files.map(file => file.name).join(" ")
     == "ornament.svg step-01.svg step-02.svg step-03.svg step-04.svg step-05.svg lesson.svg"
   sheet = files[6].contents
   expect sheet.count("translate(") == 6 and sheet.contains("fill=\"#f2c14e\"")
   for number in 1..=5 { expect sheet.contains(">{number}. ") }
+}
+
+test "other paper changes the sheet's distance from O to A, and nothing else" {
+  (paper, unit) = each<(Paper, Int)>((100, 35), (148, 59), (420, 100))
+  var files = files_of(daisy(), a4, :lapis, "Daisy")
+  expect files[6].contents.count("about 90") == 1
+  files[6].contents = files[6].contents.replace("about 90", "about {unit}")
+  expect files_of(daisy(), paper, :lapis, "Daisy") == files
 }
 
 // Every number has as many digits as it could.
@@ -49,8 +58,8 @@ test "so are an ornament and a sheet, under their own names and with a lesson's 
 
 test "every file of a lesson is recognized, whatever its numbers" (budget: Int, seed: Int) {
   lesson = daisy()
-  pencil = each(Pencil.whole_guides, Pencil.pieces(needed_pieces(lesson)))
-  for file in files_of(lesson, :lapis, wording.title(lesson, budget, seed), pencil) {
+  pencil = each(Pencil.whole_guides, Pencil.pieces(needed_pieces(lesson, a4)))
+  for file in files_of(lesson, a4, :lapis, wording.title(lesson, budget, seed), pencil) {
     expect is_from_a_lesson(file.name, file.contents)
   }
 }

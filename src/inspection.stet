@@ -8,7 +8,7 @@ import ./growth { min_guide_gap }
 import ./lesson { Lesson, Step, Stroke, guides_of, step_count }
 import ./ordering { gets_no_further }
 import ./overlap { is_painted_over, lies_within, outlines_cross }
-import ./paper { a4, unit_mm }
+import ./paper { Paper, a4, unit_mm }
 import ./petals { Edge, Petal }
 import ./rings { Ring }
 import ./rules
@@ -302,10 +302,11 @@ fn maps_onto_itself(ring: Ring, motion: Motion) -> Bool {
   }))
 }
 
-pub fn is_enough_pencil(pieces: [Edge], lesson: Lesson) -> Bool {
-  claim result == rules.has_enough_pencil(lesson, pieces)
+pub fn is_enough_pencil(pieces: [Edge], lesson: Lesson, paper: Paper) -> Bool {
+  claim result == rules.has_enough_pencil(lesson, paper, pieces)
 
-  can_mark_every_point(pieces, lesson.steps, unit_mm(lesson, a4)) and can_ink(pieces, lesson.rings)
+  can_mark_every_point(pieces, lesson.steps, unit_mm(lesson, paper))
+    and can_ink(pieces, lesson.rings)
 }
 
 fn can_mark_every_point(pieces: [Edge], steps: [Step], unit: Int) -> Bool {
@@ -344,7 +345,7 @@ fn can_ink(pieces: [Edge], rings: [Ring]) -> Bool {
   })))
 }
 
-// A piece's ends were rounded to nanometers, and this is at least forty of them.
+// A piece's ends were rounded to nanometers, and this is at least seventeen of them.
 const piece_tolerance = 1e-6
 
 fn has_piece_past(pieces: [Edge], guide: Curve, point: Point, length: F64) -> Bool {

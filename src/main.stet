@@ -6,6 +6,7 @@ import ./handout
 import ./invention { invent }
 import ./lesson { is_lesson_of }
 import ./ornament
+import ./paper { a4 }
 import ./pencil { Pencil, needed_pieces }
 import ./rules { has_enough_pencil, keeps_the_rules }
 import ./saving { NameTaken, save }
@@ -27,36 +28,36 @@ Options is cli.Cli { out as "-o --out FOLDER" }
 const fresh_seeds = 1_000_000
 
 // Only a lesson that keeps the rules, for the symmetry and the budget asked for, is drawn.
-claim before handout.files_of(lesson, _, _, _) {
+claim before handout.files_of(lesson, _, _, _, _) {
   any cli.read<Options>(_, _, _, _, _) returned options {
     lesson.symmetry == options.symmetry and keeps_the_rules(lesson, options.steps)
   }
 }
 
-claim before handout.files_of(lesson, _, _, _) {
+claim before handout.files_of(lesson, _, _, _, _) {
   any compose(figure, _, _, _) returned _ { is_lesson_of(lesson, figure) }
 }
 
 // Guides are cut down just when that's asked for, and never to less than the student needs.
-claim before handout.files_of(lesson, _, _, pencil) {
+claim before handout.files_of(lesson, paper, _, _, pencil) {
   any cli.read<Options>(_, _, _, _, _) returned options {
     match pencil {
       :whole_guides => not options.arcs
-      :pieces(pieces) => options.arcs and has_enough_pencil(lesson, pieces)
+      :pieces(pieces) => options.arcs and has_enough_pencil(lesson, paper, pieces)
     }
   }
 }
 
 // Nothing is saved but those drawings, and the printed words are for the same lesson.
 claim before save(files, _) {
-  any handout.files_of(_, _, _, _) returned drawn { files == drawn }
+  any handout.files_of(_, _, _, _, _) returned drawn { files == drawn }
 }
 
 claim never uses files except [save]
 
-claim before wording.summary(lesson, _, pencil) {
-  any handout.files_of(drawn, _, _, shown) returned _ {
-    identical(lesson, drawn) and identical(pencil, shown)
+claim before wording.summary(lesson, paper, _, pencil) {
+  any handout.files_of(drawn, sheet, _, _, shown) returned _ {
+    identical(lesson, drawn) and paper == sheet and identical(pencil, shown)
   }
 }
 
@@ -68,7 +69,7 @@ claim before wording.title(_, budget, seed) {
 }
 
 // A lesson is only put into words once its pictures are saved.
-claim before wording.summary(_, _, _) { save returned _ }
+claim before wording.summary(_, _, _, _) { save returned _ }
 
 fn main() -> u8 {
   options = cli.read<Options>("rosette") catch e { return cli.report(e) }
@@ -77,9 +78,9 @@ fn main() -> u8 {
     return io.report(2, "rosette: a symmetry of {options.symmetry} needs at least {e.least} steps")
   }
 
-  pencil: Pencil = if options.arcs { :pieces(needed_pieces(lesson)) } else { :whole_guides }
+  pencil: Pencil = if options.arcs { :pieces(needed_pieces(lesson, a4)) } else { :whole_guides }
   title = wording.title(lesson, options.steps, seed)
-  files = handout.files_of(lesson, ornament.palette_for(seed), title, pencil)
+  files = handout.files_of(lesson, a4, ornament.palette_for(seed), title, pencil)
   save(files, options.out.path()) catch e {
     return match e {
       NameTaken(taken) => io.report(1, "rosette: won't replace {taken.path}, which no lesson saved")
@@ -87,6 +88,6 @@ fn main() -> u8 {
     }
   }
 
-  Console.print(wording.summary(lesson, title, pencil).trim_end())
+  Console.print(wording.summary(lesson, a4, title, pencil).trim_end())
   0
 }

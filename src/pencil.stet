@@ -4,7 +4,7 @@ import ./figure { first_point }
 import ./geometry { Curve, Point, coincide, cross_firmly, origin }
 import ./inspection { is_enough_pencil }
 import ./lesson { Lesson, Step, Stroke, guides_of }
-import ./paper { a4, unit_mm }
+import ./paper { Paper, unit_mm }
 import ./petals { Edge }
 import ./rules { has_enough_pencil }
 import ./spans { Span, arcs_of_circle, piece_of_line }
@@ -12,16 +12,16 @@ import ./spans { Span, arcs_of_circle, piece_of_line }
 // What the student draws. A whole circle among the pieces is one edge of a full turn.
 pub type Pencil = whole_guides | pieces(List<Edge>)
 
-pub fn needed_pieces(lesson: Lesson) -> List<Edge> {
-  claim has_enough_pencil(lesson, result)
+pub fn needed_pieces(lesson: Lesson, paper: Paper) -> List<Edge> {
+  claim has_enough_pencil(lesson, paper, result)
 
-  pieces = cut_guides(lesson)
-  if not is_enough_pencil(pieces, lesson) { panic("the arcs miss a point or an edge") }
+  pieces = cut_guides(lesson, paper)
+  if not is_enough_pencil(pieces, lesson, paper) { panic("the arcs miss a point or an edge") }
   pieces
 }
 
-fn cut_guides(lesson: Lesson) -> List<Edge> {
-  unit = F64(unit_mm(lesson, a4) * spans.per_mm)
+fn cut_guides(lesson: Lesson, paper: Paper) -> List<Edge> {
+  unit = F64(unit_mm(lesson, paper) * spans.per_mm)
   inked = lesson.rings.flat_map(ring => ring.petals.flat_map(petal => petal.edges))
   needs = inked + crossings_in_use(lesson.steps)
   lesson.steps.flat_map(step => step.strokes.flat_map(stroke => {

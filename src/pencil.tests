@@ -1,21 +1,29 @@
 import vectors { vec2 }
 import ./geometry { circle_through, line_through, unit_at }
 import ./invention { invent, least_budget }
+import ./paper { a4 }
 import ./samples { daisy }
 import ./symmetry { Symmetry }
 
-fn lengths_in(step: Step, pieces: [Edge]) -> List<F64> {
+fn lengths_in(step: Step, pieces: [Edge], mm: F64) -> List<F64> {
   step.strokes
     .flat_map(stroke => lying_on(stroke.curve, pieces))
-    .map(piece => (piece.length() * 90.0).round_to(2))
+    .map(piece => (piece.length() * mm).round_to(2))
 }
 
 // OA is 90 mm, so a circle is 565.49 mm around, and a third of each outer one is inked.
 test "the daisy needs its first circle, a diameter and a third of each other circle" {
-  pieces = needed_pieces(daisy())
-  expect daisy().steps.map(step => lengths_in(step, pieces))
+  pieces = needed_pieces(daisy(), a4)
+  expect daisy().steps.map(step => lengths_in(step, pieces, 90.0))
     == [[565.49], [196.0], [204.5, 204.5], [204.5, 204.5, 204.5, 204.5]]
   expect pieces.count(piece => piece.is_whole_circle()) == 1
+}
+
+// OA is 35 mm, so the line is 70 + 16 mm long, and an arc is 73.3 + 16.
+test "on a card, the pencil still runs on a true 8 mm" {
+  pieces = needed_pieces(daisy(), 100)
+  expect daisy().steps.map(step => lengths_in(step, pieces, 35.0))
+    == [[219.91], [86.0], [89.3, 89.3], [89.3, 89.3, 89.3, 89.3]]
 }
 
 fn ruled(from: Point, to: Point) -> Stroke { Stroke { curve: line_through(from, to), from, to } }
@@ -23,6 +31,12 @@ fn ruled(from: Point, to: Point) -> Stroke { Stroke { curve: line_through(from, 
 fn swung(from: Point, to: Point) -> Stroke { Stroke { curve: circle_through(from, to), from, to } }
 
 const unit = 50_000_000.0
+
+test "the least circle on the least paper is whole" {
+  stroke = swung(first_point, first_point * 1.15)
+  expect cut_down(stroke, [spot_on(stroke.curve, stroke.to)], 17_000_000.0) is [arc]
+    and arc.is_whole_circle()
+}
 
 test "a circle about O is whole, however little of it is needed" {
   stroke = swung(origin, first_point)
@@ -92,8 +106,15 @@ test "a point is placed by the pair whose later step is earliest, and then whose
 
 type Slack = Int where 0 <= it <= 12
 
-test "any lesson can be followed from its pieces" (symmetry: Symmetry, slack: Slack, seed: Int) {
+test "any lesson can be followed from its pieces" (
+  symmetry: Symmetry,
+  slack: Slack,
+  seed: Int,
+  paper: Paper,
+) {
   set_time_limit(120s)
   lesson = invent(symmetry, least_budget(symmetry) + slack, seed, attempts: 1)
-  expect is_enough_pencil(cut_guides(lesson), lesson)
+  for size in [a4, paper] {
+    expect is_enough_pencil(cut_guides(lesson, size), lesson, size)
+  }
 }

@@ -5,7 +5,7 @@ import ./geometry { Curve, Point, circle_through, coincide, line_through, origin
 import ./geometry { distance, intersections, tolerance }
 import ./lesson { Lesson, Step, Stroke }
 import ./overlap { is_painted_over, lies_within, outlines_cross }
-import ./paper { a4, is_largest_fit }
+import ./paper { Paper, a4, is_largest_fit }
 import ./petals { Edge, Petal }
 import ./rings { Ring }
 import ./symmetry { Motion, Symmetry, family_of }
@@ -246,9 +246,9 @@ pub spec fn shows_every_petal(petals: [Petal]) -> Bool {
 }
 
 // A student who draws only these pieces of the guides can still follow the lesson.
-pub spec fn has_enough_pencil(lesson: Lesson, pieces: [Edge]) -> Bool {
+pub spec fn has_enough_pencil(lesson: Lesson, paper: Paper, pieces: [Edge]) -> Bool {
   (any unit in 1..=100 {
-    is_largest_fit(lesson, a4, unit) and shows_every_point(pieces, lesson.steps, unit)
+    is_largest_fit(lesson, paper, unit) and shows_every_point(pieces, lesson.steps, unit)
   }) and shows_every_edge(pieces, lesson.rings)
 }
 

@@ -2,15 +2,15 @@
 import ./figure { first_point }
 import ./geometry { Point, coincide, origin }
 import ./lesson { Lesson, Step, Stroke, step_count }
-import ./paper { a4, unit_mm }
+import ./paper { Paper, unit_mm }
 import ./pencil { Pencil, lying_on, steps_locating }
 
 pub fn title(lesson: Lesson, budget: Int, seed: Int) -> Text {
   "Rosette {seed}: symmetry {lesson.symmetry}, in {step_count(lesson.steps)} of {budget} steps"
 }
 
-pub fn preparation(lesson: Lesson) -> Text {
-  "Mark O in the middle of the sheet, and A about {unit_mm(lesson, a4)} mm above it. "
+pub fn preparation(lesson: Lesson, paper: Paper) -> Text {
+  "Mark O in the middle of the sheet, and A about {unit_mm(lesson, paper)} mm above it. "
     + "Draw the guides lightly, in pencil."
 }
 
@@ -82,8 +82,8 @@ pub fn inking(lesson: Lesson) -> Text {
 }
 
 // The whole lesson, with a line for each step.
-pub fn summary(lesson: Lesson, title: Str, pencil: Pencil = :whole_guides) -> Text {
-  var text = "{title}\n{preparation(lesson)}\n"
+pub fn summary(lesson: Lesson, paper: Paper, title: Str, pencil: Pencil = :whole_guides) -> Text {
+  var text = "{title}\n{preparation(lesson, paper)}\n"
   for index, step in lesson.steps {
     text.add("{index + 1}. {instruction(step, lesson.steps[..index], pencil)}\n")
   }

@@ -1,10 +1,11 @@
 import math { tau }
+import ./paper { a4 }
 import ./pencil { needed_pieces }
 import ./petals { Edge }
 import ./samples { daisy }
 
 test "the daisy's lesson, in words" {
-  expect summary(daisy(), title(daisy(), 8, 3)).lines() == [
+  expect summary(daisy(), a4, title(daisy(), 8, 3)).lines() == [
     "Rosette 3: symmetry 6, in 5 of 8 steps",
     "Mark O in the middle of the sheet, and A about 90 mm above it. Draw the guides lightly, in pencil.",
     "1. Put the compass point on O, open it to A and draw a circle.",
@@ -16,7 +17,7 @@ test "the daisy's lesson, in words" {
 }
 
 test "the same lesson, with arcs" {
-  expect summary(daisy(), "Daisy", :pieces(needed_pieces(daisy()))).lines() == [
+  expect summary(daisy(), a4, "Daisy", :pieces(needed_pieces(daisy(), a4))).lines() == [
     "Daisy",
     "Mark O in the middle of the sheet, and A about 90 mm above it. Draw the guides lightly, in pencil.",
     "1. Put the compass point on O, open it to A and draw a circle.",
