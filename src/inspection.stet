@@ -41,7 +41,7 @@ pub fn find_fault(lesson: Lesson, budget: Int) -> Fault? {
   if not lesson.steps.all(step => is_uniform(step, lesson.symmetry)) { return :not_one_family }
   if not lesson.rings.all(ring => is_symmetrical(ring, lesson.symmetry)) { return :not_symmetrical }
   if fault_in_nesting(lesson.rings.flat_map(ring => ring.petals)) is some(fault) { return fault }
-  if has_crowded_point(lesson) { return :crowded_point }
+  if has_crowded_point(lesson, a4) { return :crowded_point }
   none
 }
 
@@ -112,10 +112,22 @@ fn can_locate(point: Point, guides: [Curve]) -> Bool {
 // A student could take another crossing for the one that's meant, if it's any nearer than this.
 const min_clearance_mm = 2.0
 
-pub fn has_crowded_point(lesson: Lesson) -> Bool {
-  claim result == not rules.is_clear_on_paper(lesson)
+pub fn has_crowded_point(lesson: Lesson, paper: Paper) -> Bool {
+  claim result == not rules.is_clear_on_paper(lesson, paper)
 
-  has_crowded_step(lesson.steps, unit_mm(lesson, a4))
+  has_crowded_step(lesson.steps, unit_mm(lesson, paper))
+}
+
+// The smallest paper on which no point is crowded.
+pub fn least_paper(lesson: Lesson) -> Paper {
+  claim rules.is_clear_on_paper(lesson, result)
+  claim every smaller in 100..result { not rules.is_clear_on_paper(lesson, smaller) }
+
+  for paper in 100..=a4 {
+    if not has_crowded_point(lesson, paper) { return paper }
+  }
+
+  panic("a lesson that's crowded on A4 is passed over")
 }
 
 // `unit` is the distance from O to A, in millimeters.

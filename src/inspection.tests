@@ -176,6 +176,8 @@ test "only the guides of earlier steps crowd a point" {
   expect has_crowded_step(steps, 45) == (at == 3)
 }
 
+test "the daisy is clear on the least paper there is" { expect least_paper(daisy()) == 100 }
+
 // The daisy's pieces are its first circle, its line and six arcs. OA and each radius are 90 mm.
 fn is_enough_with_less(index: Int, mm: F64) -> Bool {
   var pieces = needed_pieces(daisy(), a4)

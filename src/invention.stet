@@ -6,6 +6,7 @@ import ./geometry { circle_through, origin }
 import ./growth { add_family, are_legible }
 import ./inspection { find_fault, has_crowded_point, has_spare_guide }
 import ./lesson { Lesson, guides_of, is_lesson_of }
+import ./paper { a4 }
 import ./rules { keeps_the_rules }
 import ./symmetry { Symmetry, family_of }
 import ./taste { Rim }
@@ -25,7 +26,8 @@ const usual_attempts = 40
 const spare_families = 3
 const max_families = 10
 
-// The same arguments always give the same lesson.
+// The same arguments always give the same lesson. It's chosen for A4, whatever paper it's drawn on,
+// so that a number stands for one rosette.
 pub fn invent(
   symmetry: Symmetry,
   budget: Int,
@@ -71,7 +73,7 @@ pub fn invent(
 // rosettes whose numbers are on handouts.
 fn is_fit_to_teach(lesson: Lesson) -> Bool {
   are_legible(guides_of(lesson.steps))
-    and not has_crowded_point(lesson)
+    and not has_crowded_point(lesson, a4)
     and not has_spare_guide(lesson)
 }
 

@@ -1,6 +1,7 @@
 import ./geometry { Curve, Point, distance, intersections }
+import ./inspection { least_paper }
 import ./lesson { guides_of, step_count }
-import ./paper { a4, unit_mm }
+import ./paper { Paper, unit_mm }
 
 test "the least budget is always enough, and less is refused" (symmetry: Symmetry, seed: Int) {
   least = least_budget(symmetry)
@@ -127,19 +128,35 @@ fn is_crowded(point: Point, paper: [Curve], unit: F64) -> Bool {
   })))
 }
 
+fn is_crowded_on(paper: Paper, lesson: Lesson) -> Bool {
+  unit = F64(unit_mm(lesson, paper))
+  for index, step in lesson.steps {
+    for point in step.strokes.flat_map(stroke => [stroke.from, stroke.to]) {
+      if distance(point, origin) < 1e-9 or distance(point, first_point) < 1e-9 { continue }
+      if is_crowded(point, guides_of(lesson.steps[..index]), unit) { return true }
+    }
+  }
+
+  false
+}
+
 test "a student never has to choose between crossings that are within 2 mm" (
   symmetry: Symmetry,
   slack: AnySlack,
   seed: Int,
+  paper: Paper,
 ) {
   set_time_limit(120s)
   lesson = invent(symmetry, least_budget(symmetry) + slack, seed, attempts: 1)
-  for index, step in lesson.steps {
-    for point in step.strokes.flat_map(stroke => [stroke.from, stroke.to]) {
-      if distance(point, origin) < 1e-9 or distance(point, first_point) < 1e-9 { continue }
-      expect not is_crowded(point, guides_of(lesson.steps[..index]), F64(unit_mm(lesson, a4)))
-    }
-  }
+  expect not is_crowded_on(a4, lesson)
+  expect has_crowded_point(lesson, paper) == is_crowded_on(paper, lesson)
+}
+
+test "a lesson is clear on its least paper and on any larger, and crowded on any smaller" {
+  lesson = invent(12, 8, 3, attempts: 2)
+  least = least_paper(lesson)
+  expect least > 100
+  for paper in 100..=420 { expect is_crowded_on(paper, lesson) == (paper < least) }
 }
 
 table most_steps(symmetry: Symmetry) -> Int {

@@ -20,7 +20,7 @@ pub spec fn keeps_the_rules(lesson: Lesson, budget: Int) -> Bool {
     and is_nested(lesson.rings.flat_map(ring => ring.petals))
     and shows_every_petal(lesson.rings.flat_map(ring => ring.petals))
     and (every ring in lesson.rings { has_symmetry(ring, lesson.symmetry) })
-    and is_clear_on_paper(lesson)
+    and is_clear_on_paper(lesson, a4)
 }
 
 // The inking is a step too.
@@ -65,9 +65,9 @@ pub spec fn is_established(point: Point, guides: [Curve]) -> Bool {
 }
 
 // `unit` is the distance from O to A that the lesson prints, in millimeters.
-pub spec fn is_clear_on_paper(lesson: Lesson) -> Bool {
+pub spec fn is_clear_on_paper(lesson: Lesson, paper: Paper) -> Bool {
   any unit in 1..=100 {
-    is_largest_fit(lesson, a4, unit) and uses_only_clear_points(lesson.steps, unit)
+    is_largest_fit(lesson, paper, unit) and uses_only_clear_points(lesson.steps, unit)
   }
 }
 
