@@ -20,7 +20,7 @@ pub table least_budget(symmetry: Symmetry) -> Int {
   else => 7
 }
 
-const usual_attempts = 40
+pub const usual_attempts = 40
 
 // A figure gets more families than the budget has room for, since trimming drops many.
 const spare_families = 3

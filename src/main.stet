@@ -1,14 +1,15 @@
-// rosette --symmetry N --steps N [--seed N] [--arcs] [--out FOLDER]
+// rosette --symmetry N --steps N [--seed N] [--paper N] [--arcs] [--out FOLDER]
 import cli
 import io
 import ./composition { compose }
 import ./handout
+import ./inspection { has_crowded_point, least_paper }
 import ./invention { invent }
 import ./lesson { is_lesson_of }
 import ./ornament
-import ./paper { a4 }
+import ./paper { Paper, a4 }
 import ./pencil { Pencil, needed_pieces }
-import ./rules { has_enough_pencil, keeps_the_rules }
+import ./rules { has_enough_pencil, is_clear_on_paper, keeps_the_rules }
 import ./saving { NameTaken, save }
 import ./symmetry { Symmetry }
 import ./wording
@@ -18,6 +19,7 @@ data Options {
   symmetry: Symmetry = 6,  // 4, 6 or 12
   steps: Int = 10,         // the most steps that the lesson may take, including the inking
   seed: Int?,              // repeats an earlier rosette; without it, each run invents a new one
+  paper: Paper = a4,       // the sheet's shorter side, in whole millimeters
   arcs: Bool,              // draw only the parts of the guides that are needed
   out: cli.File,           // the folder to save the pictures in
 }
@@ -36,6 +38,27 @@ claim before handout.files_of(lesson, _, _, _, _) {
 
 claim before handout.files_of(lesson, _, _, _, _) {
   any compose(figure, _, _, _) returned _ { is_lesson_of(lesson, figure) }
+}
+
+// It's sized for the paper asked for, and the student can tell its points apart there.
+claim before handout.files_of(lesson, paper, _, _, _) {
+  any cli.read<Options>(_, _, _, _, _) returned options {
+    paper == options.paper and is_clear_on_paper(lesson, paper)
+  }
+}
+
+// The paper has no say in which rosette a number stands for.
+claim before invent(symmetry, budget, seed, attempts) {
+  any cli.read<Options>(_, _, _, _, _) returned options {
+    symmetry == options.symmetry
+      and budget == options.steps
+      and (options.seed is none or options.seed == seed)
+      and attempts == invention.usual_attempts
+  }
+}
+
+claim before handout.files_of(lesson, _, _, _, _) {
+  any invent(_, _, _, _) returned invented { identical(lesson, invented) }
 }
 
 // Guides are cut down just when that's asked for, and never to less than the student needs.
@@ -78,9 +101,21 @@ fn main() -> u8 {
     return io.report(2, "rosette: a symmetry of {options.symmetry} needs at least {e.least} steps")
   }
 
-  pencil: Pencil = if options.arcs { :pieces(needed_pieces(lesson, a4)) } else { :whole_guides }
+  if has_crowded_point(lesson, options.paper) {
+    return io.report(
+      2,
+      "rosette: number {seed} needs paper of at least {least_paper(lesson)} mm, since on {options.paper} mm a point would be under 2 mm from another crossing",
+    )
+  }
+
+  pencil: Pencil = if options.arcs {
+    :pieces(needed_pieces(lesson, options.paper))
+  } else {
+    :whole_guides
+  }
+
   title = wording.title(lesson, options.steps, seed)
-  files = handout.files_of(lesson, a4, ornament.palette_for(seed), title, pencil)
+  files = handout.files_of(lesson, options.paper, ornament.palette_for(seed), title, pencil)
   save(files, options.out.path()) catch e {
     return match e {
       NameTaken(taken) => io.report(1, "rosette: won't replace {taken.path}, which no lesson saved")
@@ -88,6 +123,6 @@ fn main() -> u8 {
     }
   }
 
-  Console.print(wording.summary(lesson, a4, title, pencil).trim_end())
+  Console.print(wording.summary(lesson, options.paper, title, pencil).trim_end())
   0
 }

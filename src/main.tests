@@ -129,3 +129,13 @@ test "a lesson with arcs doesn't replace the instructor's own drawing either" wi
     expect all_files() == before
   })
 }
+
+test "paper that's out of range, or isn't whole millimeters, is refused" with scenarios {
+  paper = each("99", "421", "A5", "148.5", "0", "-210", "99999999999999999999")
+  with_tool(() => {
+    before = all_files()
+    result = run_command("--symmetry 6 --steps 5 --seed 1 --paper {paper} --out out")
+    expect result.exit_code == 2 and result.stdout == "" and result.stderr.contains("paper")
+    expect all_files() == before
+  })
+}

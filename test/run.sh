@@ -9,3 +9,4 @@ diff -r first again
 diff first.txt again.txt
 
 "$PROGRAM" --help | grep -q usage
+"$PROGRAM" --help | grep -q -e "--paper N .*(100 to 420) (210 by default)"
