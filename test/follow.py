@@ -301,23 +301,28 @@ def check_captions(steps, lines, given):
     assert f"with their {count} petals" in lines[-1]
 
 
-def check_size(steps, unit_mm, unit):
+def check_size(steps, unit_mm, unit, paper_mm):
     """Scales the pictures, where OA is `unit` long, to the millimeters that the lesson gives."""
     dots = [dot for root in steps for dot in shapes(root, "centers") + shapes(root, "through")]
     inked = [at for path in shapes(steps[-1], "ink") for at in samples(pieces(path))]
     reach = max(abs(at) for at in inked + [point(dot) for dot in dots]) / unit
     radii = [float(guide.get("r")) / unit for guide in shapes(steps[-1], "earlier") if is_circle(guide)]
     rounding = CLOSE / unit
+    room = paper_mm / 2 - 15
     assert reach < 2.05 + rounding
     assert 0.15 - rounding < min(radii) and max(radii) < 2.05 + rounding
-    assert (reach - rounding) * unit_mm <= 90, "the lesson runs off the paper"
+    assert (reach - rounding) * unit_mm <= room, "the lesson runs into the margin"
     assert (max(radii) - rounding) * unit_mm <= 100, "the compass doesn't open that far"
-    has_room = (reach + rounding) * (unit_mm + 1) <= 90 and (max(radii) + rounding) * (unit_mm + 1) <= 100
+    has_room = (reach + rounding) * (unit_mm + 1) <= room and (max(radii) + rounding) * (unit_mm + 1) <= 100
     assert not has_room, "the lesson is smaller than it need be"
 
 
-def check(symmetry, budget, seed):
-    options = f"--symmetry {symmetry} --steps {budget} --seed {seed} --out lesson"
+def options_for(symmetry, budget, seed, paper_mm):
+    return f"--symmetry {symmetry} --steps {budget} --seed {seed}" + (f" --paper {paper_mm}" if paper_mm else "")
+
+
+def check(symmetry, budget, seed, paper_mm=None):
+    options = options_for(symmetry, budget, seed, paper_mm) + " --out lesson"
     print(options, flush=True)
     words = subprocess.check_output([os.environ["PROGRAM"], *options.split()], text=True)
     steps = [ElementTree.parse(name).getroot() for name in sorted(glob.glob("lesson/step-*.svg"))]
@@ -335,7 +340,7 @@ def check(symmetry, budget, seed):
     check_captions(steps, words.splitlines(), given)
     assert given[1].real == 0 and given[1].imag < 0, "A isn't straight above O"
     unit_mm = int(re.search(r"A about (\d+) mm above", words.splitlines()[1])[1])
-    check_size(steps, unit_mm, abs(given[1]))
+    check_size(steps, unit_mm, abs(given[1]), paper_mm or 210)
     check_points_stand_clear(steps, given, unit_mm)
 
     # The finished ornament is what was inked, at another scale.
@@ -367,6 +372,7 @@ CASES = [
     (4, 7, 23162),  # So did one here, where the budget leaves few designs to choose from.
     (12, 10, 233129),  # Here the gap was 0.3 mm.
     (12, 12, 265), (4, 12, 1086),  # These had crowded points too.
+    (4, 9, 7, 100), (4, 6, 198833, 127), (6, 5, 1, 297), (6, 6, 399599, 420),
 ]
 
 
@@ -375,7 +381,7 @@ def enter_new_folder():
 
 
 if __name__ == "__main__":
-    # Given a symmetry, a budget and a seed, it follows just that lesson.
+    # Given a symmetry, a budget, a seed and perhaps a paper, it follows just that lesson.
     if sys.argv[1:]:
         check(*map(int, sys.argv[1:]))
     else:

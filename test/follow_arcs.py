@@ -224,8 +224,8 @@ def run(options, folder):
     return words.splitlines(), [ElementTree.parse(name).getroot() for name in sorted(glob.glob(f"{folder}/step-*.svg"))]
 
 
-def check(symmetry, budget, seed):
-    options = f"--symmetry {symmetry} --steps {budget} --seed {seed}"
+def check(symmetry, budget, seed, paper_mm=None):
+    options = follow.options_for(symmetry, budget, seed, paper_mm)
     print(options, "--arcs", flush=True)
     whole_lines, whole = run(options, "whole")
     lines, steps = run(options + " --arcs", "arcs")
@@ -260,10 +260,11 @@ CASES = [
     (4, 13, 847190),  # Two dots are so close that the usual place for P is taken.
     (6, 6, 399599),  # The scale for whole guides would cut off some of its pencil work.
     (12, 9, 92),  # Its needs close up all around a circle, across the place where the angles start.
+    (4, 9, 7, 100), (6, 10, 1035, 148), (6, 6, 399599, 420),
 ]
 
 if __name__ == "__main__":
-    # Given a symmetry, a budget and a seed, it follows just that lesson.
+    # Given a symmetry, a budget, a seed and perhaps a paper, it follows just that lesson.
     if sys.argv[1:]:
         check(*map(int, sys.argv[1:]))
     else:
