@@ -18,31 +18,37 @@ That takes a few seconds. It prints the steps in words, and saves these in the f
 | `--symmetry` | 4, 6 or 12. The default is 6 |
 | `--steps` | The most steps that the lesson may take. The default is 10. A step is one family of circles or lines, and the last step is the inking |
 | `--seed` | Repeats a rosette, given the same symmetry and budget. Without it, each run picks a seed, and shows it as the rosette's number |
+| `--paper` | The sheet's shorter side, in whole millimeters from 100 to 420. The default is 210, for A4. A5 is 148, and A3 is 297 |
 | `--arcs` | Teaches the same rosette with only the parts of the guides that are needed |
 | `--out` | The folder. An earlier lesson there is replaced, with all its steps. Any other file stays |
 
-The least budget is 6 steps for a symmetry of 4, 5 for 6, and 7 for 12. Those give the classic flowers, and two or three more steps give new ones. The command exits with 2 for a wrong option or too small a budget, and with 1 if it can't save.
+The least budget is 6 steps for a symmetry of 4, 5 for 6, and 7 for 12. Those give the classic flowers, and two or three more steps give new ones. The command exits with 2 for a wrong option, too small a budget or paper that won't do, and with 1 if it can't save.
 
-With `--arcs`, the steps, the points, the distance from O to A and the ornament are the same, and so are the files' names. A guide is drawn only where it's inked or locates a point, and for 8 mm past that. A line is one piece, a circle's gaps under 20 mm are drawn too, and a circle about O is whole. The words say where each P and Q is, and count the arcs. The rest of a step's red circle is faintly dashed, to show its center, and isn't to be drawn. NOTES.md has the exact rules.
+The distance from O to A is the most whole millimeters that keep every point in use, and the ornament, 15 mm inside the sheet. The compass only opens to 100 mm, so larger paper doesn't always give a larger rosette. A number gives the same rosette, by the same steps, on any paper, and without `--arcs` only that distance changes.
+
+**Small paper won't do for every rosette.** If a point that the student needs would be under 2 mm from another crossing, the command names the least paper that would do, prints no lesson and leaves the folder as it was. Use that paper, or try another number or fewer steps. A symmetry of 6 is refused least often, and 12 most. Paper of 210 mm is never refused.
+
+With `--arcs`, the steps, the points, the distance from O to A and the ornament are the same, and so are the files' names. A guide is drawn only where it's inked or locates a point, and for 8 mm past that. A line is one piece, a circle's gaps under 20 mm are drawn too, and a circle about O is whole. Those are true millimeters, so the arcs and their counts may differ from one paper to another. The words say where each P and Q is, and count the arcs. The rest of a step's red circle is faintly dashed, to show its center, and isn't to be drawn. NOTES.md has the exact rules.
 
 If a file that no lesson saved has the name of one of the new files, the command names it, exits with 1 and leaves the folder as it was. **A file counts as a lesson's if its first two lines, the `<svg>` tag and the title, are ones that a lesson writes under that name.** So a picture that you've retouched is replaced or removed like any other if those lines are unchanged. To keep it, rename it or add a word to its title. A link or a folder never counts as a lesson's. The folder is looked at as the save begins, so don't save a drawing under one of these names at that same moment.
 
 A save that can't write its files leaves the earlier lesson as it was. One that's killed may leave part of either lesson, but never a mix of the two, and running it again mends that, and clears away the hidden `.saving~` files of any unfinished save. Runs that save to one folder take turns.
 
 ## How it works
-It divides a circle, adds random families through the points found so far (`growth`, `figure`), and follows their arcs around closed petals (`petals`, `rings`). It picks rings of petals that look well together and fit the budget (`composition`, `taste`), and drops every guide that they don't depend on (`trim`, `lesson`). The best of some forty such figures becomes the lesson (`invention`), passing over any with a crowded point, or with a guide that another order of the steps would save. For `--arcs`, the finished lesson's guides are then cut down (`pencil`, `spans`).
+It divides a circle, adds random families through the points found so far (`growth`, `figure`), and follows their arcs around closed petals (`petals`, `rings`). It picks rings of petals that look well together and fit the budget (`composition`, `taste`), and drops every guide that they don't depend on (`trim`, `lesson`). The best of some forty such figures becomes the lesson (`invention`), passing over any with a point that's crowded on A4, or with a guide that another order of the steps would save. For `--arcs`, the finished lesson's guides are then cut down (`pencil`, `spans`).
 
 ## How far to trust it
 **Proved.**
 - Each figure keeps a record of which guides locate each point, and which points give each guide. By that record, the lesson draws a guide for every inked edge, each of its guides can be drawn from ones that it drew before, and it draws no other guide unless a later one couldn't be drawn without it. That holds whichever figure wins. It isn't proved that the record matches the geometry, or that the guides are rightly split into steps and given their points. The checks below cover those.
-- At the distance from O to A that's worked out for a lesson, every point used is within 90 mm of O, and no circle needs the compass opened past 100 mm. The plate's radius is within 90 mm too, but measuring it is only tested. No greater number of whole millimeters would do.
+- At the distance from O to A that's worked out for a lesson, every point used is at least 15 mm inside the sheet, and no circle needs the compass opened past 100 mm. The plate's radius leaves that margin too, but measuring it is only tested. No greater number of whole millimeters, up to 100, would do. These allow 0.001 mm for rounding on 210 mm paper, and 0.000001 mm on any other.
+- The lesson that's drawn is invented from the symmetry, the budget and the seed alone, so the paper can't change which rosette a number stands for.
 - Given the places along a guide where it's needed, its arcs or its one piece of line cover each, with 8 mm to spare each way. A line goes no farther, and no arc takes in any of a stretch of 20 mm or more that this leaves bare. Finding those places, keeping circles about O whole, and converting between lengths and points are only tested.
-- The command draws only a lesson that has passed the checks below, for the symmetry and the budget on its command line, and cuts its guides down just when given `--arcs`. It puts that same lesson, with the same arcs, into words, and only once the save has succeeded. The title is made from the budget and the seed that were used. The proofs stop where the lesson is turned into SVG and words, so they don't cover what's printed, or what a save does.
+- The command draws only a lesson that has passed the checks below, for the symmetry, the budget and the paper on its command line, and cuts its guides down just when given `--arcs`. It puts that same lesson, with the same paper and arcs, into words, and only once the save has succeeded. The title is made from the budget and the seed that were used. The proofs stop where the lesson is turned into SVG and words, so they don't cover what's printed, or what a save does.
 
 **Checked on every run,** by measuring the finished lesson. A fault stops the command before anything is saved.
 - The lesson is within the budget, and each step draws guides of just one family.
 - Every point that it uses is one of the two starting points, or a crossing of earlier steps' guides at 25 degrees or more. Each guide is the one that its two points give.
-- Every point that it uses, but for O and A, is at least 2 mm on paper from every other such crossing.
+- Every point that it uses, but for O and A, is at least 2 mm from every other such crossing, on the paper asked for.
 - No guide can be skipped, even by taking the steps in another order and drawing through other points. Each step stays whole, and each circle is drawn through a found point (see NOTES.md).
 - No guide repeats another, or stays within 0.1 times OA of it.
 - Every petal is closed and lies on the lesson's guides, and the ornament has the turns and mirrors asked for.
@@ -53,10 +59,11 @@ It's proved that these checks pass just the lessons that keep the rules as `src/
 
 **Only tested.**
 - A lesson that passes the checks is found for any budget from the least one up.
+- Paper from 100 to 420 mm is refused only if it crowds a point. The refusal names the least paper that would do, and changes nothing.
 - Lessons keep the limits in NOTES.md on lengths, steps and rings.
 - A number whose lesson had no fault gives the same words and files as before. `test/handouts.sh` checks four.
-- The saved pictures show a construction that keeps the rules above, and fits at the distance that's printed. The captions match the pictures in their counts and in the names of their points. `test/follow.py`, which needs Python 3, checks that for 21 lessons, and `slow/survey.sh` for as many as you like.
-- With `--arcs`, the saved pictures show the pencil work that NOTES.md calls for and no more, with none cut off, and the same dots, labels and ornament. The words match them, and the captions fit. `test/follow_arcs.py` works that out afresh from the pictures of whole guides for nine lessons, and `slow/survey.sh` runs it too.
+- The saved pictures show a construction that keeps the rules above, and fits at the distance that's printed. The captions match the pictures in their counts and in the names of their points. `test/follow.py`, which needs Python 3, checks that for 25 lessons, four of them on other paper, and `slow/survey.sh` for as many as you like.
+- With `--arcs`, the saved pictures show the pencil work that NOTES.md calls for and no more, with none cut off, and the same dots, labels and ornament. The words match them, and the captions fit. `test/follow_arcs.py` works that out afresh from the pictures of whole guides for twelve lessons, three of them on other paper, and `slow/survey.sh` runs it too.
 - No label hides a dot, and in those lessons each label is nearest to the dot that it names.
 - A save never touches a file that doesn't count as a lesson's, and a refusal changes nothing.
 - A save never mixes two lessons, through simulated kills, power cuts, bad disks and a second run.
