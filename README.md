@@ -38,24 +38,25 @@ A save that can't write its files leaves the earlier lesson as it was. One that'
 It divides a circle, adds random families through the points found so far (`growth`, `figure`), and follows their arcs around closed petals (`petals`, `rings`). It picks rings of petals that look well together and fit the budget (`composition`, `taste`), and drops every guide that they don't depend on (`trim`, `lesson`). The best of some forty such figures becomes the lesson (`invention`), passing over any with a point that's crowded on A4, or with a guide that another order of the steps would save. For `--arcs`, the finished lesson's guides are then cut down (`pencil`, `spans`).
 
 ## How far to trust it
-**Proved.**
-- Each figure keeps a record of which guides locate each point, and which points give each guide. By that record, the lesson draws a guide for every inked edge, each of its guides can be drawn from ones that it drew before, and it draws no other guide unless a later one couldn't be drawn without it. That holds whichever figure wins. It isn't proved that the record matches the geometry, or that the guides are rightly split into steps and given their points. The checks below cover those.
-- At the distance from O to A that's worked out for a lesson, every point used is at least 15 mm inside the sheet, and no circle needs the compass opened past 100 mm. The plate's radius leaves that margin too, but measuring it is only tested. No greater number of whole millimeters, up to 100, would do. These allow 0.001 mm for rounding on 210 mm paper, and 0.000001 mm on any other.
-- The lesson that's drawn is invented from the symmetry, the budget and the seed alone, so the paper can't change which rosette a number stands for.
-- Given the places along a guide where it's needed, its arcs or its one piece of line cover each, with 8 mm to spare each way. A line goes no farther, and no arc takes in any of a stretch of 20 mm or more that this leaves bare. Finding those places, keeping circles about O whole, and converting between lengths and points are only tested.
-- The command draws only a lesson that has passed the checks below, for the symmetry, the budget and the paper on its command line, and cuts its guides down just when given `--arcs`. It puts that same lesson, with the same paper and arcs, into words, and only once the save has succeeded. The title is made from the budget and the seed that were used. The proofs stop where the lesson is turned into SVG and words, so they don't cover what's printed, or what a save does.
+**Proved.** The proofs stop where a lesson is turned into pictures and words, so what's printed and what a save does are only tested. So are measurements, such as where curves meet and how far the ornament reaches from O.
+- The lesson has a guide for every inked edge, and each guide can be drawn from earlier ones. Any other guide is there because a later one needs it. This goes by the program's own record of which guides give which points. That the record is true, and that the guides are rightly split into steps and given their points, is left to the checks below.
+- The distance from O to A is the most whole millimeters, up to 100, that keep every point in use and the plate (the shape that the petals lie on) 15 mm inside the sheet, with the compass opened no wider than 100 mm. This allows 0.001 mm for rounding on 210 mm paper, and 0.000001 mm on any other.
+- The search for a rosette is given the symmetry, the budget and the seed, but not the paper, and the lesson that's drawn is the one that it found. That a number always repeats its rosette, in the same colors, is only tested.
+- Given the places where a guide is needed, the rule for cutting it down covers each, with 8 mm to spare each way. A line goes no farther, and a circle's remaining gaps of 20 mm or more stay bare. It's only tested that `--arcs` finds the right places, applies this rule at the paper's true size, draws the shorter gaps and keeps circles about O whole.
+- A lesson is drawn only if it has passed the checks below, for the symmetry, the budget and the paper asked for. Without `--arcs`, its guides are left whole.
+- The words are made from the same lesson, paper and arcs as the pictures, and only once the save has succeeded.
 
 **Checked on every run,** by measuring the finished lesson. A fault stops the command before anything is saved.
 - The lesson is within the budget, and each step draws guides of just one family.
 - Every point that it uses is one of the two starting points, or a crossing of earlier steps' guides at 25 degrees or more. Each guide is the one that its two points give.
-- Every point that it uses, but for O and A, is at least 2 mm from every other such crossing, on the paper asked for.
-- No guide can be skipped, even by taking the steps in another order and drawing through other points. Each step stays whole, and each circle is drawn through a found point (see NOTES.md).
+- Every point that it uses, but for O and A, is at least 2 mm from every other such crossing, on the paper asked for. Crossings that the point's own step adds don't count.
+- No guide can be skipped, even by taking the steps in another order and drawing through other points. Each step stays whole, and each circle is drawn through a found point. Points past 2.05 times OA don't count, even on large paper (see NOTES.md).
 - No guide repeats another, or stays within 0.1 times OA of it.
 - Every petal is closed and lies on the lesson's guides, and the ornament has the turns and mirrors asked for.
 - Every petal lies on the plate, and none crosses another. None is wholly painted over, by one petal or by several.
 - With `--arcs`, the pencil work of earlier steps shows every point in use, but O and A, as a crossing of 25 degrees or more with 8 mm of both guides on each side. Every inked edge lies wholly on pencil work. Both allow 0.0001 mm for rounding.
 
-It's proved that these checks pass just the lessons that keep the rules as `src/rules.stet` words them. So the one order of the steps that the check tries without a guide answers for every order. The wording rests on measurements that are only tested, such as where curves meet (`geometry`), how far an arc runs past a point (`petals`) and whether outlines cross (`overlap`).
+It's proved that these checks pass a lesson if, and only if, it keeps the rules as `src/rules.stet` words them. The checks and the rules share their measurements, such as where curves meet, how far an arc runs past a point and whether outlines cross, so a slip in one of those could fool both.
 
 **Only tested.**
 - A lesson that passes the checks is found for any budget from the least one up.
