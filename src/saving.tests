@@ -120,6 +120,15 @@ test "a disk that fills up leaves the old lesson whole"
   expect lesson_files(4).all(holds) and io.list_names("out").size == 6
 }
 
+test "so does one that only fails as the new files are flushed"
+    with Fs, Disk, FileInfo, FileControl = FakeDisk.new() {
+  save(lesson_files(7), "out")
+  before = copy Fs.files
+  Fs.syncs_before_failure = each(0..=10)
+  expect save(lesson_files(5), "out") fails _
+  expect Fs.files == before
+}
+
 // A command that saves a lesson of the given length, and skips the search.
 fn with_saver(scene: fn()) {
   scenarios.run(() => {
