@@ -15,6 +15,10 @@ fn lesson_files(length: Int) -> List<handout.File> {
   handout.files_of(lesson, a4, :lapis, wording.title(lesson, length, 1))
 }
 
+fn as_saved(files: [handout.File]) -> Map<Text, List<u8>> {
+  Map.of(files, file => ("out/{file.name}", copy file.contents.bytes))
+}
+
 type Length = Int where 2 <= it <= 16
 type Beyond = Int where 1 <= it <= 120
 data Keepsake { beyond: Beyond, kind: KeepsakeKind }
@@ -39,7 +43,7 @@ test "a save leaves the new lesson, none of the old one, and all else that was t
   files = lesson_files(new_length)
   save(files, "out")
 
-  var expected = Map.of(files, file => ("out/{file.name}", copy file.contents.bytes))
+  var expected = as_saved(files)
   expected[path] = contents
   expect Fs.files.keys().sorted() == expected.keys().sorted()
   expect Fs.files == expected
@@ -127,6 +131,25 @@ test "so does one that only fails as the new files are flushed"
   Fs.syncs_before_failure = each(0..=10)
   expect save(lesson_files(5), "out") fails _
   expect Fs.files == before
+}
+
+test "whichever call to the disk fails, a save is made in full or changes nothing" {
+  (old_length, new_length) = each((2, 3), (3, 2))
+  (earlier, later) = (lesson_files(old_length), lesson_files(new_length))
+  var calls_before = 0
+  loop {
+    with Fs, Disk, FileInfo, FileControl = FakeDisk.new() {
+      save(earlier, "out")
+      Fs.failing_calls = [calls_before]
+      var expected = as_saved(later)
+      save(later, "out") catch _ { expected = as_saved(earlier) }
+      expect Fs.files.keys().sorted() == expected.keys().sorted()
+      expect Fs.files == expected
+      if not Fs.failing_calls.is_empty() { break }  // The save ended before that call.
+    }
+
+    calls_before += 1
+  }
 }
 
 // A command that saves a lesson of the given length, and skips the search.
