@@ -18,6 +18,7 @@
 11. With `--arcs`, a student draws no more pencil than the rules below call for.
 12. Every point in use and the whole ornament lie at least 15 mm inside the sheet, and the compass never has to open past 100 mm.
 13. A rosette's number never stands for a different rosette on different paper.
+14. A save that fails leaves the earlier lesson as it was, or says that it couldn't. Even a killed save never mixes two lessons.
 
 ## Other rules
 - The two starting points are the center, O, and a point A straight above it. The lesson gives the most whole millimeters between them that keep rule 12, with O in the middle of the sheet's shorter side.
@@ -35,6 +36,8 @@
 - Rosettes' numbers are on handouts, so a number whose lesson keeps these rules must go on giving the same words and files. One whose best design breaks a rule on 210 mm paper gives the next best.
 - The seed also chooses the colors, and whether a round, lobed or pointed rim is preferred.
 - A file that can't be read is taken to be the instructor's own. If several of hers are in the way, a refusal names the first.
+- A save also fails if it can't remove the old lesson's hidden files at the end. Those that it had removed are written again, so they have the same contents, but a new file's date and permissions.
+- A failed save leaves hidden `.saving~` files only if the disk refuses to move or remove them. The next save that succeeds clears them away.
 
 ### With `--arcs`
 Lengths are along the guide, on paper, at the printed distance from O to A.

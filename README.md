@@ -32,7 +32,7 @@ With `--arcs`, the steps, the points, the distance from O to A and the ornament 
 
 If a file that no lesson saved has the name of one of the new files, the command names it, exits with 1 and leaves the folder as it was. **A file counts as a lesson's if its first two lines, the `<svg>` tag and the title, are ones that a lesson writes under that name.** So a picture that you've retouched is replaced or removed like any other if those lines are unchanged. To keep it, rename it or add a word to its title. A link or a folder never counts as a lesson's. The folder is looked at as the save begins, so don't save a drawing under one of these names at that same moment.
 
-A save that can't write its files leaves the earlier lesson as it was. One that's killed may leave part of either lesson, but never a mix of the two, and running it again mends that, and clears away the hidden `.saving~` files of any unfinished save. Runs that save to one folder take turns.
+Whichever part of a save fails, the command exits with 1 and leaves the earlier lesson whole, with nothing of the new one. If the disk also refuses to have it put back, the message says that it may be incomplete, and its missing files may be found under hidden names such as `.lesson.svg.old.saving~`. A save that's killed may leave part of either lesson, but never a mix of the two, and running it again mends that, and clears away the hidden `.saving~` files of any unfinished save. Runs that save to one folder take turns.
 
 ## How it works
 It divides a circle, adds random families through the points found so far (`growth`, `figure`), and follows their arcs around closed petals (`petals`, `rings`). It picks rings of petals that look well together and fit the budget (`composition`, `taste`), and drops every guide that they don't depend on (`trim`, `lesson`). The best of some forty such figures becomes the lesson (`invention`), passing over any with a point that's crowded on A4, or with a guide that another order of the steps would save. For `--arcs`, the finished lesson's guides are then cut down (`pencil`, `spans`).
@@ -67,6 +67,7 @@ It's proved that these checks pass a lesson if, and only if, it keeps the rules 
 - With `--arcs`, the saved pictures show the pencil work that NOTES.md calls for and no more, with none cut off, and the same dots, labels and ornament. The words match them, and the captions fit. `test/follow_arcs.py` works that out afresh from the pictures of whole guides for twelve lessons, three of them on other paper, and `slow/survey.sh` runs it too.
 - No label hides a dot, and in those lessons each label is nearest to the dot that it names.
 - A save never touches a file that doesn't count as a lesson's, and a refusal changes nothing.
+- A save leaves the earlier lesson whole, whichever one of its calls to the disk fails. If more fail, it's whole or the message says that it may not be. `test/locked.sh` tries a locked picture, where it's allowed to lock one.
 - A save never mixes two lessons, through simulated kills, power cuts, bad disks and a second run.
 
 Whether a rosette is handsome was judged by eye.

@@ -108,6 +108,21 @@ test "her step-06.svg only stops a lesson of six steps, and the earlier one stay
   })
 }
 
+test "if the earlier lesson can't be put back, the message says so" with scenarios {
+  with_tool(() => {
+    expect run_command("--symmetry 4 --steps 6 --seed 1 --out out").exit_code == 0
+
+    // The disk dies while the old files are being hidden.
+    scenarios.main_host().edit_disk(disk => { disk.failing_changes = [39] + List.filled(99, 0) })
+    result = run_command("--symmetry 6 --steps 5 --seed 1 --out out")
+    expect read_file("out/lesson.svg") is none and read_file("out/.lesson.svg.old.saving~") != none
+    expect result.exit_code == 1 and result.stdout == ""
+    expect result.stderr.contains(
+      "the earlier lesson couldn't be put back, so it may be incomplete"
+    )
+  })
+}
+
 test "a lesson with arcs replaces a longer one without, and the reverse" with scenarios {
   (earlier, later) = each(("", " --arcs"), (" --arcs", ""))
   with_tool(() => {

@@ -6,37 +6,126 @@ import ./handout
 // Something that no lesson saved has the name of one of the new files.
 pub data NameTaken { path: Text }
 
-// Steps of two lessons would pass for one lesson, so the old files all go before a new one appears.
-// The new ones are written first, out of sight, so that a full disk leaves the old lesson whole.
+// A save failed, and so did undoing it. Any other failure leaves the earlier lesson as it was.
+pub data NotPutBack { cause: io.Error }
+
+data OldFile { name: Text, contents: List<u8> }
+
+// While a save is under way, each lesson's files wait out of sight.
+table Hidden | suffix: Str {
+  incoming   | ".new.saving~"
+  outgoing   | ".old.saving~"
+}
+
+fn Hidden.name_for(self, name: Str) -> Text { ".{name}{@suffix}" }
+
 pub fn save(files: [handout.File], path: Path) {
   io.make_folders(path)
   folder = io.Folder.open_to_edit(path)
   _lock = folder.lock()
-  old_names = folder.list_names().filter(name => is_lesson_file(folder, name))
+  old_files = folder.list_names().filter_map(name => read_lesson_file(folder, name))
   for file in files {
-    if folder.exists(file.name) and not old_names.has(file.name) {
+    if folder.exists(file.name) and not old_files.any(earlier => earlier.name == file.name) {
       fail NameTaken { path: folder.name_of(file.name) }
     }
   }
 
-  _ = file_changes.remove_temps(path)  // A run that was killed leaves some.
-  file_changes.save_many((edit batch) => {
-    for file in files {
-      batch.stage(
-        folder,
-        file.name,
-        file_changes.SaveOptions { mode: 0o666 },
-        add => add(file.contents),
-      )
-    }
+  // A run that was killed leaves some. Its outgoing files stay until a save succeeds, since they
+  // may be all that's left of a lesson.
+  _ = file_changes.remove_temps(path)
+  remove_hidden(folder, :incoming)
 
-    for name in old_names { folder.remove(name) }
-  })
+  {
+    for file in files { stage(folder, file) }
+    exchange(folder, path, old_files, files)
+  } catch e {
+    _ = works(() => remove_hidden(folder, :incoming))
+    fail e
+  }
 }
 
 // A name alone doesn't make a file a lesson's, since the instructor may keep her own here too.
-fn is_lesson_file(folder: io.Folder, name: Str) -> Bool {
-  if handout.headers_of(name).is_empty() or folder.stat(name)?.kind != :file { return false }
-  contents = folder.read(name) catch io.Error { reason: :denied, .. } { return false }
-  handout.is_from_a_lesson(name, contents)
+fn read_lesson_file(folder: io.Folder, name: Str) -> OldFile? {
+  if handout.headers_of(name).is_empty() or folder.stat(name)?.kind != :file { return none }
+  contents = folder.read(name) catch io.Error { reason: :denied, .. } { return none }
+  if handout.is_from_a_lesson(name, contents) { OldFile { name, contents } } else { none }
+}
+
+// Writes and flushes a new file, so that a full disk is found before the old lesson is touched.
+fn stage(folder: io.Folder, file: handout.File) {
+  // A rename would replace even a picture that's been made read-only.
+  if folder.exists(file.name) { _ = folder.open_to_write(file.name, create: false) }
+  folder.stage(file.name, file.contents, at: Hidden.incoming.name_for(file.name)) catch e {
+    fail folder.error(file.name, e.reason)
+  }
+}
+
+// Steps of two lessons would pass for one lesson, so the old files all go before a new one appears.
+fn exchange(folder: io.Folder, path: Path, old_files: [OldFile], files: [handout.File]) {
+  var placed = List<Text>()
+  {
+    for file in old_files {
+      folder.rename(file.name, Hidden.outgoing.name_for(file.name), durable: false)
+    }
+
+    folder.sync()
+    for file in files {
+      placed.push(file.name)  // A rename that fails may still have been made.
+      folder.rename(Hidden.incoming.name_for(file.name), file.name, durable: false)
+    }
+
+    folder.sync()
+    remove_hidden(folder, :outgoing)
+    folder.sync()
+  } catch cause {
+    if not undo(folder, path, placed, old_files) { fail NotPutBack { cause } }
+    fail cause
+  }
+}
+
+// Returns whether the folder is as it was. One file that won't move doesn't stop the rest of its
+// lesson, but the old files only come back once all the new ones have gone.
+fn undo(folder: io.Folder, path: Path, placed: [Text], old_files: [OldFile]) -> Bool {
+  stuck = placed.count(name => not works(() => withdraw(folder, name)))
+  if stuck > 0 { return false }
+
+  // This syncs by path, since a handle whose sync has failed fails every later one. Even if it
+  // fails too, the old lesson is better back than hidden.
+  _ = works(() => io.sync(path))
+  lost = old_files.count(file => not works(() => put_back(folder, file)))
+  works(() => io.sync(path)) and lost == 0
+}
+
+// A disk that refuses to rename a file may still remove it.
+fn withdraw(folder: io.Folder, name: Str) {
+  if not folder.exists(name) { return }
+  folder.rename(name, Hidden.incoming.name_for(name), durable: false) catch _ {
+    folder.remove(name, durable: false)
+  }
+}
+
+fn put_back(folder: io.Folder, file: OldFile) {
+  if folder.exists(file.name) { return }
+  hidden = Hidden.outgoing.name_for(file.name)
+  folder.rename(hidden, file.name, durable: false) catch _ {
+    // The hidden file won't move, or the save got as far as removing it.
+    folder.save(file.name, file.contents, durable: false)
+    folder.sync(file.name)
+    _ = works(() => folder.remove(hidden, durable: false))
+  }
+}
+
+fn remove_hidden(folder: io.Folder, kind: Hidden) {
+  for name in folder.list_names() {
+    original = name.trim_prefix(".").trim_suffix(kind.suffix)
+    if name == kind.name_for(original) and not handout.headers_of(original).is_empty() {
+      folder.remove(name, durable: false)
+    }
+  }
+}
+
+// For clearing up after a failure, where it's the first failure that has to be reported.
+fn works(attempt: fn() fails io.Error) -> Bool {
+  attempt() catch _ { return false }
+  true
 }

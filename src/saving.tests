@@ -142,7 +142,7 @@ test "whichever call to the disk fails, a save is made in full or changes nothin
       save(earlier, "out")
       Fs.failing_calls = [calls_before]
       var expected = as_saved(later)
-      save(later, "out") catch _ { expected = as_saved(earlier) }
+      save(later, "out") catch io.Error(_) { expected = as_saved(earlier) }
       expect Fs.files.keys().sorted() == expected.keys().sorted()
       expect Fs.files == expected
       if not Fs.failing_calls.is_empty() { break }  // The save ended before that call.
@@ -150,6 +150,58 @@ test "whichever call to the disk fails, a save is made in full or changes nothin
 
     calls_before += 1
   }
+}
+
+type Changes = Int where 0 <= it <= 40
+type Burst = Int where 1 <= it <= 12
+
+test "a disk that goes on failing mixes no lessons, and any loss is reported" (
+  first_failure: Changes,
+  burst: Burst,
+  is_longer: Bool,
+) with Fs, Disk, FileInfo, FileControl = FakeDisk.new() {
+  (earlier, later) = (lesson_files(if is_longer { 2 } else { 4 }), lesson_files(3))
+  save(earlier, "out")
+  Fs.failing_changes = [first_failure] + List.filled(burst - 1, 0)
+  var expected: List<handout.File>? = copy later
+  save(later, "out") catch e {
+    expected = if e is NotPutBack(_) { none } else { earlier }
+  }
+
+  Fs.failing_changes = []
+
+  expect not earlier.any(holds) or not later.any(holds)
+  if expected is some(files) {
+    expect files.all(holds)
+    expect io.list_names("out").count(name => not name.starts_with(".")) == files.size
+  }
+
+  save(later, "out")
+  expect Fs.files == as_saved(later)
+}
+
+test "what a killed save hid of the earlier lesson is kept until a save succeeds"
+    with Fs, Disk, FileInfo, FileControl = FakeDisk.new() {
+  save(lesson_files(4), "out")
+  io.rename("out/lesson.svg", "out/.lesson.svg.old.saving~")
+  before = copy Fs.files
+  Fs.free_bytes = 0
+  expect save(lesson_files(3), "out") fails io.Error { reason: :full, .. }
+  expect Fs.files == before
+  Fs.free_bytes = 1_000_000
+  save(lesson_files(3), "out")
+  expect Fs.files == as_saved(lesson_files(3))
+}
+
+test "a picture's permissions are kept, and a read-only one isn't replaced"
+    with Fs, Disk, FileInfo, FileControl = FakeDisk.new() {
+  save(lesson_files(4), "out")
+  file_details.chmod("out/step-02.svg", 0o600)
+  save(lesson_files(3), "out")
+  expect file_details.metadata("out/step-02.svg", follow: false)?.mode == 0o600
+  file_details.chmod("out/step-02.svg", 0o444)
+  expect save(lesson_files(4), "out") fails io.Error { reason: :denied, .. }
+  expect Fs.files == as_saved(lesson_files(3))
 }
 
 // A command that saves a lesson of the given length, and skips the search.

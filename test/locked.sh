@@ -13,6 +13,6 @@ for locked in step-05.svg step-07.svg; do
   chattr -i lesson/$locked
   test $status = 1
   test ! -s words
-  grep -q $locked message
+  grep -q "$locked\": access is denied$" message
   diff -r before lesson
 done
