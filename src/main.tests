@@ -1,4 +1,5 @@
 // These tests run the real main on a simulated machine.
+import file_details
 import server/scenarios { CommandResult, read_file, run_command, write_file }
 
 fn with_tool(scene: fn()) {
@@ -120,6 +121,24 @@ test "if the earlier lesson can't be put back, the message says so" with scenari
     expect result.stderr.contains(
       "the earlier lesson couldn't be put back, so it may be incomplete"
     )
+  })
+}
+
+fn main_or_chmod() -> u8 {
+  if Env.args()[0] != "chmod" { return main() }
+  file_details.chmod("{Env.args()[1]}", 0) catch _ { return 1 }
+  0
+}
+
+test "an old step that can't be read stops a shorter lesson" with scenarios {
+  scenarios.run(main_or_chmod, autostart: false, () => {
+    expect run_command("--symmetry 4 --steps 6 --seed 1 --out out").exit_code == 0
+    before = all_files()
+    expect run_command("chmod out/step-06.svg").exit_code == 0
+    result = run_command("--symmetry 6 --steps 5 --seed 1 --out out")
+    expect result.exit_code == 1 and result.stdout == ""
+    expect result.stderr.contains("out/step-06.svg can't be read")
+    expect all_files() == before
   })
 }
 
