@@ -108,12 +108,30 @@ fn holds(file: handout.File) -> Bool {
   (io.read_text("out/{file.name}") catch io.Error { reason: :missing, .. } { "" }) == file.contents
 }
 
+test "a file that can't be read stops a save, under any name that a lesson could have" (
+  old_length: Length,
+  new_length: Length,
+  place: Place,
+  can_look_up: Bool,
+) with Fs, Disk, FileInfo, FileControl = FakeDisk.new() {
+  picture = lesson_files(16)[place]
+  save(lesson_files(old_length), "out")
+  Fs.write_file("out/{picture.name}", picture.contents)
+  file_details.chmod("out/{picture.name}", 0)
+  if not can_look_up { Fs.denied = ["out/{picture.name}"] }
+  before = copy Fs.files
+  expect save(lesson_files(new_length), "out") fails _
+  expect Fs.files == before
+}
+
 test "a file of hers that can't be read is no obstacle under another name"
     with Fs, Disk, FileInfo, FileControl = FakeDisk.new() {
-  Fs.write_file("out/step-09.svg", "mine")
-  file_details.chmod("out/step-09.svg", 0)
+  name = each("step-17.svg", "step-100.svg", "step-00.svg", "step-9.svg", "class.txt")
+  Fs.write_file("out/{name}", "mine")
+  file_details.chmod("out/{name}", 0)
+  if each(false, true) { Fs.denied = ["out/{name}"] }
   save(lesson_files(4), "out")
-  expect lesson_files(4).all(holds) and Fs.files.has("out/step-09.svg")
+  expect lesson_files(4).all(holds) and Fs.files.has("out/{name}")
 }
 
 test "a disk that fills up leaves the old lesson whole"
