@@ -35,7 +35,7 @@
 - A lesson may use fewer steps than the budget. It never uses more than 14 for a symmetry of 6, 15 for 4, or 16 for 12.
 - Rosettes' numbers are on handouts, so a number whose lesson keeps these rules must go on giving the same words and files. One whose best design breaks a rule on 210 mm paper gives the next best.
 - The seed also chooses the colors, and whether a round, lobed or pointed rim is preferred.
-- A file that can't be read is taken to be the instructor's own. If several of hers are in the way, a refusal names the first.
+- If several files are in the way of a save, a refusal names the first that can't be read, or else the first of the instructor's own.
 - A save also fails if it can't remove the old lesson's hidden files at the end. Those that it had removed are written again, so they have the same contents, but a new file's date and permissions.
 - A failed save leaves hidden `.saving~` files only if the disk refuses to move or remove them. The next save that succeeds clears them away.
 

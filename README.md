@@ -32,6 +32,8 @@ With `--arcs`, the steps, the points, the distance from O to A and the ornament 
 
 If a file that no lesson saved has the name of one of the new files, the command names it, exits with 1 and leaves the folder as it was. **A file counts as a lesson's if its first two lines, the `<svg>` tag and the title, are ones that a lesson writes under that name.** So a picture that you've retouched is replaced or removed like any other if those lines are unchanged. To keep it, rename it or add a word to its title. A link or a folder never counts as a lesson's. The folder is looked at as the save begins, so don't save a drawing under one of these names at that same moment.
 
+Nobody can tell whose a file is if it can't be read. So if it has a name that some lesson could save, from `step-01.svg` to `step-16.svg`, `ornament.svg` or `lesson.svg`, the command names it, exits with 1 and leaves the folder as it was. Under any other name, it's no obstacle.
+
 Whichever part of a save fails, the command exits with 1 and leaves the earlier lesson whole, with nothing of the new one. If the disk also refuses to have it put back, the message says that it may be incomplete, and its missing files may be found under hidden names such as `.lesson.svg.old.saving~`. A save that's killed may leave part of either lesson, but never a mix of the two, and running it again mends that, and clears away the hidden `.saving~` files of any unfinished save. Runs that save to one folder take turns.
 
 ## How it works
@@ -66,7 +68,7 @@ It's proved that these checks pass a lesson if, and only if, it keeps the rules 
 - The saved pictures show a construction that keeps the rules above, and fits at the distance that's printed. The captions match the pictures in their counts and in the names of their points. `test/follow.py`, which needs Python 3, checks that for 25 lessons, four of them on other paper, and `slow/survey.sh` for as many as you like.
 - With `--arcs`, the saved pictures show the pencil work that NOTES.md calls for and no more, with none cut off, and the same dots, labels and ornament. The words match them, and the captions fit. `test/follow_arcs.py` works that out afresh from the pictures of whole guides for twelve lessons, three of them on other paper, and `slow/survey.sh` runs it too.
 - No label hides a dot, and in those lessons each label is nearest to the dot that it names.
-- A save never touches a file that doesn't count as a lesson's, and a refusal changes nothing.
+- A save never touches a file that doesn't count as a lesson's, and is refused if a file with a lesson's name can't be read. A refusal changes nothing.
 - A save leaves the earlier lesson whole, whichever one of its calls to the disk fails. If more fail, it's whole or the message says that it may not be. `test/locked.sh` tries a locked picture, where it's allowed to lock one.
 - A save never mixes two lessons, through simulated kills, power cuts, bad disks and a second run.
 

@@ -1,6 +1,7 @@
 // Lays a lesson out as files: the ornament, a picture of each step, and a sheet with all of them.
 import markup
 import ./diagrams { Diagram, diagrams_of }
+import ./invention { most_steps_of_all }
 import ./lesson { Lesson }
 import ./ornament { Palette }
 import ./paper { Paper }
@@ -53,6 +54,12 @@ fn step_file_name(number: Int) -> Text { "step-{number.zero_pad(2)}.svg" }
 fn step_named(name: Str) -> Int? {
   number = try name.trim_prefix("step-").trim_suffix(".svg").to_int()
   if number >= 1 and name == step_file_name(number) { number } else { none }
+}
+
+// Whether some lesson has a file of this name.
+pub fn could_save(name: Str) -> Bool {
+  if step_named(name) is some(number) { return number <= most_steps_of_all }
+  not headers_of(name).is_empty()
 }
 
 // How a lesson's file of this name may begin, with # for any number. Such files are already in

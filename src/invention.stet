@@ -26,6 +26,9 @@ pub const usual_attempts = 40
 const spare_families = 3
 const max_families = 10
 
+// The least budget has room for one family, and a symmetry of 12 has the longest opening.
+pub const most_steps_of_all = least_budget(12) - 1 + max_families
+
 // The same arguments always give the same lesson. It's chosen for A4, whatever paper it's drawn on,
 // so that a number stands for one rosette.
 pub fn invent(

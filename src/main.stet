@@ -10,7 +10,7 @@ import ./ornament
 import ./paper { Paper, a4 }
 import ./pencil { Pencil, needed_pieces }
 import ./rules { has_enough_pencil, is_clear_on_paper, keeps_the_rules }
-import ./saving { NameTaken, NotPutBack, save }
+import ./saving { NameTaken, NotPutBack, Unreadable, save }
 import ./symmetry { Symmetry }
 import ./wording
 
@@ -119,6 +119,10 @@ fn main() -> u8 {
   save(files, options.out.path()) catch e {
     return match e {
       NameTaken(taken) => io.report(1, "rosette: won't replace {taken.path}, which no lesson saved")
+      Unreadable(file) => io.report(
+        1,
+        "rosette: {file.path} can't be read, and may be part of an earlier lesson, so nothing was saved",
+      )
       NotPutBack(failure) => io.report(
         1,
         "rosette: {failure.cause}, and the earlier lesson couldn't be put back, so it may be incomplete. Look for its missing files under hidden names that end in .old.saving~",

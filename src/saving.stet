@@ -6,6 +6,9 @@ import ./handout
 // Something that no lesson saved has the name of one of the new files.
 pub data NameTaken { path: Text }
 
+// Nobody can tell whether this file is part of the earlier lesson.
+pub data Unreadable { path: Text }
+
 // A save failed, and so did undoing it. Any other failure leaves the earlier lesson as it was.
 pub data NotPutBack { cause: io.Error }
 
@@ -46,8 +49,15 @@ pub fn save(files: [handout.File], path: Path) {
 
 // A name alone doesn't make a file a lesson's, since the instructor may keep her own here too.
 fn read_lesson_file(folder: io.Folder, name: Str) -> OldFile? {
-  if handout.headers_of(name).is_empty() or folder.stat(name)?.kind != :file { return none }
-  contents = folder.read(name) catch io.Error { reason: :denied, .. } { return none }
+  if handout.headers_of(name).is_empty() { return none }
+  contents = {
+    if folder.stat(name)?.kind != :file { return none }
+    folder.read(name)
+  } catch _ {
+    if handout.could_save(name) { fail Unreadable { path: folder.name_of(name) } }
+    return none
+  }
+
   if handout.is_from_a_lesson(name, contents) { OldFile { name, contents } } else { none }
 }
 

@@ -120,7 +120,7 @@ test "a file that can't be read stops a save, under any name that a lesson could
   file_details.chmod("out/{picture.name}", 0)
   if not can_look_up { Fs.denied = ["out/{picture.name}"] }
   before = copy Fs.files
-  expect save(lesson_files(new_length), "out") fails _
+  expect save(lesson_files(new_length), "out") fails Unreadable { .. }
   expect Fs.files == before
 }
 
@@ -160,7 +160,11 @@ test "whichever call to the disk fails, a save is made in full or changes nothin
       save(earlier, "out")
       Fs.failing_calls = [calls_before]
       var expected = as_saved(later)
-      save(later, "out") catch io.Error(_) { expected = as_saved(earlier) }
+      save(later, "out") catch e {
+        expect e is not NotPutBack(_)
+        expected = as_saved(earlier)
+      }
+
       expect Fs.files.keys().sorted() == expected.keys().sorted()
       expect Fs.files == expected
       if not Fs.failing_calls.is_empty() { break }  // The save ended before that call.
