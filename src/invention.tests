@@ -2,6 +2,7 @@ import ./geometry { Curve, Point, distance, intersections }
 import ./inspection { least_paper }
 import ./lesson { guides_of, step_count }
 import ./paper { Paper, unit_mm }
+import ./wording
 
 test "the least budget is always enough, and less is refused" (symmetry: Symmetry, seed: Int) {
   least = least_budget(symmetry)
@@ -152,11 +153,41 @@ test "a student never has to choose between crossings that are within 2 mm" (
   expect has_crowded_point(lesson, paper) == is_crowded_on(paper, lesson)
 }
 
+// The student draws a step's guides in any order, so each dot may be picked after any of them.
+fn expect_warnings(lesson: Lesson, paper: Paper) {
+  unit = F64(unit_mm(lesson, paper))
+  lines = wording.summary(lesson, paper, "Title").lines()
+  for index, step in lesson.steps {
+    guides = guides_of(lesson.steps[..index + 1])
+    dots = step.strokes.flat_map(stroke => [stroke.from, stroke.to])
+    is_at_risk = step.strokes.size > 1
+      and dots.any(dot => not can_find(dot, []) and is_crowded(dot, guides, unit))
+    warning = "{index + 1}. Mark all this step's dots first. "
+    expect lines[index + 2].starts_with(warning) == is_at_risk
+  }
+}
+
+test "a step says to mark its dots first just when its own guides would crowd one" (
+  symmetry: Symmetry,
+  slack: AnySlack,
+  seed: Int,
+  paper: Paper,
+) {
+  set_time_limit(120s)
+  lesson = invent(symmetry, least_budget(symmetry) + slack, seed, attempts: 1)
+  for sheet in [100, a4, paper] { expect_warnings(lesson, sheet) }
+}
+
 test "a lesson is clear on its least paper and on any larger, and crowded on any smaller" {
   lesson = invent(12, 8, 3, attempts: 2)
   least = least_paper(lesson)
   expect least > 100
   for paper in 100..=420 { expect is_crowded_on(paper, lesson) == (paper < least) }
+}
+
+test "the warnings to mark dots first follow the paper" {
+  lesson = invent(12, 8, 3, attempts: 2)
+  for paper in 100..=420 by 20 { expect_warnings(lesson, paper) }
 }
 
 table most_steps(symmetry: Symmetry) -> Int {

@@ -18,6 +18,7 @@ SVG = "{http://www.w3.org/2000/svg}"
 CLOSE = 0.005
 LABEL_MIDDLE = 16 - 15j  # from where its text starts
 RED = "#cf3a27"
+MARK_FIRST = "Mark all this step's dots first. "
 
 
 def shapes(root, kind):
@@ -204,17 +205,24 @@ def check_no_spare_guide(steps, given):
             assert is_inked or not can_draw_without(guide, steps, given), f"step {number} needn't draw {guide.attrib}"
 
 
-def check_points_stand_clear(steps, given, unit_mm):
-    """No dot but O or A has another firm crossing of earlier guides within 2 mm."""
+def has_crowded_dot(root, guides, given, unit_mm):
+    """Whether a dot, other than O or A, has another firm crossing of these guides within 2 mm."""
     clearance = 2 * abs(given[1]) / unit_mm - CLOSE
-    for number, root in enumerate(steps, 1):
-        dots = [point(dot) for dot in shapes(root, "centers") + shapes(root, "through")]
-        dots = [at for at in dots if all(abs(at - start) > CLOSE for start in given)]
-        for a, b in itertools.combinations(shapes(root, "earlier"), 2):
-            for crossing in meetings(a, b):
-                for at in dots:
-                    if abs(crossing - at) < clearance and not (passes(a, at) and passes(b, at)):
-                        assert not can_find(crossing, [a, b], []), f"{at} is crowded in step {number}"
+    dots = [point(dot) for dot in shapes(root, "centers") + shapes(root, "through")]
+    dots = [at for at in dots if all(abs(at - start) > CLOSE for start in given)]
+    return any(
+        abs(crossing - at) < clearance and not (passes(a, at) and passes(b, at)) and can_find(crossing, [a, b], [])
+        for a, b in itertools.combinations(guides, 2) for crossing in meetings(a, b) for at in dots
+    )
+
+
+def check_points_stand_clear(steps, lines, given, unit_mm):
+    """Earlier guides crowd no dot. If a step's own guides would, it says to mark the dots first."""
+    for number, (root, line) in enumerate(zip(steps, lines[2:]), 1):
+        earlier, new = shapes(root, "earlier"), shapes(root, "new")
+        assert not has_crowded_dot(root, earlier, given, unit_mm), f"a dot is crowded in step {number}"
+        is_at_risk = len(new) > 1 and has_crowded_dot(root, earlier + new, given, unit_mm)
+        assert line.startswith(f"{number}. {MARK_FIRST}") == is_at_risk, line
 
 
 def check_circles_differ(paper, unit):
@@ -294,7 +302,7 @@ def check_captions(steps, lines, given):
         assert " ".join(text.text for text in caption) == line and line.startswith(f"{number}. ")
         assert float(caption[-1].get("y")) < float(root.get("viewBox").split()[3]), "a caption is cut off"
         if root is not steps[-1]:
-            check_instruction(root, line.split(" ", 1)[1], given)
+            check_instruction(root, line.split(" ", 1)[1].removeprefix(MARK_FIRST), given)
 
     # An outline that's centered on O is a medallion, and not a petal.
     count = sum(abs(middle_of(pieces(path))) > CLOSE for path in shapes(steps[-1], "ink"))
@@ -341,7 +349,7 @@ def check(symmetry, budget, seed, paper_mm=None):
     assert given[1].real == 0 and given[1].imag < 0, "A isn't straight above O"
     unit_mm = int(re.search(r"A about (\d+) mm above", words.splitlines()[1])[1])
     check_size(steps, unit_mm, abs(given[1]), paper_mm or 210)
-    check_points_stand_clear(steps, given, unit_mm)
+    check_points_stand_clear(steps, words.splitlines(), given, unit_mm)
 
     # The finished ornament is what was inked, at another scale.
     inked = check_outlines(shapes(steps[-1], "ink"), paper, symmetry)
@@ -372,6 +380,7 @@ CASES = [
     (4, 7, 23162),  # So did one here, where the budget leaves few designs to choose from.
     (12, 10, 233129),  # Here the gap was 0.3 mm.
     (12, 12, 265), (4, 12, 1086),  # These had crowded points too.
+    (4, 12, 262754), (6, 9, 600965, 148),  # A step's own guides crowd its dots.
     (4, 9, 7, 100), (4, 6, 198833, 127), (6, 5, 1, 297), (6, 6, 399599, 420),
 ]
 

@@ -13,7 +13,7 @@ import sys
 import xml.etree.ElementTree as ElementTree
 
 import follow
-from follow import CLOSE, RED, SVG, can_find, ends, is_circle, passes, pieces, point, shapes
+from follow import CLOSE, MARK_FIRST, RED, SVG, can_find, ends, is_circle, passes, pieces, point, shapes
 
 SLACK = 0.005  # millimeters, for the rounding of the pictures' numbers
 
@@ -186,7 +186,8 @@ def check_same_marks(root, whole_root, zoom):
 
 def reworded(line, root, guides):
     number, words = line.split(". ", 1)
-    places = ""
+    warning = MARK_FIRST if words.startswith(MARK_FIRST) else ""
+    words, places = words.removeprefix(warning), ""
     for name, at in sorted(named_dots(root).items()):
         if name in "PQ":
             later, other = min((b.step, a.step) for a, b in firm_pairs(at, guides, int(number)))
@@ -204,7 +205,7 @@ def reworded(line, root, guides):
         if blue:
             arcs = counted(sum(len(guide.drawn) for guide in blue), "blue arc")
             words += f" Keep the opening, and swing the {arcs} from the other {counted(len(blue), 'solid dot')}."
-    return f"{number}. {places}{words}"
+    return f"{number}. {warning}{places}{words}"
 
 
 def check_panels(steps, lines):
@@ -260,6 +261,7 @@ CASES = [
     (4, 13, 847190),  # Two dots are so close that the usual place for P is taken.
     (6, 6, 399599),  # The scale for whole guides would cut off some of its pencil work.
     (12, 9, 92),  # Its needs close up all around a circle, across the place where the angles start.
+    (4, 12, 262754), (6, 9, 600965, 148),  # A step says to mark its dots first.
     (4, 9, 7, 100), (6, 10, 1035, 148), (6, 6, 399599, 420),
 ]
 
