@@ -12,7 +12,7 @@
 5. Every petal is closed, and its edges lie on guides that the lesson draws.
 6. The ornament has the symmetry that was asked for.
 7. A save never changes or removes a file that no lesson saved, within the limit that README.md gives.
-8. A student never has to pick a point, other than O or A, that has another firm crossing within 2 mm on her own paper.
+8. A student never has to pick a point, other than O or A, that has another firm crossing within 2 mm on her own paper. Where a step's own guides would make one, she's told to mark its dots first.
 9. With `--arcs`, a student who draws only the pencil work shown finds every point in use, but O and A, at a crossing of 25 degrees or more from earlier steps, with 8 mm of both guides on each side.
 10. With `--arcs`, every inked edge lies wholly on pencil work that the student has drawn.
 11. With `--arcs`, a student draws no more pencil than the rules below call for.
@@ -46,7 +46,7 @@ Lengths are along the guide, on paper, at the printed distance from O to A.
 - The pencil runs on 8 mm each way past whatever is needed, even into the 15 mm margin.
 - On a circle, any gap then left that's under 20 mm is drawn too. A circle about O is always whole.
 - A line is one piece, and is needed at its own two points too, even if they're O or A.
-- A step first says where its P and its Q are. Of the pairs of earlier guides that cross there at 25 degrees or more, it names the one whose later step is earliest, and then whose other step is earliest.
+- After any warning to mark its dots, a step first says where its P and its Q are. Of the pairs of earlier guides that cross there at 25 degrees or more, it names the one whose later step is earliest, and then whose other step is earliest.
 - A step whose circles are all whole says to draw circles. Any other counts its red and its blue arcs, and a whole circle counts as one.
 - The steps share one scale, at which no pencil work is cut off. The dashed rest of a red circle isn't pencil work, and may be.
 - Captions are in smaller type, so that they fit panels of the same size.

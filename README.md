@@ -24,7 +24,9 @@ That takes a few seconds. It prints the steps in words, and saves these in the f
 
 The least budget is 6 steps for a symmetry of 4, 5 for 6, and 7 for 12. Those give the classic flowers, and two or three more steps give new ones. The command exits with 2 for a wrong option, too small a budget or paper that won't do, and with 1 if it can't save.
 
-The distance from O to A is the most whole millimeters that keep every point in use, and the ornament, 15 mm inside the sheet. The compass only opens to 100 mm, so larger paper doesn't always give a larger rosette. A number gives the same rosette, by the same steps, on any paper, and without `--arcs` only that distance changes.
+The distance from O to A is the most whole millimeters that keep every point in use, and the ornament, 15 mm inside the sheet. The compass only opens to 100 mm, so larger paper doesn't always give a larger rosette. A number gives the same rosette, by the same steps, on any paper, and without `--arcs` only that distance and the warning below can change.
+
+A step of two or more guides begins with "Mark all this step's dots first." if its own guides would put another crossing of 25 degrees or more under 2 mm from one of its dots, other than O or A. That's measured on the paper asked for, and on whole guides even with `--arcs`. It never refuses a paper.
 
 **Small paper won't do for every rosette.** If a point that the student needs would be under 2 mm from another crossing, the command names the least paper that would do, prints no lesson and leaves the folder as it was. Use that paper, or try another number or fewer steps. A symmetry of 6 is refused least often, and 12 most. Paper of 210 mm is never refused.
 
@@ -45,13 +47,14 @@ It divides a circle, adds random families through the points found so far (`grow
 - The distance from O to A is the most whole millimeters, up to 100, that keep every point in use and the plate (the shape that the petals lie on) 15 mm inside the sheet, with the compass opened no wider than 100 mm. This allows 0.001 mm for rounding on 210 mm paper, and 0.000001 mm on any other.
 - The search for a rosette is given the symmetry, the budget and the seed, but not the paper, and the lesson that's drawn is the one that it found. That a number always repeats its rosette, in the same colors, is only tested.
 - Given the places where a guide is needed, the rule for cutting it down covers each, with 8 mm to spare each way. A line goes no farther, and a circle's remaining gaps of 20 mm or more stay bare. It's only tested that `--arcs` finds the right places, applies this rule at the paper's true size, draws the shorter gaps and keeps circles about O whole.
+- The rule for when a step's dots have to be marked first is the one above, going by the program's own measurements. That the words and the captions then say so, for the paper asked for, is only tested.
 - A lesson is drawn only if it has passed the checks below, for the symmetry, the budget and the paper asked for. Without `--arcs`, its guides are left whole.
 - The words are made from the same lesson, paper and arcs as the pictures, and only once the save has succeeded.
 
 **Checked on every run,** by measuring the finished lesson. A fault stops the command before anything is saved.
 - The lesson is within the budget, and each step draws guides of just one family.
 - Every point that it uses is one of the two starting points, or a crossing of earlier steps' guides at 25 degrees or more. Each guide is the one that its two points give.
-- Every point that it uses, but for O and A, is at least 2 mm from every other such crossing, on the paper asked for. Crossings that the point's own step adds don't count.
+- Every point that it uses, but for O and A, is at least 2 mm from every other such crossing, on the paper asked for. Crossings that the point's own step adds call for the warning instead.
 - No guide can be skipped, even by taking the steps in another order and drawing through other points. Each step stays whole, and each circle is drawn through a found point. Points past 2.05 times OA don't count, even on large paper (see NOTES.md).
 - No guide repeats another, or stays within 0.1 times OA of it.
 - Every petal is closed and lies on the lesson's guides, and the ornament has the turns and mirrors asked for.
@@ -65,8 +68,8 @@ It's proved that these checks pass a lesson if, and only if, it keeps the rules 
 - Paper from 100 to 420 mm is refused only if it crowds a point. The refusal names the least paper that would do, and changes nothing.
 - Lessons keep the limits in NOTES.md on lengths, steps and rings.
 - A number whose lesson had no fault gives the same words and files as before. `test/handouts.sh` checks four.
-- The saved pictures show a construction that keeps the rules above, and fits at the distance that's printed. The captions match the pictures in their counts and in the names of their points. `test/follow.py`, which needs Python 3, checks that for 25 lessons, four of them on other paper, and `slow/survey.sh` for as many as you like.
-- With `--arcs`, the saved pictures show the pencil work that NOTES.md calls for and no more, with none cut off, and the same dots, labels and ornament. The words match them, and the captions fit. `test/follow_arcs.py` works that out afresh from the pictures of whole guides for twelve lessons, three of them on other paper, and `slow/survey.sh` runs it too.
+- The saved pictures show a construction that keeps the rules above, and fits at the distance that's printed. The captions match the pictures in their counts and in the names of their points. `test/follow.py`, which needs Python 3, checks that for 27 lessons, five of them on other paper, and `slow/survey.sh` for as many as you like.
+- With `--arcs`, the saved pictures show the pencil work that NOTES.md calls for and no more, with none cut off, and the same dots, labels and ornament. The words match them, and the captions fit. `test/follow_arcs.py` works that out afresh from the pictures of whole guides for fourteen lessons, four of them on other paper, and `slow/survey.sh` runs it too.
 - No label hides a dot, and in those lessons each label is nearest to the dot that it names.
 - A save never touches a file that doesn't count as a lesson's, and is refused if a file with a lesson's name can't be read. A refusal changes nothing.
 - A save leaves the earlier lesson whole, whichever one of its calls to the disk fails. If more fail, it's whole or the message says that it may not be. `test/locked.sh` tries a locked picture, where it's allowed to lock one.

@@ -37,7 +37,7 @@ pub fn files_of(
 
   lettering: Lettering = if pencil is :whole_guides { :large } else { :small }
   var panels = List<Html>()
-  for index, diagram in diagrams_of(lesson, pencil) {
+  for index, diagram in diagrams_of(lesson, paper, pencil) {
     panels.push(panel(index + 1, diagram, lettering))
     contents = document("Step {index + 1}", picture_size, panel_height, panels[index])
     files.push(File { name: step_file_name(index + 1), contents })

@@ -19,13 +19,25 @@ test "other paper changes the sheet's distance from O to A, and nothing else" {
   expect files_of(daisy(), paper, :lapis, "Daisy") == files
 }
 
+const whole_circles = "draw a circle. Do the same from the other 23 solid dots, with the same opening, through the points marked."
+
 // Every number has as many digits as it could.
 test "the longest caption for arcs fits its panel" {
-  longest = "15. P is where guides of steps 11 and 12 cross. "
+  longest = "15. Mark all this step's dots first. "
+    + "P is where guides of steps 11 and 12 cross. "
     + "Q is where guides of steps 13 and 14 cross. "
-    + "Put the compass point on P, open it to Q and swing the 17 red arcs. "
-    + "Keep the opening, and swing the 391 blue arcs from the other 23 solid dots."
+    + "Put the compass point on P, open it to Q and "
+    + each(
+      "swing the 17 red arcs. Keep the opening, and swing the 391 blue arcs from the other 23 solid dots.",
+      whole_circles,
+    )
   expect caption(longest, :small).last() is some(line) and line.text().contains(`y="1226"`)
+}
+
+test "so does the longest for whole guides" {
+  longest = "15. Mark all this step's dots first. Put the compass point on P, open it to Q and "
+    + whole_circles
+  expect caption(longest, :large).last() is some(line) and line.text().contains(`y="1202"`)
 }
 
 test "only the names that steps are given count as theirs" {

@@ -151,6 +151,13 @@ fn is_crowded_step(step: Step, earlier: [Curve], unit: Int) -> Bool {
   })))
 }
 
+// Whether the step's own guides could crowd a point before the student gets to it.
+pub fn must_mark_first(step: Step, earlier: [Curve], unit: Int) -> Bool {
+  claim result == rules.crowds_its_own_points(step, earlier, unit)
+
+  step.strokes.size > 1 and is_crowded_step(step, earlier + guides_of([step]), unit)
+}
+
 // The student marked O and A herself, so she can't mistake them.
 fn crowds(crossing: Point, point: Point, unit: Int) -> Bool {
   is_clear = distance(crossing, point) * F64(unit) >= min_clearance_mm - tolerance

@@ -176,6 +176,14 @@ test "only the guides of earlier steps crowd a point" {
   expect has_crowded_step(steps, 45) == (at == 3)
 }
 
+test "a step's own guides call for marking its dots first, unless there's only one" {
+  point = vec2(0.3, 0.7)
+  [level, upright] = crossing_beside(point, 0.039, 90.0) else panic("two lines cross")
+  pair = Step { strokes: [level, upright].map(curve => Stroke { curve, from: point, to: origin }) }
+  expect must_mark_first(pair, [], 51) and not must_mark_first(pair, [], 52)
+  expect not must_mark_first(Step { strokes: pair.strokes[..1] }, [upright], 51)
+}
+
 test "the daisy is clear on the least paper there is" { expect least_paper(daisy()) == 100 }
 
 // The daisy's pieces are its first circle, its line and six arcs. OA and each radius are 90 mm.

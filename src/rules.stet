@@ -96,6 +96,11 @@ pub spec fn stands_clear(point: Point, guides: [Curve], unit: Int) -> Bool {
   }
 }
 
+// A lone guide is only drawn once both its points are picked.
+pub spec fn crowds_its_own_points(step: Step, earlier: [Curve], unit: Int) -> Bool {
+  step.strokes.size >= 2 and not has_clear_points(step, earlier + drawn_in([step]), unit)
+}
+
 pub spec fn is_given_by_its_points(stroke: Stroke) -> Bool {
   not coincide(stroke.from, stroke.to)
     and if stroke.curve is :circle(_, _) {

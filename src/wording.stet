@@ -1,7 +1,8 @@
 // What a lesson says to the student.
 import ./figure { first_point }
 import ./geometry { Point, coincide, origin }
-import ./lesson { Lesson, Step, Stroke, step_count }
+import ./inspection { must_mark_first }
+import ./lesson { Lesson, Step, Stroke, guides_of, step_count }
 import ./paper { Paper, unit_mm }
 import ./pencil { Pencil, lying_on, steps_locating }
 
@@ -24,8 +25,18 @@ fn given_name(point: Point) -> Text? {
   if coincide(point, origin) { "O" } else if coincide(point, first_point) { "A" } else { none }
 }
 
+// `unit` is the distance from O to A, in millimeters.
+pub fn instruction(step: Step, earlier: [Step], unit: Int, pencil: Pencil) -> Text {
+  words = drawing(step, earlier, pencil)
+  if must_mark_first(step, guides_of(earlier), unit) {
+    "Mark all this step's dots first. {words}"
+  } else {
+    words
+  }
+}
+
 // A step spells out its first stroke, and leaves the rest of the family to its picture.
-pub fn instruction(step: Step, earlier: [Step], pencil: Pencil) -> Text {
+fn drawing(step: Step, earlier: [Step], pencil: Pencil) -> Text {
   first = step.strokes[0]
   action = if first.curve is :line(_, _) { ruling(step, pencil) } else { swinging(step, pencil) }
   if pencil is :whole_guides { return action }
@@ -84,8 +95,9 @@ pub fn inking(lesson: Lesson) -> Text {
 // The whole lesson, with a line for each step.
 pub fn summary(lesson: Lesson, paper: Paper, title: Str, pencil: Pencil = :whole_guides) -> Text {
   var text = "{title}\n{preparation(lesson, paper)}\n"
+  unit = unit_mm(lesson, paper)
   for index, step in lesson.steps {
-    text.add("{index + 1}. {instruction(step, lesson.steps[..index], pencil)}\n")
+    text.add("{index + 1}. {instruction(step, lesson.steps[..index], unit, pencil)}\n")
   }
 
   text + "{step_count(lesson.steps)}. {inking(lesson)}\n"

@@ -38,7 +38,7 @@ test "a whole circle counts as one arc, in a step that has others" {
     Edge { curve: strokes[1 - whole].curve, start: 2.0, end: 3.0 },
   ])
 
-  expect instruction(steps[2], steps[..2], pencil)
+  expect instruction(steps[2], steps[..2], 90, pencil)
     == "Put the compass point on A, open it to O and swing the {red}. "
       + "Keep the opening, and swing the {blue} from the other solid dot."
 }
