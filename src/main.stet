@@ -9,7 +9,7 @@ import ./lesson { is_lesson_of }
 import ./ornament
 import ./paper { Paper, a4 }
 import ./pencil { Pencil, needed_pieces }
-import ./rules { has_enough_pencil, is_clear_on_paper, keeps_the_rules }
+import ./rules { has_enough_pencil, is_clear_on_paper, keeps_the_rules, suits_the_compass }
 import ./saving { NameTaken, NotPutBack, Unreadable, save }
 import ./symmetry { Symmetry }
 import ./wording
@@ -46,6 +46,9 @@ claim before handout.files_of(lesson, paper, _, _, _) {
     paper == options.paper and is_clear_on_paper(lesson, paper)
   }
 }
+
+// None of its circles is too small to draw there.
+claim before handout.files_of(lesson, paper, _, _, _) { suits_the_compass(lesson, paper) }
 
 // The paper has no say in which rosette a number stands for.
 claim before invent(symmetry, budget, seed, attempts) {

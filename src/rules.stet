@@ -101,6 +101,17 @@ pub spec fn crowds_its_own_points(step: Step, earlier: [Curve], unit: Int) -> Bo
   step.strokes.size >= 2 and not has_clear_points(step, earlier + drawn_in([step]), unit)
 }
 
+// The student never has to close her compass below 5 mm, at the distance that the lesson prints.
+pub spec fn suits_the_compass(lesson: Lesson, paper: Paper) -> Bool {
+  any unit in 1..=100 {
+    is_largest_fit(lesson, paper, unit) and every step in lesson.steps {
+      every stroke in step.strokes {
+        if stroke.curve is :circle(_, radius) { radius * F64(unit) >= 5.0 - tolerance }
+      }
+    }
+  }
+}
+
 pub spec fn is_given_by_its_points(stroke: Stroke) -> Bool {
   not coincide(stroke.from, stroke.to)
     and if stroke.curve is :circle(_, _) {
