@@ -1,8 +1,7 @@
 # Notes
 
 ## Open questions about the spec
-- Should a rosette be refused on paper so small that it crowds a point? The ticket for `--paper` doesn't name rule 8, and forbids giving another rosette instead, so it's refused. That's common: with a symmetry of 12, it's nearly every rosette at 100 mm, and many at 148 mm.
-- Should a run without `--seed` then try other numbers? It doesn't, since on the smallest paper that could go on for a very long time.
+None.
 
 ## Rules that must always hold
 1. A student is never asked to use a point that an earlier step hasn't established, apart from the two starting points.
@@ -16,16 +15,16 @@
 9. With `--arcs`, a student who draws only the pencil work shown finds every point in use, but O and A, at a crossing of 25 degrees or more from earlier steps, with 8 mm of both guides on each side.
 10. With `--arcs`, every inked edge lies wholly on pencil work that the student has drawn.
 11. With `--arcs`, a student draws no more pencil than the rules below call for.
-12. Every point in use and the whole ornament lie at least 15 mm inside the sheet, and the compass never has to open past 100 mm.
+12. Every point in use and the whole ornament lie at least 15 mm inside the sheet, and the compass never has to open past 100 mm or close below 5 mm.
 13. A rosette's number never stands for a different rosette on different paper.
 14. A save that fails leaves the earlier lesson as it was, or says that it couldn't. Even a killed save never mixes two lessons.
 
 ## Other rules
 - The two starting points are the center, O, and a point A straight above it. The lesson gives the most whole millimeters between them that keep rule 12, with O in the middle of the sheet's shorter side.
 - An exact fit counts, and so does one that's over by a millionth of a millimeter, for rounding. On 210 mm paper that's a thousandth, which the numbers on handouts were chosen with.
-- A number's rosette is always chosen as for 210 mm paper. On paper where one of its points would be crowded, it's refused, and the message gives its number and the least paper that would do.
+- A number's rosette is always chosen as for 210 mm paper. If the paper asked for is refused, the message gives its number. Where that paper both crowds a point and makes a circle too small, the reason given is the crowding.
 - Every point used lies within 2.05 times OA of the center. A guide may run off the sheet, and that part of it isn't needed.
-- A circle's radius is from 0.15 to 2.05 times OA. A line's two points are at least 0.4 times OA apart.
+- A circle's radius is from 0.15 to 2.05 times OA. On paper, it's measured at the distance from O to A that the lesson prints, and exactly 5 mm will do. A line's two points are at least 0.4 times OA apart.
 - A point is crowded if it's under 2 mm from another crossing, at 25 degrees or more, of the guides of earlier steps. That's measured at the distance from O to A that the lesson prints. Guides that meet at the point itself don't crowd it.
 - Any two guides part by at least 0.1 times OA somewhere, so that they can be told apart.
 - Each circle is drawn about one found point and through another, even where the student could just keep the last circle's opening. So keeping the opening doesn't make a guide spare, even where a lesson with arcs says to keep it.

@@ -28,7 +28,7 @@ The distance from O to A is the most whole millimeters that keep every point in 
 
 A step of two or more guides begins with "Mark all this step's dots first." if its own guides would put another crossing of 25 degrees or more under 2 mm from one of its dots, other than O or A. That's measured on the paper asked for, and on whole guides even with `--arcs`. It never refuses a paper.
 
-**Small paper won't do for every rosette.** If a point that the student needs would be under 2 mm from another crossing, the command names the least paper that would do, prints no lesson and leaves the folder as it was. Use that paper, or try another number or fewer steps. A symmetry of 6 is refused least often, and 12 most. Paper of 210 mm is never refused.
+**Small paper won't do for every rosette.** If a point that the student needs would be under 2 mm from another crossing, or a circle's radius would be under 5 mm, the command says which, and names the least paper on which nothing is crowded or too small. It prints no lesson and leaves the folder as it was. A run without `--seed` is refused in the same way, and tries no other number. Crowding is judged on whole guides, even with `--arcs`. Use that paper, or try another number or fewer steps. A symmetry of 6 is refused least often, and 12 most. Paper of 210 mm is never refused.
 
 With `--arcs`, the steps, the points, the distance from O to A and the ornament are the same, and so are the files' names. A guide is drawn only where it's inked or locates a point, and for 8 mm past that. A line is one piece, a circle's gaps under 20 mm are drawn too, and a circle about O is whole. Those are true millimeters, so the arcs and their counts may differ from one paper to another. The words say where each P and Q is, and count the arcs. The rest of a step's red circle is faintly dashed, to show its center, and isn't to be drawn. NOTES.md has the exact rules.
 
@@ -55,6 +55,7 @@ It divides a circle, adds random families through the points found so far (`grow
 - The lesson is within the budget, and each step draws guides of just one family.
 - Every point that it uses is one of the two starting points, or a crossing of earlier steps' guides at 25 degrees or more. Each guide is the one that its two points give.
 - Every point that it uses, but for O and A, is at least 2 mm from every other such crossing, on the paper asked for. Crossings that the point's own step adds call for the warning instead.
+- No circle's radius is under 5 mm, on the paper asked for.
 - No guide can be skipped, even by taking the steps in another order and drawing through other points. Each step stays whole, and each circle is drawn through a found point. Points past 2.05 times OA don't count, even on large paper (see NOTES.md).
 - No guide repeats another, or stays within 0.1 times OA of it.
 - Every petal is closed and lies on the lesson's guides, and the ornament has the turns and mirrors asked for.
@@ -65,7 +66,7 @@ It's proved that these checks pass a lesson if, and only if, it keeps the rules 
 
 **Only tested.**
 - A lesson that passes the checks is found for any budget from the least one up.
-- Paper from 100 to 420 mm is refused only if it crowds a point. The refusal names the least paper that would do, and changes nothing.
+- Paper from 100 to 420 mm is refused only if it crowds a point or makes a circle too small. The refusal gives a true reason, names the least paper that would do, and changes nothing.
 - Lessons keep the limits in NOTES.md on lengths, steps and rings.
 - A number whose lesson had no fault gives the same words and files as before. `test/handouts.sh` checks four.
 - The saved pictures show a construction that keeps the rules above, and fits at the distance that's printed. The captions match the pictures in their counts and in the names of their points. `test/follow.py`, which needs Python 3, checks that for 27 lessons, five of them on other paper, and `slow/survey.sh` for as many as you like.

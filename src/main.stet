@@ -3,7 +3,7 @@ import cli
 import io
 import ./composition { compose }
 import ./handout
-import ./inspection { has_crowded_point, least_paper }
+import ./inspection { fault_on_paper, least_paper }
 import ./invention { invent }
 import ./lesson { is_lesson_of }
 import ./ornament
@@ -104,10 +104,10 @@ fn main() -> u8 {
     return io.report(2, "rosette: a symmetry of {options.symmetry} needs at least {e.least} steps")
   }
 
-  if has_crowded_point(lesson, options.paper) {
+  if fault_on_paper(lesson, options.paper) is some(fault) {
     return io.report(
       2,
-      "rosette: number {seed} needs paper of at least {least_paper(lesson)} mm, since on {options.paper} mm a point would be under 2 mm from another crossing",
+      "rosette: number {seed} needs paper of at least {least_paper(lesson)} mm, since on {options.paper} mm {fault.reason}",
     )
   }
 

@@ -101,6 +101,10 @@ pub spec fn crowds_its_own_points(step: Step, earlier: [Curve], unit: Int) -> Bo
   step.strokes.size >= 2 and not has_clear_points(step, earlier + drawn_in([step]), unit)
 }
 
+pub spec fn can_be_drawn_on(lesson: Lesson, paper: Paper) -> Bool {
+  is_clear_on_paper(lesson, paper) and suits_the_compass(lesson, paper)
+}
+
 // The student never has to close her compass below 5 mm, at the distance that the lesson prints.
 pub spec fn suits_the_compass(lesson: Lesson, paper: Paper) -> Bool {
   any unit in 1..=100 {
