@@ -258,6 +258,47 @@ def check_petals_show(outlines):
         assert shows, f"nothing shows of outline {index}"
 
 
+def color_clashes(paths, symmetry):
+    """The pairs of outlines, of different rings, that show in one color on the two sides of an edge."""
+    outlines = [pieces(path) for path in paths]
+    sampled = [list(samples(outline)) for outline in outlines]
+    middles = [middle_of(outline) for outline in outlines]
+    extents = [1 + max(abs(at - middle) for at in points) for middle, points in zip(middles, sampled)]
+    # The petals of one ring are the same size, and as far from O.
+    shapes_of = [complex(abs(middle), sum(abs(a - b) for a, _, b in outline)) for middle, outline in zip(middles, outlines)]
+
+    def uppermost(at):
+        near = (index for index in reversed(range(len(outlines))) if abs(at - middles[index]) < extents[index])
+        return next((index for index in near if is_inside(at, outlines[index])), None)
+
+    def sides(points, across):
+        """What shows just on one side of each point, and this far off on the other."""
+        for at, onward in zip(points, points[1:]):
+            normal = (onward - at) / abs(onward - at) * math.copysign(1, across) * 1j
+            yield uppermost(at - normal * 0.02), uppermost(at + normal * abs(across))
+
+    def is_in_sector(at):
+        return abs(at) > 1 and -0.1 < cmath.phase(at * 1j) < math.pi / symmetry + 0.1
+
+    pairs = set()
+    for points in sampled:
+        for part in (list(part) for is_in, part in itertools.groupby(points, is_in_sector) if is_in):
+            # Outlines that only touch are too close to tell apart for a few units.
+            pairs |= {pair for pair, run in itertools.groupby(sides(part, 0.02)) if len(list(run)) >= 8}
+
+    # The ink is 3 units wide, and may hide a sliver for a tenth of the plate's radius from its tip.
+    for piece in itertools.chain(*outlines):
+        points = list(samples([piece])) if is_in_sector(piece[1]) else []
+        for run, across in itertools.product([points[22:47], points[-22:-47:-1]], [3, -3]):
+            if len(points) > 47 and len(seen := set(sides(run, across))) == 1:
+                pairs |= seen
+
+    return [
+        (a, b) for a, b in pairs if a is not None and b is not None
+        and abs(shapes_of[a] - shapes_of[b]) > 10 * CLOSE and paths[a].get("fill") == paths[b].get("fill")
+    ]
+
+
 def check_instruction(root, words, given):
     """The words have to give the red guide by its labels, and count the rest of its family."""
     picture = root.find(SVG + "svg")
@@ -353,13 +394,16 @@ def check(symmetry, budget, seed, paper_mm=None):
 
     # The finished ornament is what was inked, at another scale.
     inked = check_outlines(shapes(steps[-1], "ink"), paper, symmetry)
-    painted = [pieces(path) for path in ElementTree.parse("lesson/ornament.svg").iter(SVG + "path")]
+    paths = list(ElementTree.parse("lesson/ornament.svg").iter(SVG + "path"))
+    painted = [pieces(path) for path in paths]
     scale = abs(painted[0][0][0]) / abs(pieces(shapes(steps[-1], "ink")[0])[0][0])
     assert len(painted) == len(inked) > symmetry
     for outline, center in zip(painted, inked):
         assert abs(middle_of(outline) - center * scale) < CLOSE
     check_nesting(painted, symmetry)
     check_petals_show(painted)
+    clashes = color_clashes(paths, symmetry)
+    assert not clashes, f"these outlines share an edge and a color: {clashes}"
     assert len(list(ElementTree.parse("lesson/lesson.svg").iter(SVG + "path"))) == 2 * len(inked)
 
 
@@ -381,6 +425,7 @@ CASES = [
     (12, 10, 233129),  # Here the gap was 0.3 mm.
     (12, 12, 265), (4, 12, 1086),  # These had crowded points too.
     (4, 12, 262754), (6, 9, 600965, 148),  # A step's own guides crowd its dots.
+    (4, 8, 865390), (6, 8, 543017), (4, 12, 456767),  # Neighboring rings once had the same color.
     (4, 9, 7, 100), (4, 6, 198833, 127), (6, 5, 1, 297), (6, 6, 399599, 420),
 ]
 
