@@ -1,7 +1,7 @@
 # Notes
 
 ## Open questions about the spec
-None.
+- Should rings that meet only at a point clash, if they look as though they share an edge? The ticket says that meeting at a point doesn't count, but names 4/12/456767 as a clash. Its two orange rings meet only at O, but leave it so close together that the ink hides the sliver between them for a tenth of the plate's radius. So a sliver that long counts as an edge, and a shorter one doesn't. That recolors about 2% of rosettes, such as 6/10/1035, which would otherwise keep their colors.
 
 ## Rules that must always hold
 1. A student is never asked to use a point that an earlier step hasn't established, apart from the two starting points.
@@ -18,6 +18,7 @@ None.
 12. Every point in use and the whole ornament lie at least 15 mm inside the sheet, and the compass never has to open past 100 mm or close below 5 mm.
 13. A rosette's number never stands for a different rosette on different paper.
 14. A save that fails leaves the earlier lesson as it was, or says that it couldn't. Even a killed save never mixes two lessons.
+15. Two different rings, or a ring and the plate, never show in the same color on the two sides of an edge.
 
 ## Other rules
 - The two starting points are the center, O, and a point A straight above it. The lesson gives the most whole millimeters between them that keep rule 12, with O in the middle of the sheet's shorter side.
@@ -34,6 +35,8 @@ None.
 - A lesson may use fewer steps than the budget. It never uses more than 14 for a symmetry of 6, 15 for 4, or 16 for 12.
 - Rosettes' numbers are on handouts, so a number whose lesson keeps these rules must go on giving the same words and files. One whose best design breaks a rule on 210 mm paper gives the next best.
 - The seed also chooses the colors, and whether a round, lobed or pointed rim is preferred.
+- A shared edge makes a clash however short it is, but not where it's painted over. So does a sliver that's no wider than the ink, which is 1/150 of the plate's radius, for a tenth of that radius from its tip.
+- In a rosette with a clash, each ring in turn keeps its color if it can. Rings with a third as long a sliver between them then get different colors too, if five can do it.
 - If several files are in the way of a save, a refusal names the first that can't be read, or else the first of the instructor's own.
 - A save also fails if it can't remove the old lesson's hidden files at the end. Those that it had removed are written again, so they have the same contents, but a new file's date and permissions.
 - A failed save leaves hidden `.saving~` files only if the disk refuses to move or remove them. The next save that succeeds clears them away.

@@ -32,6 +32,8 @@ A step of two or more guides begins with "Mark all this step's dots first." if i
 
 With `--arcs`, the steps, the points, the distance from O to A and the ornament are the same, and so are the files' names. A guide is drawn only where it's inked or locates a point, and for 8 mm past that. A line is one piece, a circle's gaps under 20 mm are drawn too, and a circle about O is whole. Those are true millimeters, so the arcs and their counts may differ from one paper to another. The words say where each P and Q is, and count the arcs. The rest of a step's red circle is faintly dashed, to show its center, and isn't to be drawn. NOTES.md has the exact rules.
 
+Rings that show on the two sides of an edge have different colors, from each other and from the plate. Meeting only at a point doesn't count, unless the rings then run so close that they seem to share an edge (see NOTES.md). A palette has five colors for the rings, and gains a sixth only if five can't do it.
+
 If a file that no lesson saved has the name of one of the new files, the command names it, exits with 1 and leaves the folder as it was. **A file counts as a lesson's if its first two lines, the `<svg>` tag and the title, are ones that a lesson writes under that name.** So a picture that you've retouched is replaced or removed like any other if those lines are unchanged. To keep it, rename it or add a word to its title. A link or a folder never counts as a lesson's. The folder is looked at as the save begins, so don't save a drawing under one of these names at that same moment.
 
 Nobody can tell whose a file is if it can't be read. So if it has a name that some lesson could save, from `step-01.svg` to `step-16.svg`, `ornament.svg` or `lesson.svg`, the command names it, exits with 1 and leaves the folder as it was. Under any other name, it's no obstacle.
@@ -39,7 +41,7 @@ Nobody can tell whose a file is if it can't be read. So if it has a name that so
 Whichever part of a save fails, the command exits with 1 and leaves the earlier lesson whole, with nothing of the new one. If the disk also refuses to have it put back, the message says that it may be incomplete, and its missing files may be found under hidden names such as `.lesson.svg.old.saving~`. A save that's killed may leave part of either lesson, but never a mix of the two, and running it again mends that, and clears away the hidden `.saving~` files of any unfinished save. Runs that save to one folder take turns.
 
 ## How it works
-It divides a circle, adds random families through the points found so far (`growth`, `figure`), and follows their arcs around closed petals (`petals`, `rings`). It picks rings of petals that look well together and fit the budget (`composition`, `taste`), and drops every guide that they don't depend on (`trim`, `lesson`). The best of some forty such figures becomes the lesson (`invention`), passing over any with a point that's crowded on A4, or with a guide that another order of the steps would save. For `--arcs`, the finished lesson's guides are then cut down (`pencil`, `spans`).
+It divides a circle, adds random families through the points found so far (`growth`, `figure`), and follows their arcs around closed petals (`petals`, `rings`). It picks rings of petals that look well together and fit the budget (`composition`, `taste`), and drops every guide that they don't depend on (`trim`, `lesson`). The best of some forty such figures becomes the lesson (`invention`), passing over any with a point that's crowded on A4, or with a guide that another order of the steps would save. For `--arcs`, the finished lesson's guides are then cut down (`pencil`, `spans`). The rings are colored one by one, and colored again only if two that show side by side match (`ornament`, `neighbors`).
 
 ## How far to trust it
 **Proved.** The proofs stop where a lesson is turned into pictures and words, so what's printed and what a save does are only tested. So are measurements, such as where curves meet and how far the ornament reaches from O.
@@ -48,6 +50,7 @@ It divides a circle, adds random families through the points found so far (`grow
 - The search for a rosette is given the symmetry, the budget and the seed, but not the paper, and the lesson that's drawn is the one that it found. That a number always repeats its rosette, in the same colors, is only tested.
 - Given the places where a guide is needed, the rule for cutting it down covers each, with 8 mm to spare each way. A line goes no farther, and a circle's remaining gaps of 20 mm or more stay bare. It's only tested that `--arcs` finds the right places, applies this rule at the paper's true size, draws the shorter gaps and keeps circles about O whole.
 - The rule for when a step's dots have to be marked first is the one above, going by the program's own measurements. That the words and the captions then say so, for the paper asked for, is only tested.
+- Given which rings are neighbors, the colors chosen differ for each such pair, and the usual colors are kept if they already do. Finding the neighbors and painting with those colors are only tested. If six colors weren't enough, which would take seven rings that all border each other, the command would stop without saving.
 - A lesson is drawn only if it has passed the checks below, for the symmetry, the budget and the paper asked for. Without `--arcs`, its guides are left whole.
 - The words are made from the same lesson, paper and arcs as the pictures, and only once the save has succeeded.
 
@@ -69,8 +72,9 @@ It's proved that these checks pass a lesson if, and only if, it keeps the rules 
 - Paper from 100 to 420 mm is refused only if it crowds a point or makes a circle too small. The refusal gives a true reason, names the least paper that would do, and changes nothing.
 - Lessons keep the limits in NOTES.md on lengths, steps and rings.
 - A number whose lesson had no fault gives the same words and files as before. `test/handouts.sh` checks four.
-- The saved pictures show a construction that keeps the rules above, and fits at the distance that's printed. The captions match the pictures in their counts and in the names of their points. `test/follow.py`, which needs Python 3, checks that for 27 lessons, five of them on other paper, and `slow/survey.sh` for as many as you like.
+- The saved pictures show a construction that keeps the rules above, and fits at the distance that's printed. The captions match the pictures in their counts and in the names of their points. `test/follow.py`, which needs Python 3, checks that for 30 lessons, five of them on other paper, and `slow/survey.sh` for as many as you like.
 - With `--arcs`, the saved pictures show the pencil work that NOTES.md calls for and no more, with none cut off, and the same dots, labels and ornament. The words match them, and the captions fit. `test/follow_arcs.py` works that out afresh from the pictures of whole guides for fourteen lessons, four of them on other paper, and `slow/survey.sh` runs it too.
+- In the ornaments that `test/follow.py` checks, no two rings share both an edge and a color.
 - No label hides a dot, and in those lessons each label is nearest to the dot that it names.
 - A save never touches a file that doesn't count as a lesson's, and is refused if a file with a lesson's name can't be read. A refusal changes nothing.
 - A save leaves the earlier lesson whole, whichever one of its calls to the disk fails. If more fail, it's whole or the message says that it may not be. `test/locked.sh` tries a locked picture, where it's allowed to lock one.

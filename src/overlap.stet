@@ -28,6 +28,18 @@ pub fn is_painted_over(petal: Petal, later: [Petal]) -> Bool {
   outermost.sum(other => other.area()) > petal.area() - tolerance
 }
 
+// The edge's ends, and where other outlines join, leave or touch it, as rising fractions.
+pub fn joins_along(edge: Edge, petals: [Petal]) -> List<F64> {
+  var joins: List<F64> = [0.0, 1.0]
+  for petal in petals {
+    joins += cuts_along(edge, petal).filter(cut => is_on_outline(edge.point_at(cut), petal))
+  }
+
+  joins.sort_by(join => join)
+  joins.dedup()
+  joins
+}
+
 // The middle of each stretch of the edge that's off the petal's outline.
 fn stretches_off(edge: Edge, petal: Petal) -> List<Point> {
   cuts = cuts_along(edge, petal)
@@ -57,7 +69,7 @@ fn cuts_along(edge: Edge, other: Petal) -> List<F64> {
 }
 
 // An outline makes a whole turn around a point inside it, and none around a point outside.
-fn encloses(petal: Petal, point: Point) -> Bool {
+pub fn encloses(petal: Petal, point: Point) -> Bool {
   petal.edges.sum(edge => turn_around(edge, point)).abs() > pi
 }
 

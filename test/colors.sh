@@ -26,3 +26,7 @@ Mark O in the middle of the sheet, and A about 50 mm above it. Draw the guides l
 7. Put the compass point on P, open it to O and draw a circle. Do the same from the other 7 solid dots, with the same opening, through the points marked.
 8. Ink the outlines shown, with their 32 petals. Then rub out the guides, and add color.
 END
+
+# Two rings of one color meet at a point here, and soon part. That's no clash, so nothing changes.
+"$PROGRAM" --symmetry 6 --steps 9 --seed 600965 --out lesson > words
+test "$(cat lesson/*.svg | cksum)" = '113251324 59157'

@@ -51,7 +51,8 @@ Mark O in the middle of the sheet, and A about 50 mm above it. Draw the guides l
 10. Ink the outlines shown, with their 60 petals. Then rub out the guides, and add color.
 END
 
-expect 4 12 456767 '4045298076 64703' <<END
+# This one's colors aren't those that it first had, which clashed.
+expect 4 12 456767 '2042839998 64703' <<END
 Rosette 456767: symmetry 4, in 11 of 12 steps
 Mark O in the middle of the sheet, and A about 46 mm above it. Draw the guides lightly, in pencil.
 1. Put the compass point on O, open it to A and draw a circle.
