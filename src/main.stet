@@ -128,7 +128,7 @@ fn main() -> u8 {
       )
       NotPutBack(failure) => io.report(
         1,
-        "rosette: {failure.cause}, and the earlier lesson couldn't be put back, so it may be incomplete. Look for its missing files under hidden names that end in .old.saving~",
+        "rosette: {failure.cause}, and the folder couldn't be put back as it was, so any earlier lesson may be incomplete. Look for its missing files under hidden names that end in .old.saving~",
       )
       io.Error(error) => io.report(1, "rosette: {error}")
     }

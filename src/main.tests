@@ -119,7 +119,7 @@ test "if the earlier lesson can't be put back, the message says so" with scenari
     expect read_file("out/lesson.svg") is none and read_file("out/.lesson.svg.old.saving~") != none
     expect result.exit_code == 1 and result.stdout == ""
     expect result.stderr.contains(
-      "the earlier lesson couldn't be put back, so it may be incomplete"
+      "the folder couldn't be put back as it was, so any earlier lesson may be incomplete"
     )
   })
 }
