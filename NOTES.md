@@ -1,7 +1,7 @@
 # Notes
 
 ## Open questions about the spec
-- Should rings that meet only at a point clash, if they look as though they share an edge? The ticket says that meeting at a point doesn't count, but names 4/12/456767 as a clash. Its two orange rings meet only at O, but leave it so close together that the ink hides the sliver between them for a tenth of the plate's radius. So a sliver that long counts as an edge, and a shorter one doesn't. That recolors about 2% of rosettes, such as 6/10/1035, which would otherwise keep their colors.
+- Should rings that meet only at a point clash, if they look as though they share an edge? The ticket says that meeting at a point doesn't count, but names 4/12/456767 as a clash. Its two orange rings meet only at O, but leave it so close together that the ink hides the sliver between them for a tenth of the plate's radius. So a sliver that long counts as an edge, and a shorter one doesn't. That recolors about one rosette in forty, such as 6/10/1035, which would otherwise keep their colors.
 
 ## Rules that must always hold
 1. A student is never asked to use a point that an earlier step hasn't established, apart from the two starting points.
@@ -33,7 +33,7 @@
 - The first steps divide the first circle, and may draw only part of a family. Trimming may also leave only part of a helper family.
 - An ornament has mirror symmetry as well as turning symmetry. It's a backing plate with up to seven rings of petals on it. Any two petals lie apart or one inside the other, so outlines may touch or share an edge, but never cross.
 - A lesson may use fewer steps than the budget. It never uses more than 14 for a symmetry of 6, 15 for 4, or 16 for 12.
-- Rosettes' numbers are on handouts, so a number whose lesson keeps these rules must go on giving the same words and files. One whose best design breaks a rule on 210 mm paper gives the next best.
+- Rosettes' numbers are on handouts, so a number whose lesson keeps these rules must go on giving the same words and files. One whose best design breaks a rule on 210 mm paper gives the next best, unless a warning to mark dots or a change of colors mends it.
 - The seed also chooses the colors, and whether a round, lobed or pointed rim is preferred.
 - A shared edge makes a clash however short it is, but not where it's painted over. So does a sliver that's no wider than the ink, which is 1/150 of the plate's radius, for a tenth of that radius from its tip.
 - In a rosette with a clash, each ring in turn keeps its color if it can. Rings with a third as long a sliver between them then get different colors too, if five can do it.

@@ -71,7 +71,7 @@ It's proved that these checks pass a lesson if, and only if, it keeps the rules 
 - A lesson that passes the checks is found for any budget from the least one up.
 - Paper from 100 to 420 mm is refused only if it crowds a point or makes a circle too small. The refusal gives a true reason, names the least paper that would do, and changes nothing.
 - Lessons keep the limits in NOTES.md on lengths, steps and rings.
-- A number whose lesson had no fault gives the same words and files as before. `test/handouts.sh` checks four.
+- A number whose lesson had no fault gives the same words and files as before. `test/handouts.sh` checks three, and one more whose colors were mended.
 - The saved pictures show a construction that keeps the rules above, and fits at the distance that's printed. The captions match the pictures in their counts and in the names of their points. `test/follow.py`, which needs Python 3, checks that for 30 lessons, five of them on other paper, and `slow/survey.sh` for as many as you like.
 - With `--arcs`, the saved pictures show the pencil work that NOTES.md calls for and no more, with none cut off, and the same dots, labels and ornament. The words match them, and the captions fit. `test/follow_arcs.py` works that out afresh from the pictures of whole guides for fourteen lessons, four of them on other paper, and `slow/survey.sh` runs it too.
 - In the ornaments that `test/follow.py` checks, no two rings share both an edge and a color.

@@ -18,7 +18,11 @@ pub fn palette_for(seed: Int) -> Palette { Palette.all[seed.floor_mod(Palette.al
 
 // In picture units, where the plate's radius is 450.
 const ink_width = 3.0
+
+// Two rings clash across a sliver that the ink hides for this long. Changing it would change the
+// colors of rosettes whose numbers are on handouts.
 const long_sliver = 45.0
+
 const short_sliver = 15.0
 
 fn colors_of(rings: [Ring], palette: Palette, view: View) -> List<Text> {
