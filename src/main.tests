@@ -28,15 +28,20 @@ test "a budget that's too small is refused, with the least that would do" with s
 
 test "any other symmetry is refused" with scenarios {
   with_tool(() => {
+    before = all_files()
     result = run_command("--symmetry {each(0, 5, 8, 24)} --out out")
-    expect result.exit_code == 2 and result.stderr.contains("has to be 4, 6 or 12")
+    expect result.exit_code == 2 and result.stdout == ""
+    expect result.stderr.contains("symmetry") and result.stderr.contains("has to be 4, 6 or 12")
+    expect all_files() == before
   })
 }
 
 test "a folder that can't be made is reported" with scenarios {
   with_tool(() => {
-    result = run_command("--steps 5 --out taken")
-    expect result.exit_code == 1 and result.stderr.starts_with("rosette: \"taken\"")
+    before = all_files()
+    expect run_command("--steps 5 --out taken")
+      == CommandResult { exit_code: 1, stderr: "rosette: \"taken\": it isn't a folder\n" }
+    expect all_files() == before
   })
 }
 
@@ -118,9 +123,22 @@ test "if the earlier lesson can't be put back, the message says so" with scenari
     result = run_command("--symmetry 6 --steps 5 --seed 1 --out out")
     expect read_file("out/lesson.svg") is none and read_file("out/.lesson.svg.old.saving~") != none
     expect result.exit_code == 1 and result.stdout == ""
-    expect result.stderr.contains(
-      "the folder couldn't be put back as it was, so any earlier lesson may be incomplete"
-    )
+    expect result.stderr.starts_with("rosette: \"out/")
+      and result.stderr.ends_with(
+        ", and the folder couldn't be put back as it was, so any earlier lesson may be incomplete. "
+          + "Look for its missing files under hidden names that end in .old.saving~\n"
+      )
+  })
+}
+
+test "a save clears away both lessons' hidden files, and leaves the instructor's" with scenarios {
+  with_tool(() => {
+    write_file("out/.lesson.svg.old.saving~", "<svg")
+    write_file("out/.step-09.svg.new.saving~", "<svg")
+    write_file("out/class.txt", "Bring a compass.\n")
+    expect run_command("--symmetry 6 --steps 5 --seed 1 --out out").exit_code == 0
+    expect not all_files().any((path, _) => path.ends_with(".saving~"))
+    expect read_file("out/class.txt") == "Bring a compass.\n"
   })
 }
 
@@ -135,9 +153,11 @@ test "an old step that can't be read stops a shorter lesson" with scenarios {
     expect run_command("--symmetry 4 --steps 6 --seed 1 --out out").exit_code == 0
     before = all_files()
     expect run_command("chmod out/step-06.svg").exit_code == 0
-    result = run_command("--symmetry 6 --steps 5 --seed 1 --out out")
-    expect result.exit_code == 1 and result.stdout == ""
-    expect result.stderr.contains("out/step-06.svg can't be read")
+    expect run_command("--symmetry 6 --steps 5 --seed 1 --out out") == CommandResult {
+      exit_code: 1,
+      stderr: "rosette: out/step-06.svg can't be read, and may be part of an earlier lesson, so nothing was saved\n",
+    }
+
     expect all_files() == before
   })
 }
