@@ -1,6 +1,7 @@
 // Follows a finished lesson as a student would, by measurement alone. It knows nothing of the
 // figure or the plan that the lesson came from, so a slip in those can't pass unseen.
 import math { tau }
+import ./crowding { has_crowded_point }
 import ./figure { first_point, min_line_span, sheet_radius }
 import ./geometry { Curve, Point, circle_through, coincide, cross_firmly, line_through, origin }
 import ./geometry { distance, intersections, tolerance, unit_at }
@@ -8,8 +9,8 @@ import ./growth { min_guide_gap }
 import ./lesson { Lesson, Step, Stroke, guides_of, step_count }
 import ./ordering { gets_no_further }
 import ./overlap { is_painted_over, lies_within, outlines_cross }
-import ./paper { Paper, a4, unit_mm }
-import ./petals { Edge, Petal }
+import ./paper { a4 }
+import ./petals { Petal }
 import ./rings { Ring }
 import ./rules
 import ./symmetry { Motion, Symmetry, family_of }
@@ -101,101 +102,12 @@ fn fault_in_nesting(petals: [Petal]) -> Fault? {
   none
 }
 
-fn can_locate(point: Point, guides: [Curve]) -> Bool {
+pub fn can_locate(point: Point, guides: [Curve]) -> Bool {
   claim result == rules.is_established(point, guides)
 
   if coincide(point, origin) or coincide(point, first_point) { return true }
   through = guides.filter(guide => guide.passes_through(point))
   through.any(a => through.any(b => cross_firmly(a, b, point)))
-}
-
-pub table PaperFault | reason: LogLine {
-  crowded_point      | "a point would be under 2 mm from another crossing"
-  small_circle       | "a circle's radius would be under 5 mm"
-}
-
-// Why the lesson can't be drawn on this paper, if it can't.
-pub fn fault_on_paper(lesson: Lesson, paper: Paper) -> PaperFault? {
-  claim match result {
-    none => rules.can_be_drawn_on(lesson, paper)
-    some(:crowded_point) => not rules.is_clear_on_paper(lesson, paper)
-    some(:small_circle) => not rules.suits_the_compass(lesson, paper)
-  }
-
-  if has_crowded_point(lesson, paper) { return :crowded_point }
-  if has_small_circle(lesson, paper) { return :small_circle }
-  none
-}
-
-// The smallest paper on which nothing is crowded or too small.
-pub fn least_paper(lesson: Lesson) -> Paper {
-  claim rules.can_be_drawn_on(lesson, result)
-  claim every smaller in 100..result { not rules.can_be_drawn_on(lesson, smaller) }
-
-  for paper in 100..=a4 {
-    if fault_on_paper(lesson, paper) is none { return paper }
-  }
-
-  panic("a lesson that's crowded on A4 is passed over, and no radius is under 6 mm there")
-}
-
-// What a school compass closes to.
-const min_radius_mm = 5.0
-
-fn has_small_circle(lesson: Lesson, paper: Paper) -> Bool {
-  claim result == not rules.suits_the_compass(lesson, paper)
-
-  unit = F64(unit_mm(lesson, paper))
-  not lesson.steps.all(step => step.strokes.all(stroke => match stroke.curve {
-    :circle(_, radius) => radius * unit >= min_radius_mm - tolerance
-    :line(_, _) => true
-  }))
-}
-
-// A student could take another crossing for the one that's meant, if it's any nearer than this.
-const min_clearance_mm = 2.0
-
-pub fn has_crowded_point(lesson: Lesson, paper: Paper) -> Bool {
-  claim result == not rules.is_clear_on_paper(lesson, paper)
-
-  has_crowded_step(lesson.steps, unit_mm(lesson, paper))
-}
-
-// `unit` is the distance from O to A, in millimeters.
-fn has_crowded_step(steps: [Step], unit: Int) -> Bool {
-  claim result == not rules.uses_only_clear_points(steps, unit)
-
-  for index, step in steps {
-    if is_crowded_step(step, guides_of(steps[..index]), unit) { return true }
-  }
-
-  false
-}
-
-fn is_crowded_step(step: Step, earlier: [Curve], unit: Int) -> Bool {
-  claim result == not rules.has_clear_points(step, earlier, unit)
-
-  earlier.any(a => earlier.any(b => intersections(a, b).any(crossing => {
-    cross_firmly(a, b, crossing) and step.strokes.any(stroke => {
-      crowds(crossing, stroke.from, unit) or crowds(crossing, stroke.to, unit)
-    })
-  })))
-}
-
-// Whether the step's own guides could crowd a point before the student gets to it.
-pub fn must_mark_first(step: Step, earlier: [Curve], unit: Int) -> Bool {
-  claim result == rules.crowds_its_own_points(step, earlier, unit)
-
-  step.strokes.size > 1 and is_crowded_step(step, earlier + guides_of([step]), unit)
-}
-
-// The student marked O and A herself, so she can't mistake them.
-fn crowds(crossing: Point, point: Point, unit: Int) -> Bool {
-  is_clear = distance(crossing, point) * F64(unit) >= min_clearance_mm - tolerance
-  not (is_clear
-    or coincide(crossing, point)
-    or coincide(point, origin)
-    or coincide(point, first_point))
 }
 
 fn follows_its_points(stroke: Stroke) -> Bool {
@@ -350,58 +262,4 @@ fn maps_onto_itself(ring: Ring, motion: Motion) -> Bool {
         and (image.is_whole_circle() or coincide(image.point_at(0.5), middle))
     }))
   }))
-}
-
-pub fn is_enough_pencil(pieces: [Edge], lesson: Lesson, paper: Paper) -> Bool {
-  claim result == rules.has_enough_pencil(lesson, paper, pieces)
-
-  can_mark_every_point(pieces, lesson.steps, unit_mm(lesson, paper))
-    and can_ink(pieces, lesson.rings)
-}
-
-fn can_mark_every_point(pieces: [Edge], steps: [Step], unit: Int) -> Bool {
-  claim result == rules.shows_every_point(pieces, steps, unit)
-
-  for index, step in steps {
-    if not can_mark_points_of(pieces, step, guides_of(steps[..index]), unit) { return false }
-  }
-
-  true
-}
-
-fn can_mark_points_of(pieces: [Edge], step: Step, earlier: [Curve], unit: Int) -> Bool {
-  claim result == rules.shows_points_of(pieces, step, earlier, unit)
-
-  step.strokes.all(stroke => {
-    can_mark(pieces, stroke.from, earlier, unit) and can_mark(pieces, stroke.to, earlier, unit)
-  })
-}
-
-// A crossing is plain to see if both guides run on this far each way.
-const min_arm_mm = 8.0
-
-fn can_mark(pieces: [Edge], point: Point, guides: [Curve], unit: Int) -> Bool {
-  claim result == rules.shows_point(pieces, point, guides, unit)
-
-  arm = min_arm_mm / F64(unit)
-  can_locate(point, guides.filter(guide => has_piece_past(pieces, guide, point, arm)))
-}
-
-fn can_ink(pieces: [Edge], rings: [Ring]) -> Bool {
-  claim result == rules.shows_every_edge(pieces, rings)
-
-  rings.all(ring => ring.petals.all(petal => petal.edges.all(edge => {
-    has_piece_past(pieces, edge.curve, edge.point_at(0.5), edge.length() / 2.0)
-  })))
-}
-
-// A piece's ends were rounded to nanometers, and this is at least seventeen of them.
-const piece_tolerance = 1e-6
-
-fn has_piece_past(pieces: [Edge], guide: Curve, point: Point, length: F64) -> Bool {
-  claim result == rules.is_drawn_past(pieces, guide, point, length)
-
-  pieces.any(piece => {
-    guide.coincides_with(piece.curve) and piece.runs_past(point, length - piece_tolerance)
-  })
 }

@@ -1,6 +1,6 @@
 import vectors { vec2 }
-import ./pencil { needed_pieces }
-import ./samples { daisy }
+import ./petals { Edge }
+import ./samples { daisy, swung }
 
 test "the daisy passes, in five steps and no fewer" {
   expect find_fault(daisy(), 5) is none
@@ -50,13 +50,9 @@ test "a pinwheel is caught, though it turns onto itself" {
   expect not is_symmetrical(lesson.rings[1], 6)
 }
 
-fn circle_stroke(from: Point, to: Point) -> Stroke {
-  Stroke { curve: circle_through(from, to), from, to }
-}
-
 test "a guide that nothing uses is caught" {
   var lesson = daisy()
-  lesson.steps.insert(each(2..=4), Step { strokes: [circle_stroke(first_point, -first_point)] })
+  lesson.steps.insert(each(2..=4), Step { strokes: [swung(first_point, -first_point)] })
   expect find_fault(lesson, 6) == :spare_guide
 }
 
@@ -70,7 +66,7 @@ test "a guide is spare if another point would do as well as the one that it loca
   // Only the extra step locates `far`, but the circle through it passes through O too.
   var lesson = daisy()
   center = lesson.steps[3].strokes[0].from
-  wide = circle_stroke(origin, first_point * 2.0)
+  wide = swung(origin, first_point * 2.0)
   ray = Stroke { curve: line_through(origin, center), from: origin, to: center }
   far = center * 2.0
   lesson.steps[3].strokes[0].to = far
@@ -86,7 +82,7 @@ test "a guide is spare if a later step, taken early, would do its work" {
   lesson.steps.truncate(2)
   groups: List<List<Size>> = [[3], [0], [1, 5], [2, 4]]
   for group in groups {
-    lesson.steps.push(Step { strokes: group.map(at => circle_stroke(corner[at], origin)) })
+    lesson.steps.push(Step { strokes: group.map(at => swung(corner[at], origin)) })
   }
 
   expect find_fault(lesson, 7) == :spare_guide
@@ -132,92 +128,4 @@ test "a step can't slip a second family under the budget, or be empty" {
   expect find_fault(lumped, 4) == :not_one_family
   padded.steps.push(Step { strokes: [] })
   expect find_fault(padded, 6) == :not_one_family
-}
-
-// Two lines that cross at this angle, `gap` to the right of the point.
-fn crossing_beside(point: Point, gap: F64, degrees: F64) -> List<Curve> {
-  crossing = point + vec2(gap, 0.0)
-  [:line(crossing, unit_at(0.0)), :line(crossing, unit_at(degrees.to_radians()))]
-}
-
-test "a point is crowded by another firm crossing that's under 2 mm away on paper" {
-  (gap, degrees, unit, is_crowded) = each(
-    (0.039, 90.0, 50, true),
-    (0.04, 90.0, 50, false),
-    (0.04, 90.0, 49, true),
-    (1e-6, 90.0, 50, true),
-    (0.0, 90.0, 50, false),
-    (0.02, 25.1, 50, true),
-    (0.02, 24.9, 50, false),
-  )
-  point = each(vec2(0.3, 0.7), vec2(-2.05, 0.0))
-  ruled = Stroke {
-    curve: line_through(first_point + vec2(0.0, 1.0), point),
-    from: first_point + vec2(0.0, 1.0),
-    to: point,
-  }
-
-  step = Step { strokes: [each(circle_stroke(point, origin), circle_stroke(origin, point), ruled)] }
-  expect is_crowded_step(step, crossing_beside(point, gap, degrees), unit) == is_crowded
-}
-
-test "O and A are never crowded" {
-  step = Step { strokes: [circle_stroke(origin, first_point)] }
-  expect not is_crowded_step(step, crossing_beside(each(origin, first_point), 0.02, 90.0), 50)
-}
-
-test "only the guides of earlier steps crowd a point" {
-  var steps = daisy().steps
-  beside = steps[3].strokes[0].from * 1.02
-  extra = Stroke { curve: line_through(origin, beside), from: origin, to: first_point }
-  wide = Stroke { curve: circle_through(origin, beside), from: origin, to: first_point }
-  at = each(3, 4)
-  steps.insert(at, Step { strokes: [extra, wide] })
-  expect has_crowded_step(steps, 45) == (at == 3)
-}
-
-test "a step's own guides call for marking its dots first, unless there's only one" {
-  point = vec2(0.3, 0.7)
-  [level, upright] = crossing_beside(point, 0.039, 90.0) else panic("two lines cross")
-  pair = Step { strokes: [level, upright].map(curve => Stroke { curve, from: point, to: origin }) }
-  expect must_mark_first(pair, [], 51) and not must_mark_first(pair, [], 52)
-  expect not must_mark_first(Step { strokes: pair.strokes[..1] }, [upright], 51)
-}
-
-test "the daisy is clear on the least paper there is" { expect least_paper(daisy()) == 100 }
-
-// The daisy's OA is 35 mm on 100 mm paper, 40 mm on 110 and 41 mm on 112.
-test "a radius of exactly 5 mm will do, and less needs larger paper" {
-  (radius, least) = each<(F64, Paper)>((0.125, 110), (0.125 - 1e-15, 110), (0.125 - 1e-6, 112))
-  var lesson = daisy()
-  lesson.steps[3].strokes[each(0, 3)].curve = :circle(origin, radius)
-  expect least_paper(lesson) == least
-  expect fault_on_paper(lesson, least - 1) == :small_circle
-}
-
-// The daisy's pieces are its first circle, its line and six arcs. OA and each radius are 90 mm.
-fn is_enough_with_less(index: Int, mm: F64) -> Bool {
-  var pieces = needed_pieces(daisy(), a4)
-  if each(true, false) { pieces[index].start += mm / 90.0 } else { pieces[index].end -= mm / 90.0 }
-  is_enough_pencil(pieces, daisy(), a4)
-}
-
-test "pencil work has to reach both ends of an inked edge" {
-  (mm, is_enough) = each((7.99, true), (8.01, false))
-  expect is_enough_with_less(each(4..8), mm) == is_enough
-}
-
-test "it has to run on 8 mm each way from a point in use" {
-  expect not is_enough_with_less(each(2, 3), 0.01)
-}
-
-test "the 8 mm are measured on the student's own paper" {
-  pieces = needed_pieces(daisy(), a4)
-  expect is_enough_pencil(pieces, daisy(), 297) and not is_enough_pencil(pieces, daisy(), 209)
-}
-
-test "later pencil work doesn't locate a point" {
-  var pieces = needed_pieces(daisy(), a4)
-  _ = pieces.remove(1)  // Two arcs of the last step also cross where this line meets the circle.
-  expect not is_enough_pencil(pieces, daisy(), a4)
 }

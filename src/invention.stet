@@ -1,10 +1,11 @@
 // Tries many figures, and makes a lesson of the best ornament in any of them.
 import random
 import ./composition { Design, compose }
+import ./crowding { has_crowded_point }
 import ./figure { Figure, first_point }
 import ./geometry { circle_through, origin }
 import ./growth { add_family, are_legible }
-import ./inspection { find_fault, has_crowded_point, has_spare_guide }
+import ./inspection { find_fault, has_spare_guide }
 import ./lesson { Lesson, guides_of, is_lesson_of }
 import ./paper { a4 }
 import ./rules { keeps_the_rules }

@@ -1,7 +1,7 @@
 import ./geometry { Curve, Point, distance, intersections }
-import ./inspection { least_paper }
 import ./lesson { guides_of, step_count }
 import ./paper { Paper, unit_mm }
+import ./paper_check { least_paper }
 import ./wording
 
 test "the least budget is always enough, and less is refused" (symmetry: Symmetry, seed: Int) {

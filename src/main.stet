@@ -3,11 +3,11 @@ import cli
 import io
 import ./composition { compose }
 import ./handout
-import ./inspection { fault_on_paper, least_paper }
 import ./invention { invent }
 import ./lesson { is_lesson_of }
 import ./ornament
 import ./paper { Paper, a4 }
+import ./paper_check { fault_on_paper, least_paper }
 import ./pencil { Pencil, needed_pieces }
 import ./rules { has_enough_pencil, is_clear_on_paper, keeps_the_rules, suits_the_compass }
 import ./saving { NameTaken, NotPutBack, Unreadable, save }

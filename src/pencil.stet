@@ -2,9 +2,9 @@
 import math { tau }
 import ./figure { first_point }
 import ./geometry { Curve, Point, coincide, cross_firmly, origin }
-import ./inspection { is_enough_pencil }
 import ./lesson { Lesson, Step, Stroke, guides_of }
 import ./paper { Paper, unit_mm }
+import ./pencil_check { is_enough_pencil }
 import ./petals { Edge }
 import ./rules { has_enough_pencil }
 import ./spans { Span, arcs_of_circle, piece_of_line }

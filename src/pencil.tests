@@ -2,7 +2,7 @@ import vectors { vec2 }
 import ./geometry { circle_through, line_through, unit_at }
 import ./invention { invent, least_budget }
 import ./paper { a4 }
-import ./samples { daisy }
+import ./samples { daisy, ruled, swung }
 import ./symmetry { Symmetry }
 
 fn lengths_in(step: Step, pieces: [Edge], mm: F64) -> List<F64> {
@@ -25,10 +25,6 @@ test "on a card, the pencil still runs on a true 8 mm" {
   expect daisy().steps.map(step => lengths_in(step, pieces, 35.0))
     == [[219.91], [86.0], [89.3, 89.3], [89.3, 89.3, 89.3, 89.3]]
 }
-
-fn ruled(from: Point, to: Point) -> Stroke { Stroke { curve: line_through(from, to), from, to } }
-
-fn swung(from: Point, to: Point) -> Stroke { Stroke { curve: circle_through(from, to), from, to } }
 
 const unit = 50_000_000.0
 

@@ -1,4 +1,7 @@
-// The rules in NOTES.md, for claims. Nothing here runs, and the inspection is proved to agree.
+// The rules in NOTES.md, for claims. Nothing here runs. The inspection is proved to agree with this
+// file, and the parts have the rules that depend on the paper.
+part rules/crowding, rules/paper, rules/pencil
+
 import math { tau }
 import ./figure { first_point, min_line_span, sheet_radius }
 import ./geometry { Curve, Point, circle_through, coincide, line_through, origin, unit_at }
@@ -60,58 +63,6 @@ pub spec fn is_established(point: Point, guides: [Curve]) -> Bool {
       a.passes_through(point)
         and b.passes_through(point)
         and a.tangent_at(point).cross(b.tangent_at(point)).abs() >= sine_of_25_degrees
-    }
-  }
-}
-
-// `unit` is the distance from O to A that the lesson prints, in millimeters.
-pub spec fn is_clear_on_paper(lesson: Lesson, paper: Paper) -> Bool {
-  any unit in 1..=100 {
-    is_largest_fit(lesson, paper, unit) and uses_only_clear_points(lesson.steps, unit)
-  }
-}
-
-pub spec fn uses_only_clear_points(steps: [Step], unit: Int) -> Bool {
-  every index, step in steps { has_clear_points(step, drawn_in(steps[..index]), unit) }
-}
-
-pub spec fn has_clear_points(step: Step, guides: [Curve], unit: Int) -> Bool {
-  opaque
-
-  every stroke in step.strokes {
-    stands_clear(stroke.from, guides, unit) and stands_clear(stroke.to, guides, unit)
-  }
-}
-
-// The point is O or A, or every other firm crossing of the guides is at least 2 mm away.
-pub spec fn stands_clear(point: Point, guides: [Curve], unit: Int) -> Bool {
-  coincide(point, origin) or coincide(point, first_point) or every a in guides {
-    every b in guides {
-      every crossing in intersections(a, b) {
-        if a.tangent_at(crossing).cross(b.tangent_at(crossing)).abs() >= sine_of_25_degrees {
-          coincide(crossing, point) or distance(crossing, point) * F64(unit) >= 2.0 - tolerance
-        }
-      }
-    }
-  }
-}
-
-// A lone guide is only drawn once both its points are picked.
-pub spec fn crowds_its_own_points(step: Step, earlier: [Curve], unit: Int) -> Bool {
-  step.strokes.size >= 2 and not has_clear_points(step, earlier + drawn_in([step]), unit)
-}
-
-pub spec fn can_be_drawn_on(lesson: Lesson, paper: Paper) -> Bool {
-  is_clear_on_paper(lesson, paper) and suits_the_compass(lesson, paper)
-}
-
-// The student never has to close her compass below 5 mm, at the distance that the lesson prints.
-pub spec fn suits_the_compass(lesson: Lesson, paper: Paper) -> Bool {
-  any unit in 1..=100 {
-    is_largest_fit(lesson, paper, unit) and every step in lesson.steps {
-      every stroke in step.strokes {
-        if stroke.curve is :circle(_, radius) { radius * F64(unit) >= 5.0 - tolerance }
-      }
     }
   }
 }
@@ -263,52 +214,4 @@ pub spec fn is_nested(petals: [Petal]) -> Bool {
 pub spec fn shows_every_petal(petals: [Petal]) -> Bool {
   petals.size <= Size.max_items()
     and every index in 1..petals.size { not is_painted_over(petals[index], petals[index + 1..]) }
-}
-
-// A student who draws only these pieces of the guides can still follow the lesson.
-pub spec fn has_enough_pencil(lesson: Lesson, paper: Paper, pieces: [Edge]) -> Bool {
-  (any unit in 1..=100 {
-    is_largest_fit(lesson, paper, unit) and shows_every_point(pieces, lesson.steps, unit)
-  }) and shows_every_edge(pieces, lesson.rings)
-}
-
-pub spec fn shows_every_point(pieces: [Edge], steps: [Step], unit: Int) -> Bool {
-  every index, step in steps {
-    shows_points_of(pieces, step, drawn_in(steps[..index]), unit)
-  }
-}
-
-pub spec fn shows_points_of(pieces: [Edge], step: Step, guides: [Curve], unit: Int) -> Bool {
-  opaque
-
-  every stroke in step.strokes {
-    shows_point(pieces, stroke.from, guides, unit) and shows_point(pieces, stroke.to, guides, unit)
-  }
-}
-
-// The point is O or A, or two of the guides cross firmly there, with 8 mm of both on each side.
-pub spec fn shows_point(pieces: [Edge], point: Point, guides: [Curve], unit: Int) -> Bool {
-  opaque
-
-  is_established(
-    point,
-    guides.filter(guide => is_drawn_past(pieces, guide, point, 8.0 / F64(unit))),
-  )
-}
-
-pub spec fn shows_every_edge(pieces: [Edge], rings: [Ring]) -> Bool {
-  every ring in rings {
-    every petal in ring.petals {
-      every edge in petal.edges {
-        is_drawn_past(pieces, edge.curve, edge.point_at(0.5), edge.length() / 2.0)
-      }
-    }
-  }
-}
-
-// One piece of the guide runs this far each way from the point, to within a millionth of OA.
-pub spec fn is_drawn_past(pieces: [Edge], guide: Curve, point: Point, length: F64) -> Bool {
-  any piece in pieces {
-    guide.coincides_with(piece.curve) and piece.runs_past(point, length - 1e-6)
-  }
 }

@@ -1,7 +1,7 @@
 // A small lesson that's known by heart, for other modules' tests.
 import ./figure { Figure, first_point }
-import ./geometry { circle_through, origin }
-import ./lesson { Lesson, trace_steps }
+import ./geometry { Point, circle_through, line_through, origin }
+import ./lesson { Lesson, Stroke, trace_steps }
 import ./rings { find_rings }
 import ./symmetry { family_of }
 
@@ -20,4 +20,12 @@ pub fn daisy() -> Lesson {
 
   expect rings.map(ring => ring.petals.size) == [1, 6]
   Lesson { symmetry: 6, steps: trace_steps(figure, rings), rings }
+}
+
+pub fn ruled(from: Point, to: Point) -> Stroke {
+  Stroke { curve: line_through(from, to), from, to }
+}
+
+pub fn swung(from: Point, to: Point) -> Stroke {
+  Stroke { curve: circle_through(from, to), from, to }
 }

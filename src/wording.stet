@@ -1,7 +1,7 @@
 // What a lesson says to the student.
+import ./crowding { must_mark_first }
 import ./figure { first_point }
 import ./geometry { Point, coincide, origin }
-import ./inspection { must_mark_first }
 import ./lesson { Lesson, Step, Stroke, guides_of, step_count }
 import ./paper { Paper, unit_mm }
 import ./pencil { Pencil, lying_on, steps_locating }

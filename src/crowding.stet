@@ -1,0 +1,51 @@
+// Finds the points that a student could mistake for another crossing nearby. If earlier steps make
+// that crossing, the paper is too small. If the point's own step does, a warning is enough.
+import ./figure { first_point }
+import ./geometry { Curve, Point, coincide, cross_firmly, distance, intersections }
+import ./geometry { origin, tolerance }
+import ./lesson { Lesson, Step, guides_of }
+import ./paper { Paper, unit_mm }
+import ./rules
+
+// A student could take another crossing for the one that's meant, if it's any nearer than this.
+const min_clearance_mm = 2.0
+
+// Whether any step uses a point that the guides of earlier steps crowd.
+pub fn has_crowded_point(lesson: Lesson, paper: Paper) -> Bool {
+  claim result == not rules.is_clear_on_paper(lesson, paper)
+
+  unit = unit_mm(lesson, paper)
+  for index, step in lesson.steps {
+    if cross_near_dots(guides_of(lesson.steps[..index]), step, unit) { return true }
+  }
+
+  false
+}
+
+// Whether the step's own guides could crowd a point before the student gets to it.
+pub fn must_mark_first(step: Step, earlier: [Curve], unit: Int) -> Bool {
+  claim result == rules.crowds_its_own_points(step, earlier, unit)
+
+  step.strokes.size > 1 and cross_near_dots(earlier + guides_of([step]), step, unit)
+}
+
+// Whether two of the guides cross firmly, too near one of the step's dots. `unit` is the distance
+// from O to A, in millimeters.
+fn cross_near_dots(guides: [Curve], step: Step, unit: Int) -> Bool {
+  claim result == not rules.has_clear_points(step, guides, unit)
+
+  guides.any(a => guides.any(b => intersections(a, b).any(crossing => {
+    cross_firmly(a, b, crossing) and step.strokes.any(stroke => {
+      crowds(crossing, stroke.from, unit) or crowds(crossing, stroke.to, unit)
+    })
+  })))
+}
+
+// The student marked O and A herself, so she can't mistake them.
+fn crowds(crossing: Point, point: Point, unit: Int) -> Bool {
+  is_clear = distance(crossing, point) * F64(unit) >= min_clearance_mm - tolerance
+  not (is_clear
+    or coincide(crossing, point)
+    or coincide(point, origin)
+    or coincide(point, first_point))
+}

@@ -1,0 +1,49 @@
+// Refuses paper that's too small for a lesson, and finds the least that will do.
+import ./crowding { has_crowded_point }
+import ./geometry { tolerance }
+import ./lesson { Lesson }
+import ./paper { Paper, a4, unit_mm }
+import ./rules
+
+pub table PaperFault | reason: LogLine {
+  crowded_point      | "a point would be under 2 mm from another crossing"
+  small_circle       | "a circle's radius would be under 5 mm"
+}
+
+// Why the lesson can't be drawn on this paper, if it can't.
+pub fn fault_on_paper(lesson: Lesson, paper: Paper) -> PaperFault? {
+  claim match result {
+    none => rules.can_be_drawn_on(lesson, paper)
+    some(:crowded_point) => not rules.is_clear_on_paper(lesson, paper)
+    some(:small_circle) => not rules.suits_the_compass(lesson, paper)
+  }
+
+  if has_crowded_point(lesson, paper) { return :crowded_point }
+  if has_small_circle(lesson, paper) { return :small_circle }
+  none
+}
+
+// The smallest paper on which nothing is crowded or too small.
+pub fn least_paper(lesson: Lesson) -> Paper {
+  claim rules.can_be_drawn_on(lesson, result)
+  claim every smaller in 100..result { not rules.can_be_drawn_on(lesson, smaller) }
+
+  for paper in 100..=a4 {
+    if fault_on_paper(lesson, paper) is none { return paper }
+  }
+
+  panic("a lesson that's crowded on A4 is passed over, and no radius is under 6 mm there")
+}
+
+// What a school compass closes to.
+const min_radius_mm = 5.0
+
+fn has_small_circle(lesson: Lesson, paper: Paper) -> Bool {
+  claim result == not rules.suits_the_compass(lesson, paper)
+
+  unit = F64(unit_mm(lesson, paper))
+  not lesson.steps.all(step => step.strokes.all(stroke => match stroke.curve {
+    :circle(_, radius) => radius * unit >= min_radius_mm - tolerance
+    :line(_, _) => true
+  }))
+}

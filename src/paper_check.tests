@@ -1,0 +1,13 @@
+import ./geometry { origin }
+import ./samples { daisy }
+
+test "the daisy is clear on the least paper there is" { expect least_paper(daisy()) == 100 }
+
+// The daisy's OA is 35 mm on 100 mm paper, 40 mm on 110 and 41 mm on 112.
+test "a radius of exactly 5 mm will do, and less needs larger paper" {
+  (radius, least) = each<(F64, Paper)>((0.125, 110), (0.125 - 1e-15, 110), (0.125 - 1e-6, 112))
+  var lesson = daisy()
+  lesson.steps[3].strokes[each(0, 3)].curve = :circle(origin, radius)
+  expect least_paper(lesson) == least
+  expect fault_on_paper(lesson, least - 1) == :small_circle
+}

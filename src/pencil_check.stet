@@ -1,0 +1,63 @@
+// Checks that the pieces left by `--arcs` are enough to follow the lesson from. It knows nothing of
+// how they were cut, so a slip in that can't pass unseen.
+import ./geometry { Curve, Point }
+import ./inspection { can_locate }
+import ./lesson { Lesson, Step, guides_of }
+import ./paper { Paper, unit_mm }
+import ./petals { Edge }
+import ./rings { Ring }
+import ./rules
+
+pub fn is_enough_pencil(pieces: [Edge], lesson: Lesson, paper: Paper) -> Bool {
+  claim result == rules.has_enough_pencil(lesson, paper, pieces)
+
+  can_mark_every_point(pieces, lesson.steps, unit_mm(lesson, paper))
+    and can_ink(pieces, lesson.rings)
+}
+
+fn can_mark_every_point(pieces: [Edge], steps: [Step], unit: Int) -> Bool {
+  claim result == rules.shows_every_point(pieces, steps, unit)
+
+  for index, step in steps {
+    if not can_mark_points_of(pieces, step, guides_of(steps[..index]), unit) { return false }
+  }
+
+  true
+}
+
+fn can_mark_points_of(pieces: [Edge], step: Step, earlier: [Curve], unit: Int) -> Bool {
+  claim result == rules.shows_points_of(pieces, step, earlier, unit)
+
+  step.strokes.all(stroke => {
+    can_mark(pieces, stroke.from, earlier, unit) and can_mark(pieces, stroke.to, earlier, unit)
+  })
+}
+
+// A crossing is plain to see if both guides run on this far each way.
+const min_arm_mm = 8.0
+
+fn can_mark(pieces: [Edge], point: Point, guides: [Curve], unit: Int) -> Bool {
+  claim result == rules.shows_point(pieces, point, guides, unit)
+
+  arm = min_arm_mm / F64(unit)
+  can_locate(point, guides.filter(guide => has_piece_past(pieces, guide, point, arm)))
+}
+
+fn can_ink(pieces: [Edge], rings: [Ring]) -> Bool {
+  claim result == rules.shows_every_edge(pieces, rings)
+
+  rings.all(ring => ring.petals.all(petal => petal.edges.all(edge => {
+    has_piece_past(pieces, edge.curve, edge.point_at(0.5), edge.length() / 2.0)
+  })))
+}
+
+// A piece's ends were rounded to nanometers, and this is at least seventeen of them.
+const piece_tolerance = 1e-6
+
+fn has_piece_past(pieces: [Edge], guide: Curve, point: Point, length: F64) -> Bool {
+  claim result == rules.is_drawn_past(pieces, guide, point, length)
+
+  pieces.any(piece => {
+    guide.coincides_with(piece.curve) and piece.runs_past(point, length - piece_tolerance)
+  })
+}

@@ -1,0 +1,50 @@
+// How much pencil work is enough, as src/pencil_check.stet is proved to judge it.
+part of rules
+
+// A student who draws only these pieces of the guides can still follow the lesson.
+pub spec fn has_enough_pencil(lesson: Lesson, paper: Paper, pieces: [Edge]) -> Bool {
+  (any unit in 1..=100 {
+    is_largest_fit(lesson, paper, unit) and shows_every_point(pieces, lesson.steps, unit)
+  }) and shows_every_edge(pieces, lesson.rings)
+}
+
+pub spec fn shows_every_point(pieces: [Edge], steps: [Step], unit: Int) -> Bool {
+  every index, step in steps {
+    shows_points_of(pieces, step, drawn_in(steps[..index]), unit)
+  }
+}
+
+pub spec fn shows_points_of(pieces: [Edge], step: Step, guides: [Curve], unit: Int) -> Bool {
+  opaque
+
+  every stroke in step.strokes {
+    shows_point(pieces, stroke.from, guides, unit) and shows_point(pieces, stroke.to, guides, unit)
+  }
+}
+
+// The point is O or A, or two of the guides cross firmly there, with 8 mm of both on each side.
+pub spec fn shows_point(pieces: [Edge], point: Point, guides: [Curve], unit: Int) -> Bool {
+  opaque
+
+  is_established(
+    point,
+    guides.filter(guide => is_drawn_past(pieces, guide, point, 8.0 / F64(unit))),
+  )
+}
+
+pub spec fn shows_every_edge(pieces: [Edge], rings: [Ring]) -> Bool {
+  every ring in rings {
+    every petal in ring.petals {
+      every edge in petal.edges {
+        is_drawn_past(pieces, edge.curve, edge.point_at(0.5), edge.length() / 2.0)
+      }
+    }
+  }
+}
+
+// One piece of the guide runs this far each way from the point, to within a millionth of OA.
+pub spec fn is_drawn_past(pieces: [Edge], guide: Curve, point: Point, length: F64) -> Bool {
+  any piece in pieces {
+    guide.coincides_with(piece.curve) and piece.runs_past(point, length - 1e-6)
+  }
+}
