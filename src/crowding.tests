@@ -10,7 +10,7 @@ fn crossing_beside(point: Point, gap: F64, degrees: F64) -> List<Curve> {
 }
 
 test "a point is crowded by another firm crossing that's under 2 mm away on paper" {
-  (gap, degrees, unit, is_crowded) = each(
+  (gap, degrees, oa_mm, is_crowded) = each(
     (0.039, 90.0, 50, true),
     (0.04, 90.0, 50, false),
     (0.04, 90.0, 49, true),
@@ -22,7 +22,7 @@ test "a point is crowded by another firm crossing that's under 2 mm away on pape
   point = each(vec2(0.3, 0.7), vec2(-2.05, 0.0))
   line = ruled(first_point + vec2(0.0, 1.0), point)
   step = Step { strokes: [each(swung(point, origin), swung(origin, point), line)] }
-  expect cross_near_dots(crossing_beside(point, gap, degrees), step, unit) == is_crowded
+  expect cross_near_dots(crossing_beside(point, gap, degrees), step, oa_mm) == is_crowded
 }
 
 test "O and A are never crowded" {

@@ -4,7 +4,7 @@ import vectors { vec2 }
 import ./geometry { Curve, Point, coincide, distance, origin }
 import ./lesson { Lesson, Step, guides_of, reach_of }
 import ./ornament { ring_shapes }
-import ./paper { Paper, unit_mm }
+import ./paper { Paper, largest_oa_mm }
 import ./pencil { Pencil, gaps_between, lying_on }
 import ./petals { Edge }
 import ./svg { View, number }
@@ -14,13 +14,13 @@ pub data Diagram { picture: Html, caption: Text }
 
 pub fn diagrams_of(lesson: Lesson, paper: Paper, pencil: Pencil = :whole_guides) -> List<Diagram> {
   view = view_of(lesson, pencil)
-  unit = unit_mm(lesson, paper)
+  oa_mm = largest_oa_mm(lesson, paper)
   var diagrams = List<Diagram>()
   for index, step in lesson.steps {
     earlier = lesson.steps[..index]
     guides: Html = "{earlier_guides(earlier, pencil, view)}{new_guides(step, pencil, view)}"
     picture: Html = "{rest_of_red_circle(step, pencil, view)}{guides}{marks(step, view)}"
-    diagrams.push(Diagram { picture, caption: wording.instruction(step, earlier, unit, pencil) })
+    diagrams.push(Diagram { picture, caption: wording.instruction(step, earlier, oa_mm, pencil) })
   }
 
   outlines = lesson.rings.flat_map(ring => ring_shapes(ring, view, "none"))

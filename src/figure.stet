@@ -9,8 +9,9 @@ import ./trim { Crossing, Guide, Landmark, Plan, Way, is_all_drawable }
 // The student starts with the center, O, and this point, A.
 pub const first_point: Point = vec2(1.0, 0.0)
 
-// Points farther than this from the center are off the sheet.
-pub const sheet_radius = 2.05
+// No point farther than this from O is used, on any paper. A lesson is scaled to fit its sheet, so
+// a farther one would leave the ornament small.
+pub const max_reach = 2.05
 
 // A straightedge that's laid on two points any closer than this swings too much.
 pub const min_line_span = 0.4
@@ -158,7 +159,7 @@ fn add_curve(
     invariant every known in 0..landmarks.size { is_found_by(landmarks, known, curves.size + 1) }
 
     for point in intersections(curve, other) {
-      if point.length() > sheet_radius or not cross_firmly(curve, other, point) { continue }
+      if point.length() > max_reach or not cross_firmly(curve, other, point) { continue }
       id = places.add(point)
       if id == landmarks.size { landmarks.push(Landmark {}) }
       landmarks[id].crossings.push(Crossing { first: other_id, second: curves.size })

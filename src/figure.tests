@@ -31,7 +31,7 @@ test "a guide is never drawn twice" {
   expect not figure.draw([circle_through(origin, -first_point)])
 }
 
-// Puts a guide on the paper, whether or not a student could draw it yet.
+// Adds a guide, whether or not a student could draw it yet.
 fn Figure.force(edit self, curve: Curve) {
   @plan.guides.push(Guide { step_start: 0, ways: [Way { from: 0, to: 1 }] })
   add_curve(edit @curves, edit @places, edit @plan.landmarks, curve)

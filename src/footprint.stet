@@ -1,5 +1,5 @@
 // The area that a ring of petals covers, sampled along rays through one wedge of the rosette.
-import ./figure { sheet_radius }
+import ./figure { max_reach }
 import ./geometry { Curve, Point, intersections, origin, unit_at }
 import ./petals { Petal }
 import ./symmetry { Symmetry, motions, wedge_angle }
@@ -36,7 +36,7 @@ fn cells_inside(petal: Petal, direction: Point) -> [u64; words_per_ray] {
   for edge in petal.edges {
     for point in intersections(edge.curve, Curve.line(origin, direction)) {
       nearer =
-        (point.dot(direction) / sheet_radius * F64(cells_per_ray)).to_int_clamped(0, cells_per_ray)
+        (point.dot(direction) / max_reach * F64(cells_per_ray)).to_int_clamped(0, cells_per_ray)
       if nearer == 0 or not edge.spans(point) { continue }
       for at in 0..nearer / 64 { cells[at] = ~cells[at] }
       if nearer % 64 > 0 { cells[nearer / 64] ^= (u64(1) << (nearer % 64)) - 1 }

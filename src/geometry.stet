@@ -1,5 +1,5 @@
-// Circles and lines in the plane. The rosette's center is the origin, and its first circle has
-// radius 1.
+// Circles and lines in the plane. The rosette's center, O, is the origin, and its first circle has
+// radius 1. So lengths are in units of OA, and `oa_mm` is what one of those measures on paper.
 import math { tau }
 import vectors { Vec2, vec2 }
 

@@ -1,12 +1,13 @@
 // Invents families of guides through the points that a figure already has.
 import random { Rng }
-import ./figure { Figure, min_line_span, sheet_radius }
+import ./figure { Figure, min_line_span, max_reach }
 import ./geometry { Curve, Point, circle_through, distance, line_through, origin }
 import ./symmetry { family_of, is_on_mirror }
 
-// What a school compass can draw, in units of the first circle's radius.
-const min_radius = 0.15
-const max_radius = sheet_radius
+// The radii that are worth trying. These aren't the compass's limits, since the search doesn't know
+// the paper. But OA is at least 43 mm on A4, so no circle is too small to draw there.
+const min_tried_radius = 0.15
+const max_tried_radius = max_reach
 
 // Guides that run closer than this all the way would be taken for each other.
 pub const min_guide_gap = 0.1
@@ -40,7 +41,8 @@ fn propose_curve(figure: Figure, edit rng: Rng) -> Curve? {
   }
 
   center = if kind < 0.25 { origin } else { from }
-  if min_radius <= distance(center, to) <= max_radius { circle_through(center, to) } else { none }
+  radius = distance(center, to)
+  if min_tried_radius <= radius <= max_tried_radius { circle_through(center, to) } else { none }
 }
 
 // Favors old points, points on mirrors and points where many guides meet. Guides that share such

@@ -12,10 +12,10 @@ test "the daisy's sheet has the ornament and every step" {
 }
 
 test "other paper changes the sheet's distance from O to A, and nothing else" {
-  (paper, unit) = each<(Paper, Int)>((100, 35), (148, 59), (420, 100))
+  (paper, oa_mm) = each<(Paper, Int)>((100, 35), (148, 59), (420, 100))
   var files = files_of(daisy(), a4, :lapis, "Daisy")
   expect files[6].contents.count("about 90") == 1
-  files[6].contents = files[6].contents.replace("about 90", "about {unit}")
+  files[6].contents = files[6].contents.replace("about 90", "about {oa_mm}")
   expect files_of(daisy(), paper, :lapis, "Daisy") == files
 }
 

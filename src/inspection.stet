@@ -2,7 +2,7 @@
 // figure or the plan that the lesson came from, so a slip in those can't pass unseen.
 import math { tau }
 import ./crowding { has_crowded_point }
-import ./figure { first_point, min_line_span, sheet_radius }
+import ./figure { first_point, min_line_span, max_reach }
 import ./geometry { Curve, Point, circle_through, coincide, cross_firmly, line_through, origin }
 import ./geometry { distance, intersections, tolerance, unit_at }
 import ./growth { min_guide_gap }
@@ -154,13 +154,13 @@ fn carries_an_edge(guide: Curve, rings: [Ring]) -> Bool {
 fn can_skip(skipped: Curve, steps: [Step]) -> Bool {
   claim result == rules.can_be_skipped(skipped, steps)
 
-  var order = List<Size>(), paper = List<Curve>()
-  while next_step(steps, order, paper, skipped) is some(index) {
-    invariant identical(paper, rules.drawn_by(order, steps, skipped))
+  var order = List<Size>(), drawn = List<Curve>()
+  while next_step(steps, order, drawn, skipped) is some(index) {
+    invariant identical(drawn, rules.drawn_by(order, steps, skipped))
     invariant rules.can_be_followed(order, steps, skipped)
 
     order.push(index)
-    paper += steps[index].strokes
+    drawn += steps[index].strokes
       .map(stroke => stroke.curve)
       .filter(guide => not guide.coincides_with(skipped))
   }
@@ -176,26 +176,26 @@ fn can_skip(skipped: Curve, steps: [Step]) -> Bool {
   every index in 0..steps.size { order.has(index) }
 }
 
-fn next_step(steps: [Step], taken: [Size], paper: [Curve], skipped: Curve) -> Size? {
+fn next_step(steps: [Step], taken: [Size], drawn: [Curve], skipped: Curve) -> Size? {
   claim if result is some(index) {
-    index < steps.size and rules.can_be_taken(steps[index], paper, skipped)
+    index < steps.size and rules.can_be_taken(steps[index], drawn, skipped)
   } else {
     every index, step in steps {
-      taken.has(index) or not rules.can_be_taken(step, paper, skipped)
+      taken.has(index) or not rules.can_be_taken(step, drawn, skipped)
     }
   }
 
   for index, step in steps {
-    if not taken.has(index) and can_take(step, paper, skipped) { return index }
+    if not taken.has(index) and can_take(step, drawn, skipped) { return index }
   }
 
   none
 }
 
-fn can_take(step: Step, paper: [Curve], skipped: Curve) -> Bool {
-  claim result == rules.can_be_taken(step, paper, skipped)
+fn can_take(step: Step, drawn: [Curve], skipped: Curve) -> Bool {
+  claim result == rules.can_be_taken(step, drawn, skipped)
 
-  step.strokes.all(stroke => stroke.curve.coincides_with(skipped) or can_draw(stroke, paper))
+  step.strokes.all(stroke => stroke.curve.coincides_with(skipped) or can_draw(stroke, drawn))
 }
 
 // Other points only count if they're clear of the limits, so that rounding can't make a guide look
@@ -216,7 +216,7 @@ fn locate_along(curve: Curve, guides: [Curve]) -> List<Point> {
 
   met = guides.flat_map(guide => intersections(curve, guide)) + [origin, first_point]
   met.filter(point => {
-    point.length() <= sheet_radius - tolerance
+    point.length() <= max_reach - tolerance
       and curve.passes_through(point)
       and can_locate(point, guides)
   })

@@ -1,6 +1,6 @@
 import ./geometry { Curve, Point, distance, intersections }
 import ./lesson { guides_of, step_count }
-import ./paper { Paper, unit_mm }
+import ./paper { Paper, largest_oa_mm }
 import ./paper_check { least_paper }
 import ./wording
 
@@ -43,13 +43,13 @@ test "a seed repeats its lesson, and another seed gives another" {
 }
 
 // A plain account of what a student can do, which uses neither the plan nor the inspection.
-fn can_find(point: Point, paper: [Curve]) -> Bool {
+fn can_find(point: Point, drawn: [Curve]) -> Bool {
   if distance(point, origin) < 1e-9 or distance(point, first_point) < 1e-9 { return true }
-  point.length() <= 2.05 and is_steep(point, paper)
+  point.length() <= 2.05 and is_steep(point, drawn)
 }
 
-fn is_steep(point: Point, paper: [Curve]) -> Bool {
-  slopes = paper.filter(guide => guide.distance_to(point) < 1e-9).map(guide => match guide {
+fn is_steep(point: Point, drawn: [Curve]) -> Bool {
+  slopes = drawn.filter(guide => guide.distance_to(point) < 1e-9).map(guide => match guide {
     :circle(center, _) => (point.y - center.y).atan2(point.x - center.x).to_degrees() + 90.0
     :line(_, direction) => direction.y.atan2(direction.x).to_degrees()
   })
@@ -57,11 +57,11 @@ fn is_steep(point: Point, paper: [Curve]) -> Bool {
   slopes.any(a => slopes.any(b => 25.0 <= (a - b).floor_mod(180.0) <= 155.0))
 }
 
-fn can_draw(curve: Curve, paper: [Curve]) -> Bool {
-  met = paper.flat_map(guide => intersections(curve, guide)) + [origin, first_point]
-  points = met.filter(point => curve.distance_to(point) < 1e-9 and can_find(point, paper))
+fn can_draw(curve: Curve, drawn: [Curve]) -> Bool {
+  met = drawn.flat_map(guide => intersections(curve, guide)) + [origin, first_point]
+  points = met.filter(point => curve.distance_to(point) < 1e-9 and can_find(point, drawn))
   match curve {
-    :circle(center, _) => can_find(center, paper) and not points.is_empty()
+    :circle(center, _) => can_find(center, drawn) and not points.is_empty()
     :line(_, _) => points.any(a => points.any(b => distance(a, b) >= 0.4))
   }
 }
@@ -72,30 +72,30 @@ fn curves_by_step(lesson: Lesson, skipped: Curve?) -> List<List<Curve>> {
   )
 }
 
-fn can_ink(lesson: Lesson, paper: [Curve]) -> Bool {
+fn can_ink(lesson: Lesson, drawn: [Curve]) -> Bool {
   edges = lesson.rings.flat_map(ring => ring.petals.flat_map(petal => petal.edges))
-  edges.all(edge => paper.any(guide => guide.coincides_with(edge.curve)))
+  edges.all(edge => drawn.any(guide => guide.coincides_with(edge.curve)))
 }
 
 fn can_finish_in_order(lesson: Lesson) -> Bool {
-  var paper = List<Curve>()
+  var drawn = List<Curve>()
   for curves in curves_by_step(lesson, none) {
-    if not curves.all(curve => can_draw(curve, paper)) { return false }
-    paper.extend(curves)
+    if not curves.all(curve => can_draw(curve, drawn)) { return false }
+    drawn.extend(curves)
   }
 
-  can_ink(lesson, paper)
+  can_ink(lesson, drawn)
 }
 
 // The student goes through the lesson again and again, and puts off any step that she can't take.
 fn can_finish_without(skipped: Curve, lesson: Lesson) -> Bool {
-  var left = curves_by_step(lesson, skipped), paper = List<Curve>()
+  var left = curves_by_step(lesson, skipped), drawn = List<Curve>()
   if not can_ink(lesson, left.flat_map(curves => curves)) { return false }
   while not left.is_empty() {
     var put_off = List<List<Curve>>()
     for curves in left {
-      if curves.all(curve => can_draw(curve, paper)) {
-        paper.extend(curves)
+      if curves.all(curve => can_draw(curve, drawn)) {
+        drawn.extend(curves)
       } else {
         put_off.push(curves)
       }
@@ -122,19 +122,19 @@ test "a student can finish with all the guides, and in no order without any one"
 }
 
 // Only two guides that both come within 2 mm of a point can cross that near it.
-fn is_crowded(point: Point, paper: [Curve], unit: F64) -> Bool {
-  near = paper.filter(guide => guide.distance_to(point) * unit < 2.0)
+fn is_crowded(point: Point, drawn: [Curve], oa_mm: F64) -> Bool {
+  near = drawn.filter(guide => guide.distance_to(point) * oa_mm < 2.0)
   near.any(a => near.any(b => intersections(a, b).any(crossing => {
-    1e-6 < distance(crossing, point) * unit < 2.0 - 1e-6 and is_steep(crossing, [a, b])
+    1e-6 < distance(crossing, point) * oa_mm < 2.0 - 1e-6 and is_steep(crossing, [a, b])
   })))
 }
 
 fn is_crowded_on(paper: Paper, lesson: Lesson) -> Bool {
-  unit = F64(unit_mm(lesson, paper))
+  oa_mm = F64(largest_oa_mm(lesson, paper))
   for index, step in lesson.steps {
     for point in step.strokes.flat_map(stroke => [stroke.from, stroke.to]) {
       if distance(point, origin) < 1e-9 or distance(point, first_point) < 1e-9 { continue }
-      if is_crowded(point, guides_of(lesson.steps[..index]), unit) { return true }
+      if is_crowded(point, guides_of(lesson.steps[..index]), oa_mm) { return true }
     }
   }
 
@@ -155,13 +155,13 @@ test "a student never has to choose between crossings that are within 2 mm" (
 
 // The student draws a step's guides in any order, so each dot may be picked after any of them.
 fn expect_warnings(lesson: Lesson, paper: Paper) {
-  unit = F64(unit_mm(lesson, paper))
+  oa_mm = F64(largest_oa_mm(lesson, paper))
   lines = wording.summary(lesson, paper, "Title").lines()
   for index, step in lesson.steps {
     guides = guides_of(lesson.steps[..index + 1])
     dots = step.strokes.flat_map(stroke => [stroke.from, stroke.to])
     is_at_risk = step.strokes.size > 1
-      and dots.any(dot => not can_find(dot, []) and is_crowded(dot, guides, unit))
+      and dots.any(dot => not can_find(dot, []) and is_crowded(dot, guides, oa_mm))
     warning = "{index + 1}. Mark all this step's dots first. "
     expect lines[index + 2].starts_with(warning) == is_at_risk
   }
@@ -204,13 +204,13 @@ test "a lesson keeps to the limits on its size" (symmetry: Symmetry, slack: AnyS
   expect lesson.steps.size + 1 <= most_steps(symmetry)
   expect lesson.rings[0].petals.size == 1 and 1 <= lesson.rings[1..].size <= 7
 
-  unit = F64(unit_mm(lesson, a4))
-  expect unit >= 43.0
+  oa_mm = F64(largest_oa_mm(lesson, a4))
+  expect oa_mm >= 43.0
   for stroke in lesson.steps.flat_map(step => step.strokes) {
     expect stroke.from.length() <= 2.05 and stroke.to.length() <= 2.05
     span = distance(stroke.from, stroke.to).round_to(9)
     expect if stroke.curve is :circle(_, _) { 0.15 <= span <= 2.05 } else { span >= 0.4 }
   }
 
-  expect lesson.rings[0].petals[0].samples(0.002).all(point => point.length() * unit <= 90.001)
+  expect lesson.rings[0].petals[0].samples(0.002).all(point => point.length() * oa_mm <= 90.001)
 }

@@ -1,4 +1,5 @@
 // How large a lesson is drawn on real paper.
+import ./compass { widest_opening_mm }
 import ./lesson { Lesson, Stroke, ornament_radius }
 
 // The sheet's shorter side, in millimeters.
@@ -8,11 +9,8 @@ pub const a4: Paper = 210
 
 const margin_mm = 15.0
 
-// What a school compass opens to. The first circle's radius is OA, so that's no longer either.
-const widest_opening_mm = 100
-
 // The distance from O to A: the most whole millimeters at which the lesson can be drawn.
-pub fn unit_mm(lesson: Lesson, paper: Paper) -> Int {
+pub fn largest_oa_mm(lesson: Lesson, paper: Paper) -> Int {
   claim result >= 1
 
   // A tiny lesson would fit too, but nobody could draw it.
@@ -28,28 +26,29 @@ pub fn unit_mm(lesson: Lesson, paper: Paper) -> Int {
     }
   }
 
-  for unit in reverse 1..=widest_opening_mm {
-    if fits(lesson, paper, F64(unit)) { return unit }
+  // OA is the first circle's radius, so it's no longer than the compass opens.
+  for oa_mm in reverse 1..=widest_opening_mm {
+    if fits(lesson, paper, F64(oa_mm)) { return oa_mm }
   }
 
   panic("a lesson stays within a few times OA of its center")
 }
 
-pub spec fn is_largest_fit(lesson: Lesson, paper: Paper, unit: Int) -> Bool {
-  1 <= unit <= 100
-    and is_on_paper(lesson, paper, F64(unit))
-    and every longer in unit + 1..=100 { not is_on_paper(lesson, paper, F64(longer)) }
+pub spec fn is_largest_fit(lesson: Lesson, paper: Paper, oa_mm: Int) -> Bool {
+  1 <= oa_mm <= 100
+    and is_on_paper(lesson, paper, F64(oa_mm))
+    and every longer in oa_mm + 1..=100 { not is_on_paper(lesson, paper, F64(longer)) }
 }
 
-spec fn is_on_paper(lesson: Lesson, paper: Paper, unit: F64) -> Bool {
+spec fn is_on_paper(lesson: Lesson, paper: Paper, oa_mm: F64) -> Bool {
   lesson.rings.first() is some(plate)
     and plate.petals.first() is some(rim)
-    and clears_the_margin(rim.reach() * unit, paper)
+    and clears_the_margin(rim.reach() * oa_mm, paper)
     and every step in lesson.steps {
       every stroke in step.strokes {
-        clears_the_margin(stroke.from.length() * unit, paper)
-          and clears_the_margin(stroke.to.length() * unit, paper)
-          and if stroke.curve is :circle(_, radius) { is_at_most(radius * unit, 100.0, paper) }
+        clears_the_margin(stroke.from.length() * oa_mm, paper)
+          and clears_the_margin(stroke.to.length() * oa_mm, paper)
+          and if stroke.curve is :circle(_, radius) { is_at_most(radius * oa_mm, 100.0, paper) }
       }
     }
 }
@@ -62,18 +61,18 @@ spec fn is_at_most(mm: F64, limit: F64, paper: Paper) -> Bool {
   mm <= limit + if paper == 210 { 0.001 } else { 1e-6 }
 }
 
-fn fits(lesson: Lesson, paper: Paper, unit: F64) -> Bool {
-  claim result == is_on_paper(lesson, paper, unit)
+fn fits(lesson: Lesson, paper: Paper, oa_mm: F64) -> Bool {
+  claim result == is_on_paper(lesson, paper, oa_mm)
 
-  ornament_radius(lesson) * unit <= room_mm(paper)
-    and lesson.steps.all(step => step.strokes.all(stroke => stroke_fits(stroke, paper, unit)))
+  ornament_radius(lesson) * oa_mm <= room_mm(paper)
+    and lesson.steps.all(step => step.strokes.all(stroke => stroke_fits(stroke, paper, oa_mm)))
 }
 
-fn stroke_fits(stroke: Stroke, paper: Paper, unit: F64) -> Bool {
-  opening = if stroke.curve is :circle(_, radius) { radius * unit } else { 0.0 }
+fn stroke_fits(stroke: Stroke, paper: Paper, oa_mm: F64) -> Bool {
+  opening = if stroke.curve is :circle(_, radius) { radius * oa_mm } else { 0.0 }
   opening <= F64(widest_opening_mm) + leeway_mm(paper)
-    and stroke.from.length() * unit <= room_mm(paper)
-    and stroke.to.length() * unit <= room_mm(paper)
+    and stroke.from.length() * oa_mm <= room_mm(paper)
+    and stroke.to.length() * oa_mm <= room_mm(paper)
 }
 
 // How far from O the student may work.

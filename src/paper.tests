@@ -6,7 +6,7 @@ import ./samples { daisy }
 import ./symmetry { Symmetry, family_of }
 
 test "the distance from O to A is rounded down, but not for a rounding error" {
-  (paper, reach, unit) = each<(Paper, F64, Int)>(
+  (paper, reach, oa_mm) = each<(Paper, F64, Int)>(
     (210, 1.0, 90),
     (210, 1.0 + 1e-12, 90),
     (210, 3.0.sqrt(), 51),
@@ -24,19 +24,19 @@ test "the distance from O to A is rounded down, but not for a rounding error" {
   wide_plate.rings[0].petals[0].edges[0].curve = :circle(origin, reach)
   far_center.steps[3].strokes[3].from = first_point * reach
   far_mark.steps[3].strokes[3].to = first_point * reach
-  expect [wide_plate, far_center, far_mark].map(lesson => unit_mm(lesson, paper))
-    == [unit, unit, unit]
+  expect [wide_plate, far_center, far_mark].map(lesson => largest_oa_mm(lesson, paper))
+    == [oa_mm, oa_mm, oa_mm]
 }
 
 test "a wide circle shrinks the lesson until the compass can draw it" {
   var lesson = daisy()
   lesson.steps[3].strokes[3].curve = :circle(origin, 3.0.sqrt())
-  expect unit_mm(lesson, each<Paper>(210, 297, 420)) == 57
+  expect largest_oa_mm(lesson, each<Paper>(210, 297, 420)) == 57
 }
 
 test "larger paper gives a larger daisy, until the compass is fully open" {
   paper = each(100..=420)
-  expect unit_mm(daisy(), paper) == min((paper - 30) / 2, 100)
+  expect largest_oa_mm(daisy(), paper) == min((paper - 30) / 2, 100)
 }
 
 // The daisy, on the silhouette of a family of circles. That reaches `offset + radius` from O.
@@ -49,7 +49,7 @@ fn on_lobed_plate(symmetry: Symmetry, angle: F64, offset: F64, radius: F64) -> L
 }
 
 test "lobes that would just pass 90 mm shrink the lesson" {
-  expect unit_mm(on_lobed_plate(4, 0.3, 0.75, 0.75002), a4) == 59
+  expect largest_oa_mm(on_lobed_plate(4, 0.3, 0.75, 0.75002), a4) == 59
 }
 
 test "a plate's radius is that of its farthest point" (symmetry: Symmetry, angle: u8, size: u8) {

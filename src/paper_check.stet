@@ -1,8 +1,9 @@
 // Refuses paper that's too small for a lesson, and finds the least that will do.
+import ./compass { narrowest_opening_mm }
 import ./crowding { has_crowded_point }
 import ./geometry { tolerance }
 import ./lesson { Lesson }
-import ./paper { Paper, a4, unit_mm }
+import ./paper { Paper, a4, largest_oa_mm }
 import ./rules
 
 pub table PaperFault | reason: LogLine {
@@ -35,15 +36,12 @@ pub fn least_paper(lesson: Lesson) -> Paper {
   panic("a lesson that's crowded on A4 is passed over, and no radius is under 6 mm there")
 }
 
-// What a school compass closes to.
-const min_radius_mm = 5.0
-
 fn has_small_circle(lesson: Lesson, paper: Paper) -> Bool {
   claim result == not rules.suits_the_compass(lesson, paper)
 
-  unit = F64(unit_mm(lesson, paper))
+  oa_mm = F64(largest_oa_mm(lesson, paper))
   not lesson.steps.all(step => step.strokes.all(stroke => match stroke.curve {
-    :circle(_, radius) => radius * unit >= min_radius_mm - tolerance
+    :circle(_, radius) => radius * oa_mm >= F64(narrowest_opening_mm) - tolerance
     :line(_, _) => true
   }))
 }

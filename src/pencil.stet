@@ -3,7 +3,7 @@ import math { tau }
 import ./figure { first_point }
 import ./geometry { Curve, Point, coincide, cross_firmly, origin }
 import ./lesson { Lesson, Step, Stroke, guides_of }
-import ./paper { Paper, unit_mm }
+import ./paper { Paper, largest_oa_mm }
 import ./pencil_check { is_enough_pencil }
 import ./petals { Edge }
 import ./rules { has_enough_pencil }
@@ -21,11 +21,11 @@ pub fn needed_pieces(lesson: Lesson, paper: Paper) -> List<Edge> {
 }
 
 fn cut_guides(lesson: Lesson, paper: Paper) -> List<Edge> {
-  unit = F64(unit_mm(lesson, paper) * spans.per_mm)
+  oa_nm = F64(largest_oa_mm(lesson, paper) * spans.nm_per_mm)
   inked = lesson.rings.flat_map(ring => ring.petals.flat_map(petal => petal.edges))
   needs = inked + crossings_in_use(lesson.steps)
   lesson.steps.flat_map(step => step.strokes.flat_map(stroke => {
-    cut_down(stroke, lying_on(stroke.curve, needs), unit)
+    cut_down(stroke, lying_on(stroke.curve, needs), oa_nm)
   }))
 }
 
@@ -83,13 +83,12 @@ fn spot_on(curve: Curve, point: Point) -> Edge {
   Edge { curve, start: position, end: position }
 }
 
-// `unit` is the distance from O to A, in nanometers.
-fn cut_down(stroke: Stroke, needs: [Edge], unit: F64) -> List<Edge> {
+fn cut_down(stroke: Stroke, needs: [Edge], oa_nm: F64) -> List<Edge> {
   curve = stroke.curve
   match curve {
     :circle(center, _) if coincide(center, origin) => [Edge { curve, start: 0.0, end: tau }]
-    :circle(_, radius) => cut_circle(curve, needs, rounded(tau * radius * unit))
-    :line(_, _) => [cut_line(stroke, needs, unit)]
+    :circle(_, radius) => cut_circle(curve, needs, rounded(tau * radius * oa_nm))
+    :line(_, _) => [cut_line(stroke, needs, oa_nm)]
   }
 }
 
@@ -105,20 +104,18 @@ fn cut_circle(curve: Curve, needs: [Edge], around: Int) -> List<Edge> {
 }
 
 // An edge may measure the same line from another anchor, so only its ends are of use.
-fn cut_line(stroke: Stroke, needs: [Edge], unit: F64) -> Edge {
+fn cut_line(stroke: Stroke, needs: [Edge], oa_nm: F64) -> Edge {
   ends = needs.flat_map(need => [need.first_point(), need.last_point()])
   needed = (ends + [stroke.from, stroke.to]).map(point => {
-    position = rounded(stroke.curve.position_of(point) * unit)
+    position = rounded(stroke.curve.position_of(point) * oa_nm)
     Span { start: position, end: position }
   })
 
-  edge_along(stroke.curve, piece_of_line(needed), unit)
+  edge_along(stroke.curve, piece_of_line(needed), oa_nm)
 }
 
 fn edge_along(curve: Curve, span: Span, scale: F64) -> Edge {
   Edge { curve, start: F64(span.start) / scale, end: F64(span.end) / scale }
 }
 
-fn rounded(length: F64) -> Int {
-  length.round().to_int() else panic("a guide is near the sheet")
-}
+fn rounded(length: F64) -> Int { length.round().to_int() else panic("a guide is near O") }

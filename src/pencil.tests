@@ -5,10 +5,10 @@ import ./paper { a4 }
 import ./samples { daisy, ruled, swung }
 import ./symmetry { Symmetry }
 
-fn lengths_in(step: Step, pieces: [Edge], mm: F64) -> List<F64> {
+fn lengths_in(step: Step, pieces: [Edge], oa_mm: F64) -> List<F64> {
   step.strokes
     .flat_map(stroke => lying_on(stroke.curve, pieces))
-    .map(piece => (piece.length() * mm).round_to(2))
+    .map(piece => (piece.length() * oa_mm).round_to(2))
 }
 
 // OA is 90 mm, so a circle is 565.49 mm around, and a third of each outer one is inked.
@@ -26,7 +26,7 @@ test "on a card, the pencil still runs on a true 8 mm" {
     == [[219.91], [86.0], [89.3, 89.3], [89.3, 89.3, 89.3, 89.3]]
 }
 
-const unit = 50_000_000.0
+const oa_nm = 50_000_000.0
 
 test "the least circle on the least paper is whole" {
   stroke = swung(first_point, first_point * 1.15)
@@ -36,13 +36,13 @@ test "the least circle on the least paper is whole" {
 
 test "a circle about O is whole, however little of it is needed" {
   stroke = swung(origin, first_point)
-  expect cut_down(stroke, [spot_on(stroke.curve, -first_point)], unit)
+  expect cut_down(stroke, [spot_on(stroke.curve, -first_point)], oa_nm)
     == [Edge { curve: stroke.curve, start: 0.0, end: tau }]
 }
 
 test "another circle needn't reach the point that opens the compass" {
   stroke = swung(first_point, origin)
-  expect cut_down(stroke, [spot_on(stroke.curve, vec2(2.0, 0.0))], unit) is [arc]
+  expect cut_down(stroke, [spot_on(stroke.curve, vec2(2.0, 0.0))], oa_nm) is [arc]
     and arc.start.is_near(-0.16, 1e-6)
     and arc.end.is_near(0.16, 1e-6)
 }
@@ -50,12 +50,12 @@ test "another circle needn't reach the point that opens the compass" {
 test "a circle that's inked all around is whole, in either direction" {
   stroke = swung(first_point, origin)
   inked = Edge { curve: stroke.curve, start: 1.0, end: 1.0 + each(tau, -tau) }
-  expect cut_down(stroke, [inked], unit) is [arc] and arc.is_whole_circle()
+  expect cut_down(stroke, [inked], oa_nm) is [arc] and arc.is_whole_circle()
 }
 
 test "a line joins its own two points to an edge that's measured the other way" {
   inked = Edge { curve: line_through(-first_point, vec2(-2.0, 0.0)), start: 0.0, end: 0.5 }
-  expect cut_down(ruled(origin, first_point), [inked], unit) is [piece]
+  expect cut_down(ruled(origin, first_point), [inked], oa_nm) is [piece]
     and coincide(piece.first_point(), vec2(-1.66, 0.0))
     and coincide(piece.last_point(), vec2(1.16, 0.0))
 }

@@ -3,7 +3,7 @@
 import ./geometry { Curve, Point }
 import ./inspection { can_locate }
 import ./lesson { Lesson, Step, guides_of }
-import ./paper { Paper, unit_mm }
+import ./paper { Paper, largest_oa_mm }
 import ./petals { Edge }
 import ./rings { Ring }
 import ./rules
@@ -11,35 +11,35 @@ import ./rules
 pub fn is_enough_pencil(pieces: [Edge], lesson: Lesson, paper: Paper) -> Bool {
   claim result == rules.has_enough_pencil(lesson, paper, pieces)
 
-  can_mark_every_point(pieces, lesson.steps, unit_mm(lesson, paper))
+  can_mark_every_point(pieces, lesson.steps, largest_oa_mm(lesson, paper))
     and can_ink(pieces, lesson.rings)
 }
 
-fn can_mark_every_point(pieces: [Edge], steps: [Step], unit: Int) -> Bool {
-  claim result == rules.shows_every_point(pieces, steps, unit)
+fn can_mark_every_point(pieces: [Edge], steps: [Step], oa_mm: Int) -> Bool {
+  claim result == rules.shows_every_point(pieces, steps, oa_mm)
 
   for index, step in steps {
-    if not can_mark_points_of(pieces, step, guides_of(steps[..index]), unit) { return false }
+    if not can_mark_points_of(pieces, step, guides_of(steps[..index]), oa_mm) { return false }
   }
 
   true
 }
 
-fn can_mark_points_of(pieces: [Edge], step: Step, earlier: [Curve], unit: Int) -> Bool {
-  claim result == rules.shows_points_of(pieces, step, earlier, unit)
+fn can_mark_points_of(pieces: [Edge], step: Step, earlier: [Curve], oa_mm: Int) -> Bool {
+  claim result == rules.shows_points_of(pieces, step, earlier, oa_mm)
 
   step.strokes.all(stroke => {
-    can_mark(pieces, stroke.from, earlier, unit) and can_mark(pieces, stroke.to, earlier, unit)
+    can_mark(pieces, stroke.from, earlier, oa_mm) and can_mark(pieces, stroke.to, earlier, oa_mm)
   })
 }
 
 // A crossing is plain to see if both guides run on this far each way.
 const min_arm_mm = 8.0
 
-fn can_mark(pieces: [Edge], point: Point, guides: [Curve], unit: Int) -> Bool {
-  claim result == rules.shows_point(pieces, point, guides, unit)
+fn can_mark(pieces: [Edge], point: Point, guides: [Curve], oa_mm: Int) -> Bool {
+  claim result == rules.shows_point(pieces, point, guides, oa_mm)
 
-  arm = min_arm_mm / F64(unit)
+  arm = min_arm_mm / F64(oa_mm)
   can_locate(point, guides.filter(guide => has_piece_past(pieces, guide, point, arm)))
 }
 

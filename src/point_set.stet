@@ -11,7 +11,7 @@ pub fn PointSet.new() -> PointSet { PointSet {} }
 const cell_width = 1e-4
 
 fn cell_of(coordinate: F64) -> Int {
-  (coordinate / cell_width).round().to_int() else panic("a point is near the sheet")
+  (coordinate / cell_width).round().to_int() else panic("a point is near O")
 }
 
 pub fn PointSet.find(self, point: Point) -> Size? {

@@ -1,5 +1,5 @@
 // Gathers a figure's petals into rings, which are what an ornament is composed of.
-import ./figure { Figure, sheet_radius }
+import ./figure { Figure, max_reach }
 import ./footprint { Footprint }
 import ./geometry { Point, coincide, origin, tolerance }
 import ./petals { Petal, find_petals }
@@ -73,7 +73,7 @@ fn is_worth_inking(petal: Petal, symmetry: Symmetry) -> Bool {
   petal.edges.size <= edge_limit
     and width_of(petal) >= min_width
     and petal.edges.all(edge => edge.length() >= min_edge_length)
-    and petal.reach() < sheet_radius
+    and petal.reach() < max_reach
 }
 
 // Returns the rings that one family or two enclose. Other guides may run across those petals, since

@@ -3,7 +3,7 @@
 part rules/crowding, rules/paper, rules/pencil
 
 import math { tau }
-import ./figure { first_point, min_line_span, sheet_radius }
+import ./figure { first_point, min_line_span, max_reach }
 import ./geometry { Curve, Point, circle_through, coincide, line_through, origin, unit_at }
 import ./geometry { distance, intersections, tolerance }
 import ./lesson { Lesson, Step, Stroke }
@@ -162,7 +162,7 @@ pub spec fn is_drawable(stroke: Stroke, guides: [Curve]) -> Bool {
 
 pub spec fn marks_on(curve: Curve, guides: [Curve]) -> [Point] {
   (guides.flat_map(guide => intersections(curve, guide)) + [origin, first_point]).filter(point => {
-    point.length() <= sheet_radius - tolerance
+    point.length() <= max_reach - tolerance
       and curve.passes_through(point)
       and is_established(point, guides)
   })

@@ -1,13 +1,13 @@
 // How much of one guide is drawn, given where it's needed. Lengths are along the guide, on paper,
 // in whole nanometers, so that the claims are exact.
 
-pub const per_mm = 1_000_000
+pub const nm_per_mm = 1_000_000
 
 // The pencil runs on this far each way past whatever is needed.
-const run_on = 8 * per_mm
+const run_on = 8 * nm_per_mm
 
 // It isn't worth lifting the compass for less than this.
-const min_gap = 20 * per_mm
+const min_gap = 20 * nm_per_mm
 
 pub data Span { start: Int, end: Int }
 

@@ -17,16 +17,16 @@ pub data Plan { landmarks: List<Landmark> = [], guides: List<Guide> = [] }
 
 const no_guide = -1
 
-// Whether a guide is on the paper when a step starts, supposing that `erased` was never drawn.
-spec fn is_on_paper(guide: Int, step_start: Int, kept: [Bool], erased: Int) -> Bool {
+// Whether a guide has been drawn when a step starts, supposing that `erased` was never drawn.
+spec fn is_drawn(guide: Int, step_start: Int, kept: [Bool], erased: Int) -> Bool {
   0 <= guide < step_start and guide < kept.size and kept[guide] and guide != erased
 }
 
 spec fn is_established(plan: Plan, point: Int, step_start: Int, kept: [Bool], erased: Int) -> Bool {
   0 <= point < plan.landmarks.size
     and (plan.landmarks[point].is_given or any crossing in plan.landmarks[point].crossings {
-      is_on_paper(crossing.first, step_start, kept, erased)
-        and is_on_paper(crossing.second, step_start, kept, erased)
+      is_drawn(crossing.first, step_start, kept, erased)
+        and is_drawn(crossing.second, step_start, kept, erased)
     })
 }
 

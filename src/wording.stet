@@ -3,7 +3,7 @@ import ./crowding { must_mark_first }
 import ./figure { first_point }
 import ./geometry { Point, coincide, origin }
 import ./lesson { Lesson, Step, Stroke, guides_of, step_count }
-import ./paper { Paper, unit_mm }
+import ./paper { Paper, largest_oa_mm }
 import ./pencil { Pencil, lying_on, steps_locating }
 
 pub fn title(lesson: Lesson, budget: Int, seed: Int) -> Text {
@@ -11,7 +11,7 @@ pub fn title(lesson: Lesson, budget: Int, seed: Int) -> Text {
 }
 
 pub fn preparation(lesson: Lesson, paper: Paper) -> Text {
-  "Mark O in the middle of the sheet, and A about {unit_mm(lesson, paper)} mm above it. "
+  "Mark O in the middle of the sheet, and A about {largest_oa_mm(lesson, paper)} mm above it. "
     + "Draw the guides lightly, in pencil."
 }
 
@@ -25,10 +25,9 @@ fn given_name(point: Point) -> Text? {
   if coincide(point, origin) { "O" } else if coincide(point, first_point) { "A" } else { none }
 }
 
-// `unit` is the distance from O to A, in millimeters.
-pub fn instruction(step: Step, earlier: [Step], unit: Int, pencil: Pencil) -> Text {
+pub fn instruction(step: Step, earlier: [Step], oa_mm: Int, pencil: Pencil) -> Text {
   words = drawing(step, earlier, pencil)
-  if must_mark_first(step, guides_of(earlier), unit) {
+  if must_mark_first(step, guides_of(earlier), oa_mm) {
     "Mark all this step's dots first. {words}"
   } else {
     words
@@ -95,9 +94,9 @@ pub fn inking(lesson: Lesson) -> Text {
 // The whole lesson, with a line for each step.
 pub fn summary(lesson: Lesson, paper: Paper, title: Str, pencil: Pencil = :whole_guides) -> Text {
   var text = "{title}\n{preparation(lesson, paper)}\n"
-  unit = unit_mm(lesson, paper)
+  oa_mm = largest_oa_mm(lesson, paper)
   for index, step in lesson.steps {
-    text.add("{index + 1}. {instruction(step, lesson.steps[..index], unit, pencil)}\n")
+    text.add("{index + 1}. {instruction(step, lesson.steps[..index], oa_mm, pencil)}\n")
   }
 
   text + "{step_count(lesson.steps)}. {inking(lesson)}\n"

@@ -3,32 +3,33 @@ part of rules
 
 // A student who draws only these pieces of the guides can still follow the lesson.
 pub spec fn has_enough_pencil(lesson: Lesson, paper: Paper, pieces: [Edge]) -> Bool {
-  (any unit in 1..=100 {
-    is_largest_fit(lesson, paper, unit) and shows_every_point(pieces, lesson.steps, unit)
+  (any oa_mm in 1..=100 {
+    is_largest_fit(lesson, paper, oa_mm) and shows_every_point(pieces, lesson.steps, oa_mm)
   }) and shows_every_edge(pieces, lesson.rings)
 }
 
-pub spec fn shows_every_point(pieces: [Edge], steps: [Step], unit: Int) -> Bool {
+pub spec fn shows_every_point(pieces: [Edge], steps: [Step], oa_mm: Int) -> Bool {
   every index, step in steps {
-    shows_points_of(pieces, step, drawn_in(steps[..index]), unit)
+    shows_points_of(pieces, step, drawn_in(steps[..index]), oa_mm)
   }
 }
 
-pub spec fn shows_points_of(pieces: [Edge], step: Step, guides: [Curve], unit: Int) -> Bool {
+pub spec fn shows_points_of(pieces: [Edge], step: Step, guides: [Curve], oa_mm: Int) -> Bool {
   opaque
 
   every stroke in step.strokes {
-    shows_point(pieces, stroke.from, guides, unit) and shows_point(pieces, stroke.to, guides, unit)
+    shows_point(pieces, stroke.from, guides, oa_mm)
+      and shows_point(pieces, stroke.to, guides, oa_mm)
   }
 }
 
 // The point is O or A, or two of the guides cross firmly there, with 8 mm of both on each side.
-pub spec fn shows_point(pieces: [Edge], point: Point, guides: [Curve], unit: Int) -> Bool {
+pub spec fn shows_point(pieces: [Edge], point: Point, guides: [Curve], oa_mm: Int) -> Bool {
   opaque
 
   is_established(
     point,
-    guides.filter(guide => is_drawn_past(pieces, guide, point, 8.0 / F64(unit))),
+    guides.filter(guide => is_drawn_past(pieces, guide, point, 8.0 / F64(oa_mm))),
   )
 }
 
