@@ -1,22 +1,22 @@
 // Finds the points that a student could mistake for another crossing nearby. If earlier steps make
 // that crossing, the paper is too small. If the point's own step does, a warning is enough.
+import ./drawing { Drawing }
 import ./figure { first_point }
 import ./geometry { Curve, Point, coincide, cross_firmly, distance, intersections }
 import ./geometry { origin, tolerance }
 import ./lesson { Lesson, Step, guides_of }
-import ./paper { Paper, largest_oa_mm }
 import ./rules
 
 // A student could take another crossing for the one that's meant, if it's any nearer than this.
 const min_clearance_mm = 2.0
 
 // Whether any step uses a point that the guides of earlier steps crowd.
-pub fn has_crowded_point(lesson: Lesson, paper: Paper) -> Bool {
-  claim result == not rules.is_clear_on_paper(lesson, paper)
+pub fn has_crowded_point(drawing: Drawing) -> Bool {
+  claim result == not rules.is_clear_on_paper(drawing.lesson, drawing.paper)
 
-  oa_mm = largest_oa_mm(lesson, paper)
-  for index, step in lesson.steps {
-    if cross_near_dots(guides_of(lesson.steps[..index]), step, oa_mm) { return true }
+  steps = drawing.lesson.steps
+  for index, step in steps {
+    if cross_near_dots(guides_of(steps[..index]), step, drawing.oa_mm) { return true }
   }
 
   false

@@ -38,7 +38,7 @@ test "only the guides of earlier steps crowd a point" {
   wide = Stroke { curve: circle_through(origin, beside), from: origin, to: first_point }
   at = each(3, 4)
   lesson.steps.insert(at, Step { strokes: [extra, wide] })
-  expect has_crowded_point(lesson, 120) == (at == 3)
+  expect has_crowded_point(Drawing(lesson, 120)) == (at == 3)
 }
 
 test "a step's own guides call for marking its dots first, unless there's only one" {

@@ -1,26 +1,27 @@
 // The construction pictures: one for each step, all at one scale.
 import markup
 import vectors { vec2 }
+import ./drawing { Drawing, Pencil }
 import ./geometry { Curve, Point, coincide, distance, origin }
 import ./lesson { Lesson, Step, guides_of, reach_of }
 import ./ornament { ring_shapes }
-import ./paper { Paper, largest_oa_mm }
-import ./pencil { Pencil, gaps_between, lying_on }
+import ./pencil { gaps_between, lying_on }
 import ./petals { Edge }
 import ./svg { View, number }
 import ./wording
 
 pub data Diagram { picture: Html, caption: Text }
 
-pub fn diagrams_of(lesson: Lesson, paper: Paper, pencil: Pencil = :whole_guides) -> List<Diagram> {
+pub fn diagrams_of(drawing: Drawing) -> List<Diagram> {
+  lesson = drawing.lesson
+  pencil = drawing.pencil
   view = view_of(lesson, pencil)
-  oa_mm = largest_oa_mm(lesson, paper)
   var diagrams = List<Diagram>()
   for index, step in lesson.steps {
     earlier = lesson.steps[..index]
     guides: Html = "{earlier_guides(earlier, pencil, view)}{new_guides(step, pencil, view)}"
     picture: Html = "{rest_of_red_circle(step, pencil, view)}{guides}{marks(step, view)}"
-    diagrams.push(Diagram { picture, caption: wording.instruction(step, earlier, oa_mm, pencil) })
+    diagrams.push(Diagram { picture, caption: wording.instruction(drawing, index) })
   }
 
   outlines = lesson.rings.flat_map(ring => ring_shapes(ring, view, "none"))

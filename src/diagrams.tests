@@ -2,8 +2,7 @@ import vectors { vec2 }
 import ./geometry { circle_through, distance, unit_at }
 import ./lesson { Stroke }
 import ./paper { a4 }
-import ./pencil { needed_pieces }
-import ./samples { daisy }
+import ./samples { daisy, with_arcs }
 import ./symmetry { Symmetry, motions }
 
 fn group_in(diagram: Diagram, class: Str) -> Text {
@@ -13,16 +12,14 @@ fn group_in(diagram: Diagram, class: Str) -> Text {
 }
 
 test "each picture shows the earlier guides, the new ones and their centers" {
-  diagrams = diagrams_of(daisy(), a4)
+  diagrams = diagrams_of(Drawing(daisy(), a4))
   expect diagrams.map(diagram => group_in(diagram, "earlier").count("/>")) == [0, 1, 2, 4, 8]
   expect diagrams.map(diagram => group_in(diagram, "new").count("/>")) == [1, 1, 2, 4, 0]
   expect diagrams.map(diagram => group_in(diagram, "centers").count("/>")) == [1, 0, 2, 4, 0]
   expect diagrams.map(diagram => diagram.picture.text().count("<path")) == [0, 0, 0, 0, 7]
 }
 
-fn daisy_with_arcs() -> List<Diagram> {
-  diagrams_of(daisy(), a4, :pieces(needed_pieces(daisy(), a4)))
-}
+fn daisy_with_arcs() -> List<Diagram> { diagrams_of(with_arcs(Drawing(daisy(), a4))) }
 
 fn counts_in(class: Str, tag: Str) -> List<Int> {
   daisy_with_arcs().map(diagram => group_in(diagram, class).count(tag))
@@ -50,7 +47,7 @@ test "it makes room for the bulge of an arc, and not for the rest of its circle"
 }
 
 test "a picture labels the points that its caption names" {
-  for diagram in diagrams_of(daisy(), a4) {
+  for diagram in diagrams_of(Drawing(daisy(), a4)) {
     words = diagram.caption.replace(",", "").replace(".", "").words().list()
     for name in ["O", "A", "P", "Q"] {
       expect diagram.picture.text().contains(">{name}</text>") == words.has(name)

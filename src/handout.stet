@@ -1,11 +1,9 @@
 // Lays a lesson out as files: the ornament, a picture of each step, and a sheet with all of them.
 import markup
 import ./diagrams { Diagram, diagrams_of }
+import ./drawing { Drawing }
 import ./invention { most_steps_of_all }
-import ./lesson { Lesson }
 import ./ornament { Palette }
-import ./paper { Paper }
-import ./pencil { Pencil }
 import ./svg { document, framed }
 import ./wording
 
@@ -23,27 +21,21 @@ table Lettering | font_size: Int | line_height: Int | letters_per_line: Int {
   small         | 32             | 42               | 56
 }
 
-pub fn files_of(
-  lesson: Lesson,
-  paper: Paper,
-  palette: Palette,
-  title: Str,
-  pencil: Pencil = :whole_guides,
-) -> List<File> {
-  finished = framed(0, 0, picture_size, ornament.picture(lesson, palette))
+pub fn files_of(drawing: Drawing, palette: Palette, title: Str) -> List<File> {
+  finished = framed(0, 0, picture_size, ornament.picture(drawing.lesson, palette))
   var files: List<File> = [
     File { name: "ornament.svg", contents: document(title, picture_size, picture_size, finished) },
   ]
 
-  lettering: Lettering = if pencil is :whole_guides { :large } else { :small }
+  lettering: Lettering = if drawing.pencil is :whole_guides { :large } else { :small }
   var panels = List<Html>()
-  for index, diagram in diagrams_of(lesson, paper, pencil) {
+  for index, diagram in diagrams_of(drawing) {
     panels.push(panel(index + 1, diagram, lettering))
     contents = document("Step {index + 1}", picture_size, panel_height, panels[index])
     files.push(File { name: step_file_name(index + 1), contents })
   }
 
-  opening: Html = "{finished}{caption(wording.preparation(lesson, paper), lettering)}"
+  opening: Html = "{finished}{caption(wording.preparation(drawing), lettering)}"
   files.push(File { name: "lesson.svg", contents: sheet(title, [opening] + panels) })
   files
 }

@@ -1,9 +1,8 @@
-import ./paper { a4 }
-import ./pencil { needed_pieces }
-import ./samples { daisy }
+import ./paper { Paper, a4 }
+import ./samples { daisy, with_arcs }
 
 test "the daisy's sheet has the ornament and every step" {
-  files = files_of(daisy(), a4, :lapis, "Daisy")
+  files = files_of(Drawing(daisy(), a4), :lapis, "Daisy")
   expect files.map(file => file.name).join(" ")
     == "ornament.svg step-01.svg step-02.svg step-03.svg step-04.svg step-05.svg lesson.svg"
   sheet = files[6].contents
@@ -13,10 +12,10 @@ test "the daisy's sheet has the ornament and every step" {
 
 test "other paper changes the sheet's distance from O to A, and nothing else" {
   (paper, oa_mm) = each<(Paper, Int)>((100, 35), (148, 59), (420, 100))
-  var files = files_of(daisy(), a4, :lapis, "Daisy")
+  var files = files_of(Drawing(daisy(), a4), :lapis, "Daisy")
   expect files[6].contents.count("about 90") == 1
   files[6].contents = files[6].contents.replace("about 90", "about {oa_mm}")
-  expect files_of(daisy(), paper, :lapis, "Daisy") == files
+  expect files_of(Drawing(daisy(), paper), :lapis, "Daisy") == files
 }
 
 const whole_circles = "draw a circle. Do the same from the other 23 solid dots, with the same opening, through the points marked."
@@ -70,8 +69,8 @@ test "so are an ornament and a sheet, under their own names and with a lesson's 
 
 test "every file of a lesson is recognized, whatever its numbers" (budget: Int, seed: Int) {
   lesson = daisy()
-  pencil = each(Pencil.whole_guides, Pencil.pieces(needed_pieces(lesson, a4)))
-  for file in files_of(lesson, a4, :lapis, wording.title(lesson, budget, seed), pencil) {
+  drawing = each(Drawing(lesson, a4), with_arcs(Drawing(lesson, a4)))
+  for file in files_of(drawing, :lapis, wording.title(lesson, budget, seed)) {
     expect is_from_a_lesson(file.name, file.contents)
   }
 }

@@ -2,6 +2,7 @@
 // figure or the plan that the lesson came from, so a slip in those can't pass unseen.
 import math { tau }
 import ./crowding { has_crowded_point }
+import ./drawing { Drawing }
 import ./figure { first_point, min_line_span, max_reach }
 import ./geometry { Curve, Point, circle_through, coincide, cross_firmly, line_through, origin }
 import ./geometry { distance, intersections, tolerance, unit_at }
@@ -42,7 +43,7 @@ pub fn find_fault(lesson: Lesson, budget: Int) -> Fault? {
   if not lesson.steps.all(step => is_uniform(step, lesson.symmetry)) { return :not_one_family }
   if not lesson.rings.all(ring => is_symmetrical(ring, lesson.symmetry)) { return :not_symmetrical }
   if fault_in_nesting(lesson.rings.flat_map(ring => ring.petals)) is some(fault) { return fault }
-  if has_crowded_point(lesson, a4) { return :crowded_point }
+  if has_crowded_point(Drawing(lesson, a4)) { return :crowded_point }
   none
 }
 

@@ -2,6 +2,7 @@
 import random
 import ./composition { Design, compose }
 import ./crowding { has_crowded_point }
+import ./drawing { Drawing }
 import ./figure { Figure, first_point }
 import ./geometry { circle_through, origin }
 import ./growth { add_family, are_legible }
@@ -77,7 +78,7 @@ pub fn invent(
 // rosettes whose numbers are on handouts.
 fn is_fit_to_teach(lesson: Lesson) -> Bool {
   are_legible(guides_of(lesson.steps))
-    and not has_crowded_point(lesson, a4)
+    and not has_crowded_point(Drawing(lesson, a4))
     and not has_spare_guide(lesson)
 }
 

@@ -150,13 +150,13 @@ test "a student never has to choose between crossings that are within 2 mm" (
   set_time_limit(120s)
   lesson = invent(symmetry, least_budget(symmetry) + slack, seed, attempts: 1)
   expect not is_crowded_on(a4, lesson)
-  expect has_crowded_point(lesson, paper) == is_crowded_on(paper, lesson)
+  expect has_crowded_point(Drawing(lesson, paper)) == is_crowded_on(paper, lesson)
 }
 
 // The student draws a step's guides in any order, so each dot may be picked after any of them.
 fn expect_warnings(lesson: Lesson, paper: Paper) {
   oa_mm = F64(largest_oa_mm(lesson, paper))
-  lines = wording.summary(lesson, paper, "Title").lines()
+  lines = wording.summary(Drawing(lesson, paper), "Title").lines()
   for index, step in lesson.steps {
     guides = guides_of(lesson.steps[..index + 1])
     dots = step.strokes.flat_map(stroke => [stroke.from, stroke.to])

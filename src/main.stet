@@ -2,13 +2,14 @@
 import cli
 import io
 import ./composition { compose }
+import ./drawing { Drawing }
 import ./handout
 import ./invention { invent }
 import ./lesson { is_lesson_of }
 import ./ornament
 import ./paper { Paper, a4 }
 import ./paper_check { fault_on_paper, least_paper }
-import ./pencil { Pencil, needed_pieces }
+import ./pencil { needed_pieces }
 import ./rules { has_enough_pencil, is_clear_on_paper, keeps_the_rules, suits_the_compass }
 import ./saving { NameTaken, NotPutBack, Unreadable, save }
 import ./symmetry { Symmetry }
@@ -30,25 +31,25 @@ Options is cli.Cli { out as "-o --out FOLDER" }
 const fresh_seeds = 1_000_000
 
 // Only a lesson that keeps the rules, for the symmetry and the budget asked for, is drawn.
-claim before handout.files_of(lesson, _, _, _, _) {
+claim before handout.files_of(drawing, _, _) {
   any cli.read<Options>(_, _, _, _, _) returned options {
-    lesson.symmetry == options.symmetry and keeps_the_rules(lesson, options.steps)
+    drawing.lesson.symmetry == options.symmetry and keeps_the_rules(drawing.lesson, options.steps)
   }
 }
 
-claim before handout.files_of(lesson, _, _, _, _) {
-  any compose(figure, _, _, _) returned _ { is_lesson_of(lesson, figure) }
+claim before handout.files_of(drawing, _, _) {
+  any compose(figure, _, _, _) returned _ { is_lesson_of(drawing.lesson, figure) }
 }
 
 // It's sized for the paper asked for, and the student can tell its points apart there.
-claim before handout.files_of(lesson, paper, _, _, _) {
+claim before handout.files_of(drawing, _, _) {
   any cli.read<Options>(_, _, _, _, _) returned options {
-    paper == options.paper and is_clear_on_paper(lesson, paper)
+    drawing.paper == options.paper and is_clear_on_paper(drawing.lesson, drawing.paper)
   }
 }
 
 // None of its circles is too small to draw there.
-claim before handout.files_of(lesson, paper, _, _, _) { suits_the_compass(lesson, paper) }
+claim before handout.files_of(drawing, _, _) { suits_the_compass(drawing.lesson, drawing.paper) }
 
 // The paper has no say in which rosette a number stands for.
 claim before invent(symmetry, budget, seed, attempts) {
@@ -60,31 +61,29 @@ claim before invent(symmetry, budget, seed, attempts) {
   }
 }
 
-claim before handout.files_of(lesson, _, _, _, _) {
-  any invent(_, _, _, _) returned invented { identical(lesson, invented) }
+claim before handout.files_of(drawing, _, _) {
+  any invent(_, _, _, _) returned invented { identical(drawing.lesson, invented) }
 }
 
 // Guides are cut down just when that's asked for, and never to less than the student needs.
-claim before handout.files_of(lesson, paper, _, _, pencil) {
+claim before handout.files_of(drawing, _, _) {
   any cli.read<Options>(_, _, _, _, _) returned options {
-    match pencil {
+    match drawing.pencil {
       :whole_guides => not options.arcs
-      :pieces(pieces) => options.arcs and has_enough_pencil(lesson, paper, pieces)
+      :pieces(pieces) => options.arcs and has_enough_pencil(drawing.lesson, drawing.paper, pieces)
     }
   }
 }
 
 // Nothing is saved but those drawings, and the printed words are for the same lesson.
 claim before save(files, _) {
-  any handout.files_of(_, _, _, _, _) returned drawn { files == drawn }
+  any handout.files_of(_, _, _) returned drawn { files == drawn }
 }
 
 claim never uses files except [save]
 
-claim before wording.summary(lesson, paper, _, pencil) {
-  any handout.files_of(drawn, sheet, _, _, shown) returned _ {
-    identical(lesson, drawn) and paper == sheet and identical(pencil, shown)
-  }
+claim before wording.summary(drawing, _) {
+  any handout.files_of(pictured, _, _) returned _ { identical(drawing, pictured) }
 }
 
 // The title has the budget and the seed that repeat the lesson.
@@ -95,7 +94,7 @@ claim before wording.title(_, budget, seed) {
 }
 
 // A lesson is only put into words once its pictures are saved.
-claim before wording.summary(_, _, _, _) { save returned _ }
+claim before wording.summary(_, _) { save returned _ }
 
 fn main() -> u8 {
   options = cli.read<Options>("rosette") catch e { return cli.report(e) }
@@ -104,21 +103,18 @@ fn main() -> u8 {
     return io.report(2, "rosette: a symmetry of {options.symmetry} needs at least {e.least} steps")
   }
 
-  if fault_on_paper(lesson, options.paper) is some(fault) {
+  var drawing = Drawing(lesson, options.paper)
+  if fault_on_paper(drawing) is some(fault) {
     return io.report(
       2,
       "rosette: number {seed} needs paper of at least {least_paper(lesson)} mm, since on {options.paper} mm {fault.reason}",
     )
   }
 
-  pencil: Pencil = if options.arcs {
-    :pieces(needed_pieces(lesson, options.paper))
-  } else {
-    :whole_guides
-  }
+  if options.arcs { drawing.pencil = :pieces(needed_pieces(drawing)) }
 
   title = wording.title(lesson, options.steps, seed)
-  files = handout.files_of(lesson, options.paper, ornament.palette_for(seed), title, pencil)
+  files = handout.files_of(drawing, ornament.palette_for(seed), title)
   save(files, options.out.path()) catch e {
     return match e {
       NameTaken(taken) => io.report(1, "rosette: won't replace {taken.path}, which no lesson saved")
@@ -134,6 +130,6 @@ fn main() -> u8 {
     }
   }
 
-  Console.print(wording.summary(lesson, options.paper, title, pencil).trim_end())
+  Console.print(wording.summary(drawing, title).trim_end())
   0
 }

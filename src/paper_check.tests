@@ -9,5 +9,5 @@ test "a radius of exactly 5 mm will do, and less needs larger paper" {
   var lesson = daisy()
   lesson.steps[3].strokes[each(0, 3)].curve = :circle(origin, radius)
   expect least_paper(lesson) == least
-  expect fault_on_paper(lesson, least - 1) == :small_circle
+  expect fault_on_paper(Drawing(lesson, least - 1)) == :small_circle
 }

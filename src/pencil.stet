@@ -1,27 +1,25 @@
 // Cuts a lesson's guides down to the pieces that a draughtsman would draw.
 import math { tau }
+import ./drawing { Drawing }
 import ./figure { first_point }
 import ./geometry { Curve, Point, coincide, cross_firmly, origin }
 import ./lesson { Lesson, Step, Stroke, guides_of }
-import ./paper { Paper, largest_oa_mm }
 import ./pencil_check { is_enough_pencil }
 import ./petals { Edge }
 import ./rules { has_enough_pencil }
 import ./spans { Span, arcs_of_circle, piece_of_line }
 
-// What the student draws. A whole circle among the pieces is one edge of a full turn.
-pub type Pencil = whole_guides | pieces(List<Edge>)
+pub fn needed_pieces(drawing: Drawing) -> List<Edge> {
+  claim has_enough_pencil(drawing.lesson, drawing.paper, result)
 
-pub fn needed_pieces(lesson: Lesson, paper: Paper) -> List<Edge> {
-  claim has_enough_pencil(lesson, paper, result)
-
-  pieces = cut_guides(lesson, paper)
-  if not is_enough_pencil(pieces, lesson, paper) { panic("the arcs miss a point or an edge") }
+  pieces = cut_guides(drawing)
+  if not is_enough_pencil(pieces, drawing) { panic("the arcs miss a point or an edge") }
   pieces
 }
 
-fn cut_guides(lesson: Lesson, paper: Paper) -> List<Edge> {
-  oa_nm = F64(largest_oa_mm(lesson, paper) * spans.nm_per_mm)
+fn cut_guides(drawing: Drawing) -> List<Edge> {
+  lesson = drawing.lesson
+  oa_nm = F64(drawing.oa_mm * spans.nm_per_mm)
   inked = lesson.rings.flat_map(ring => ring.petals.flat_map(petal => petal.edges))
   needs = inked + crossings_in_use(lesson.steps)
   lesson.steps.flat_map(step => step.strokes.flat_map(stroke => {

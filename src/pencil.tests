@@ -1,7 +1,7 @@
 import vectors { vec2 }
 import ./geometry { circle_through, line_through, unit_at }
 import ./invention { invent, least_budget }
-import ./paper { a4 }
+import ./paper { Paper, a4 }
 import ./samples { daisy, ruled, swung }
 import ./symmetry { Symmetry }
 
@@ -13,7 +13,7 @@ fn lengths_in(step: Step, pieces: [Edge], oa_mm: F64) -> List<F64> {
 
 // OA is 90 mm, so a circle is 565.49 mm around, and a third of each outer one is inked.
 test "the daisy needs its first circle, a diameter and a third of each other circle" {
-  pieces = needed_pieces(daisy(), a4)
+  pieces = needed_pieces(Drawing(daisy(), a4))
   expect daisy().steps.map(step => lengths_in(step, pieces, 90.0))
     == [[565.49], [196.0], [204.5, 204.5], [204.5, 204.5, 204.5, 204.5]]
   expect pieces.count(piece => piece.is_whole_circle()) == 1
@@ -21,7 +21,7 @@ test "the daisy needs its first circle, a diameter and a third of each other cir
 
 // OA is 35 mm, so the line is 70 + 16 mm long, and an arc is 73.3 + 16.
 test "on a card, the pencil still runs on a true 8 mm" {
-  pieces = needed_pieces(daisy(), 100)
+  pieces = needed_pieces(Drawing(daisy(), 100))
   expect daisy().steps.map(step => lengths_in(step, pieces, 35.0))
     == [[219.91], [86.0], [89.3, 89.3], [89.3, 89.3, 89.3, 89.3]]
 }
@@ -111,6 +111,7 @@ test "any lesson can be followed from its pieces" (
   set_time_limit(120s)
   lesson = invent(symmetry, least_budget(symmetry) + slack, seed, attempts: 1)
   for size in [a4, paper] {
-    expect is_enough_pencil(cut_guides(lesson, size), lesson, size)
+    drawing = Drawing(lesson, size)
+    expect is_enough_pencil(cut_guides(drawing), drawing)
   }
 }

@@ -1,18 +1,18 @@
 // Checks that the pieces left by `--arcs` are enough to follow the lesson from. It knows nothing of
 // how they were cut, so a slip in that can't pass unseen.
+import ./drawing { Drawing }
 import ./geometry { Curve, Point }
 import ./inspection { can_locate }
 import ./lesson { Lesson, Step, guides_of }
-import ./paper { Paper, largest_oa_mm }
 import ./petals { Edge }
 import ./rings { Ring }
 import ./rules
 
-pub fn is_enough_pencil(pieces: [Edge], lesson: Lesson, paper: Paper) -> Bool {
-  claim result == rules.has_enough_pencil(lesson, paper, pieces)
+pub fn is_enough_pencil(pieces: [Edge], drawing: Drawing) -> Bool {
+  claim result == rules.has_enough_pencil(drawing.lesson, drawing.paper, pieces)
 
-  can_mark_every_point(pieces, lesson.steps, largest_oa_mm(lesson, paper))
-    and can_ink(pieces, lesson.rings)
+  can_mark_every_point(pieces, drawing.lesson.steps, drawing.oa_mm)
+    and can_ink(pieces, drawing.lesson.rings)
 }
 
 fn can_mark_every_point(pieces: [Edge], steps: [Step], oa_mm: Int) -> Bool {

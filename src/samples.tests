@@ -1,7 +1,9 @@
 // A small lesson that's known by heart, for other modules' tests.
+import ./drawing { Drawing }
 import ./figure { Figure, first_point }
 import ./geometry { Point, circle_through, line_through, origin }
 import ./lesson { Lesson, Stroke, trace_steps }
+import ./pencil { needed_pieces }
 import ./rings { find_rings }
 import ./symmetry { family_of }
 
@@ -28,4 +30,9 @@ pub fn ruled(from: Point, to: Point) -> Stroke {
 
 pub fn swung(from: Point, to: Point) -> Stroke {
   Stroke { curve: circle_through(from, to), from, to }
+}
+
+pub fn with_arcs(take drawing: Drawing) -> Drawing {
+  drawing.pencil = :pieces(needed_pieces(drawing))
+  drawing
 }

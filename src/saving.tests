@@ -1,6 +1,7 @@
 import file_details
 import system { FakeDisk }
 import server/scenarios { check_concurrent, read_file, run_command }
+import ./drawing { Drawing }
 import ./figure { first_point }
 import ./paper { a4 }
 import ./samples { daisy }
@@ -12,7 +13,7 @@ fn lesson_files(length: Int) -> List<handout.File> {
   lesson.steps = List.filled(length - 1, lesson.steps[1])
   lesson.steps[0].strokes[0].from = first_point
   lesson.steps[0].strokes[0].to = first_point * F64(length)
-  handout.files_of(lesson, a4, :lapis, wording.title(lesson, length, 1))
+  handout.files_of(Drawing(lesson, a4), :lapis, wording.title(lesson, length, 1))
 }
 
 fn as_saved(files: [handout.File]) -> Map<Text, List<u8>> {

@@ -1,17 +1,17 @@
 // What a lesson says to the student.
 import ./crowding { must_mark_first }
+import ./drawing { Drawing, Pencil }
 import ./figure { first_point }
 import ./geometry { Point, coincide, origin }
 import ./lesson { Lesson, Step, Stroke, guides_of, step_count }
-import ./paper { Paper, largest_oa_mm }
-import ./pencil { Pencil, lying_on, steps_locating }
+import ./pencil { lying_on, steps_locating }
 
 pub fn title(lesson: Lesson, budget: Int, seed: Int) -> Text {
   "Rosette {seed}: symmetry {lesson.symmetry}, in {step_count(lesson.steps)} of {budget} steps"
 }
 
-pub fn preparation(lesson: Lesson, paper: Paper) -> Text {
-  "Mark O in the middle of the sheet, and A about {largest_oa_mm(lesson, paper)} mm above it. "
+pub fn preparation(drawing: Drawing) -> Text {
+  "Mark O in the middle of the sheet, and A about {drawing.oa_mm} mm above it. "
     + "Draw the guides lightly, in pencil."
 }
 
@@ -25,9 +25,11 @@ fn given_name(point: Point) -> Text? {
   if coincide(point, origin) { "O" } else if coincide(point, first_point) { "A" } else { none }
 }
 
-pub fn instruction(step: Step, earlier: [Step], oa_mm: Int, pencil: Pencil) -> Text {
-  words = drawing(step, earlier, pencil)
-  if must_mark_first(step, guides_of(earlier), oa_mm) {
+pub fn instruction(drawing: Drawing, index: Int) -> Text {
+  step = drawing.lesson.steps[index]
+  earlier = drawing.lesson.steps[..index]
+  words = spell_out(step, earlier, drawing.pencil)
+  if must_mark_first(step, guides_of(earlier), drawing.oa_mm) {
     "Mark all this step's dots first. {words}"
   } else {
     words
@@ -35,7 +37,7 @@ pub fn instruction(step: Step, earlier: [Step], oa_mm: Int, pencil: Pencil) -> T
 }
 
 // A step spells out its first stroke, and leaves the rest of the family to its picture.
-fn drawing(step: Step, earlier: [Step], pencil: Pencil) -> Text {
+fn spell_out(step: Step, earlier: [Step], pencil: Pencil) -> Text {
   first = step.strokes[0]
   action = if first.curve is :line(_, _) { ruling(step, pencil) } else { swinging(step, pencil) }
   if pencil is :whole_guides { return action }
@@ -92,12 +94,10 @@ pub fn inking(lesson: Lesson) -> Text {
 }
 
 // The whole lesson, with a line for each step.
-pub fn summary(lesson: Lesson, paper: Paper, title: Str, pencil: Pencil = :whole_guides) -> Text {
-  var text = "{title}\n{preparation(lesson, paper)}\n"
-  oa_mm = largest_oa_mm(lesson, paper)
-  for index, step in lesson.steps {
-    text.add("{index + 1}. {instruction(step, lesson.steps[..index], oa_mm, pencil)}\n")
-  }
+pub fn summary(drawing: Drawing, title: Str) -> Text {
+  lesson = drawing.lesson
+  var text = "{title}\n{preparation(drawing)}\n"
+  for index in 0..lesson.steps.size { text.add("{index + 1}. {instruction(drawing, index)}\n") }
 
   text + "{step_count(lesson.steps)}. {inking(lesson)}\n"
 }

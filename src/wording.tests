@@ -1,11 +1,10 @@
 import math { tau }
 import ./paper { a4 }
-import ./pencil { needed_pieces }
 import ./petals { Edge }
-import ./samples { daisy }
+import ./samples { daisy, with_arcs }
 
 test "the daisy's lesson, in words" {
-  expect summary(daisy(), a4, title(daisy(), 8, 3)).lines() == [
+  expect summary(Drawing(daisy(), a4), title(daisy(), 8, 3)).lines() == [
     "Rosette 3: symmetry 6, in 5 of 8 steps",
     "Mark O in the middle of the sheet, and A about 90 mm above it. Draw the guides lightly, in pencil.",
     "1. Put the compass point on O, open it to A and draw a circle.",
@@ -17,7 +16,7 @@ test "the daisy's lesson, in words" {
 }
 
 test "the same lesson, with arcs" {
-  expect summary(daisy(), a4, "Daisy", :pieces(needed_pieces(daisy(), a4))).lines() == [
+  expect summary(with_arcs(Drawing(daisy(), a4)), "Daisy").lines() == [
     "Daisy",
     "Mark O in the middle of the sheet, and A about 90 mm above it. Draw the guides lightly, in pencil.",
     "1. Put the compass point on O, open it to A and draw a circle.",
@@ -30,15 +29,16 @@ test "the same lesson, with arcs" {
 
 test "a whole circle counts as one arc, in a step that has others" {
   (whole, red, blue) = each((0, "red arc", "2 blue arcs"), (1, "2 red arcs", "blue arc"))
-  steps = daisy().steps
-  strokes = steps[2].strokes
-  pencil = Pencil.pieces([
+  lesson = daisy()
+  strokes = lesson.steps[2].strokes
+  var drawing = Drawing(lesson, a4)
+  drawing.pencil = :pieces([
     Edge { curve: strokes[whole].curve, start: 0.0, end: tau },
     Edge { curve: strokes[1 - whole].curve, start: 0.0, end: 1.0 },
     Edge { curve: strokes[1 - whole].curve, start: 2.0, end: 3.0 },
   ])
 
-  expect instruction(steps[2], steps[..2], 90, pencil)
+  expect instruction(drawing, 2)
     == "Put the compass point on A, open it to O and swing the {red}. "
       + "Keep the opening, and swing the {blue} from the other solid dot."
 }
