@@ -1,4 +1,4 @@
-// The construction pictures: one for each step, all at one scale.
+// The construction pictures: one for each step, ending with the inking, and all at one scale.
 import markup
 import vectors { vec2 }
 import ./drawing { Drawing, Pencil }
@@ -10,27 +10,24 @@ import ./petals { Edge }
 import ./svg { View, number }
 import ./wording
 
-pub data Diagram { picture: Html, caption: Text }
-
-pub fn diagrams_of(drawing: Drawing) -> List<Diagram> {
+pub fn diagrams_of(drawing: Drawing) -> List<Html> {
   lesson = drawing.lesson
   pencil = drawing.pencil
   view = view_of(lesson, pencil)
-  var diagrams = List<Diagram>()
+  var diagrams = List<Html>()
   for index, step in lesson.steps {
     earlier = lesson.steps[..index]
     guides: Html = "{earlier_guides(earlier, pencil, view)}{new_guides(step, pencil, view)}"
-    picture: Html = "{rest_of_red_circle(step, pencil, view)}{guides}{marks(step, view)}"
-    diagrams.push(Diagram { picture, caption: wording.instruction(drawing, index) })
+    diagrams.push("{rest_of_red_circle(step, pencil, view)}{guides}{marks(step, view)}")
   }
 
   outlines = lesson.rings.flat_map(ring => ring_shapes(ring, view, "none"))
-  picture: Html = """
+  inking: Html = """
     {earlier_guides(lesson.steps, pencil, view)}<g class="ink" stroke="#1b1b1b" stroke-width="4" stroke-linejoin="round">
     {outlines}</g>
 
     """
-  diagrams.push(Diagram { picture, caption: wording.inking(lesson) })
+  diagrams.push(inking)
   diagrams
 }
 

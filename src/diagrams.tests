@@ -5,9 +5,8 @@ import ./paper { a4 }
 import ./samples { daisy, with_arcs }
 import ./symmetry { Symmetry, motions }
 
-fn group_in(diagram: Diagram, class: Str) -> Text {
-  groups =
-    diagram.picture.text().split_text("<g ").filter(group => group.starts_with("class=\"{class}\""))
+fn group_in(diagram: Html, class: Str) -> Text {
+  groups = diagram.text().split_text("<g ").filter(group => group.starts_with("class=\"{class}\""))
   groups.join("")
 }
 
@@ -16,10 +15,10 @@ test "each picture shows the earlier guides, the new ones and their centers" {
   expect diagrams.map(diagram => group_in(diagram, "earlier").count("/>")) == [0, 1, 2, 4, 8]
   expect diagrams.map(diagram => group_in(diagram, "new").count("/>")) == [1, 1, 2, 4, 0]
   expect diagrams.map(diagram => group_in(diagram, "centers").count("/>")) == [1, 0, 2, 4, 0]
-  expect diagrams.map(diagram => diagram.picture.text().count("<path")) == [0, 0, 0, 0, 7]
+  expect diagrams.map(diagram => diagram.text().count("<path")) == [0, 0, 0, 0, 7]
 }
 
-fn daisy_with_arcs() -> List<Diagram> { diagrams_of(with_arcs(Drawing(daisy(), a4))) }
+fn daisy_with_arcs() -> List<Html> { diagrams_of(with_arcs(Drawing(daisy(), a4))) }
 
 fn counts_in(class: Str, tag: Str) -> List<Int> {
   daisy_with_arcs().map(diagram => group_in(diagram, class).count(tag))
@@ -47,10 +46,12 @@ test "it makes room for the bulge of an arc, and not for the rest of its circle"
 }
 
 test "a picture labels the points that its caption names" {
-  for diagram in diagrams_of(Drawing(daisy(), a4)) {
-    words = diagram.caption.replace(",", "").replace(".", "").words().list()
+  drawing = Drawing(daisy(), a4)
+  captions = wording.numbered_steps(drawing)
+  for index, diagram in diagrams_of(drawing) {
+    words = captions[index].replace(",", "").replace(".", "").words().list()
     for name in ["O", "A", "P", "Q"] {
-      expect diagram.picture.text().contains(">{name}</text>") == words.has(name)
+      expect diagram.text().contains(">{name}</text>") == words.has(name)
     }
   }
 }

@@ -1,6 +1,6 @@
 // Lays a lesson out as files: the ornament, a picture of each step, and a sheet with all of them.
 import markup
-import ./diagrams { Diagram, diagrams_of }
+import ./diagrams { diagrams_of }
 import ./drawing { Drawing }
 import ./invention { most_steps_of_all }
 import ./ornament { Palette }
@@ -28,9 +28,10 @@ pub fn files_of(drawing: Drawing, palette: Palette, title: Str) -> List<File> {
   ]
 
   lettering: Lettering = if drawing.pencil is :whole_guides { :large } else { :small }
+  captions = wording.numbered_steps(drawing)
   var panels = List<Html>()
   for index, diagram in diagrams_of(drawing) {
-    panels.push(panel(index + 1, diagram, lettering))
+    panels.push(panel(diagram, captions[index], lettering))
     contents = document("Step {index + 1}", picture_size, panel_height, panels[index])
     files.push(File { name: step_file_name(index + 1), contents })
   }
@@ -95,10 +96,10 @@ fn begins_like(contents: [u8], pattern: Str) -> Bool {
   true
 }
 
-fn panel(number: Int, diagram: Diagram, lettering: Lettering) -> Html {
+fn panel(diagram: Html, words: Str, lettering: Lettering) -> Html {
   """
-    {framed(0, 0, picture_size, diagram.picture)}<rect x="1" y="1" width="998" height="998" fill="none" stroke="#d8d2c4" stroke-width="2"/>
-    {caption("{number}. {diagram.caption}", lettering)}
+    {framed(0, 0, picture_size, diagram)}<rect x="1" y="1" width="998" height="998" fill="none" stroke="#d8d2c4" stroke-width="2"/>
+    {caption(words, lettering)}
     """
 }
 

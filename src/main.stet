@@ -130,6 +130,6 @@ fn main() -> u8 {
     }
   }
 
-  Console.print(wording.summary(drawing, title).trim_end())
+  Console.print(wording.summary(drawing, title))
   0
 }

@@ -10,9 +10,32 @@ pub fn title(lesson: Lesson, budget: Int, seed: Int) -> Text {
   "Rosette {seed}: symmetry {lesson.symmetry}, in {step_count(lesson.steps)} of {budget} steps"
 }
 
+// The whole lesson, as it's printed.
+pub fn summary(drawing: Drawing, title: Str) -> Text {
+  "{title}\n{preparation(drawing)}\n{numbered_steps(drawing).join("\n")}"
+}
+
 pub fn preparation(drawing: Drawing) -> Text {
   "Mark O in the middle of the sheet, and A about {drawing.oa_mm} mm above it. "
     + "Draw the guides lightly, in pencil."
+}
+
+// What each step says, ending with the inking. These are both the printed lines and the captions.
+pub fn numbered_steps(drawing: Drawing) -> List<Text> {
+  lesson = drawing.lesson
+  steps = List.filled_by(lesson.steps.size, index => instruction(drawing, index)) + [inking(lesson)]
+  List.filled_by(steps.size, index => "{index + 1}. {steps[index]}")
+}
+
+fn instruction(drawing: Drawing, index: Int) -> Text {
+  step = drawing.lesson.steps[index]
+  earlier = drawing.lesson.steps[..index]
+  words = spell_out(step, earlier, drawing.pencil)
+  if must_mark_first(step, guides_of(earlier), drawing.oa_mm) {
+    "Mark all this step's dots first. {words}"
+  } else {
+    words
+  }
 }
 
 // The names of a stroke's two points. O and A keep theirs, and P and Q are new in each step.
@@ -23,17 +46,6 @@ pub fn names_in(stroke: Stroke) -> (Text, Text) {
 
 fn given_name(point: Point) -> Text? {
   if coincide(point, origin) { "O" } else if coincide(point, first_point) { "A" } else { none }
-}
-
-pub fn instruction(drawing: Drawing, index: Int) -> Text {
-  step = drawing.lesson.steps[index]
-  earlier = drawing.lesson.steps[..index]
-  words = spell_out(step, earlier, drawing.pencil)
-  if must_mark_first(step, guides_of(earlier), drawing.oa_mm) {
-    "Mark all this step's dots first. {words}"
-  } else {
-    words
-  }
 }
 
 // A step spells out its first stroke, and leaves the rest of the family to its picture.
@@ -88,18 +100,9 @@ fn arcs(count: Int, color: Str) -> Text {
   if count == 1 { "the {color} arc" } else { "the {count} {color} arcs" }
 }
 
-pub fn inking(lesson: Lesson) -> Text {
+fn inking(lesson: Lesson) -> Text {
   count = lesson.rings.sum(ring => if ring.is_medallion() { 0 } else { ring.petals.size })
   "Ink the outlines shown, with their {count} petals. Then rub out the guides, and add color."
-}
-
-// The whole lesson, with a line for each step.
-pub fn summary(drawing: Drawing, title: Str) -> Text {
-  lesson = drawing.lesson
-  var text = "{title}\n{preparation(drawing)}\n"
-  for index in 0..lesson.steps.size { text.add("{index + 1}. {instruction(drawing, index)}\n") }
-
-  text + "{step_count(lesson.steps)}. {inking(lesson)}\n"
 }
 
 // Breaks text between words, into lines of at most `width` letters.
