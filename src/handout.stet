@@ -1,8 +1,8 @@
 // Lays a lesson out as files: the ornament, a picture of each step, and a sheet with all of them.
+// A new name, size or title has to be added to recognition.stet, or no later save will replace it.
 import markup
 import ./diagrams { diagrams_of }
 import ./drawing { Drawing }
-import ./invention { most_steps_of_all }
 import ./ornament { Palette }
 import ./svg { document, framed }
 import ./wording
@@ -41,60 +41,7 @@ pub fn files_of(drawing: Drawing, palette: Palette, title: Str) -> List<File> {
   files
 }
 
-fn step_file_name(number: Int) -> Text { "step-{number.zero_pad(2)}.svg" }
-
-// The step that's saved under this name, if any is.
-fn step_named(name: Str) -> Int? {
-  number = try name.trim_prefix("step-").trim_suffix(".svg").to_int()
-  if number >= 1 and name == step_file_name(number) { number } else { none }
-}
-
-// Whether some lesson has a file of this name.
-pub fn could_save(name: Str) -> Bool {
-  if step_named(name) is some(number) { return number <= most_steps_of_all }
-  not headers_of(name).is_empty()
-}
-
-// How a lesson's file of this name may begin, with # for any number. Such files are already in
-// people's folders, so a new layout has to add to these, and not change them.
-pub fn headers_of(name: Str) -> List<Text> {
-  title = "Rosette #: symmetry #, in # of # steps"
-  if name == "ornament.svg" { return [header("1000 1000", title)] }
-  if name == "lesson.svg" { return [header("3200 #", title)] }
-  number = step_named(name) else return []
-  [header("1000 1260", "Step {number}"), header("1000 1220", "Step {number}")]
-}
-
-fn header(size: Str, title: Str) -> Text {
-  """
-    <svg xmlns="http://www.w3.org/2000/svg" viewBox="0 0 {size}" font-family="Georgia, serif">
-    <title>{title}</title>
-
-    """
-}
-
-// Whether a lesson saved this file, as far as its first two lines can tell.
-pub fn is_from_a_lesson(name: Str, contents: [u8]) -> Bool {
-  headers_of(name).any(pattern => begins_like(contents, pattern))
-}
-
-const numeral = ascii_set("-0123456789")
-
-fn begins_like(contents: [u8], pattern: Str) -> Bool {
-  var at = 0
-  for byte in pattern.bytes {
-    if byte == '#' {
-      end = contents.skip(at, numeral)
-      if end == at { return false }
-      at = end
-    } else {
-      if contents.get(at) != byte { return false }
-      at += 1
-    }
-  }
-
-  true
-}
+pub fn step_file_name(number: Int) -> Text { "step-{number.zero_pad(2)}.svg" }
 
 fn panel(diagram: Html, words: Str, lettering: Lettering) -> Html {
   """

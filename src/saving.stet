@@ -2,6 +2,7 @@
 import file_changes
 import io
 import ./handout
+import ./recognition { has_lesson_pattern, is_from_a_lesson, is_used_by_some_lesson }
 
 // Something that no lesson saved has the name of one of the new files.
 pub data NameTaken { path: Text }
@@ -33,10 +34,7 @@ pub fn save(files: [handout.File], path: Path) {
     }
   }
 
-  // A run that was killed leaves some. Its outgoing files stay until a save succeeds, since they
-  // may be all that's left of a lesson.
-  _ = file_changes.remove_temps(path)
-  remove_hidden(folder, :incoming)
+  clear_leftovers(folder, path)
 
   {
     for file in files { stage(folder, file) }
@@ -49,16 +47,27 @@ pub fn save(files: [handout.File], path: Path) {
 
 // A name alone doesn't make a file a lesson's, since the instructor may keep her own here too.
 fn read_lesson_file(folder: io.Folder, name: Str) -> OldFile? {
-  if handout.headers_of(name).is_empty() { return none }
+  if not has_lesson_pattern(name) { return none }
   contents = {
     if folder.stat(name)?.kind != :file { return none }
     folder.read(name)
   } catch _ {
-    if handout.could_save(name) { fail Unreadable { path: folder.name_of(name) } }
+    if is_used_by_some_lesson(name) { fail Unreadable { path: folder.name_of(name) } }
     return none
   }
 
-  if handout.is_from_a_lesson(name, contents) { OldFile { name, contents } } else { none }
+  if is_from_a_lesson(name, contents) { OldFile { name, contents } } else { none }
+}
+
+// Removes what a killed run left half done. Its outgoing files stay until a save succeeds, since
+// they may be all that's left of a lesson.
+fn clear_leftovers(folder: io.Folder, path: Path) {
+  // The library names its own temporary files, such as .lesson.svg.0123456789abcdef.saving~. They
+  // come from `put_back`, and from earlier versions, which wrote every file that way.
+  _ = file_changes.remove_temps(path)
+
+  // It doesn't know the names that `stage` gives.
+  remove_hidden(folder, :incoming)
 }
 
 // Writes and flushes a new file, so that a full disk is found before the old lesson is touched.
@@ -128,7 +137,7 @@ fn put_back(folder: io.Folder, file: OldFile) {
 fn remove_hidden(folder: io.Folder, kind: Hidden) {
   for name in folder.list_names() {
     original = name.trim_prefix(".").trim_suffix(kind.suffix)
-    if name == kind.name_for(original) and not handout.headers_of(original).is_empty() {
+    if name == kind.name_for(original) and has_lesson_pattern(original) {
       folder.remove(name, durable: false)
     }
   }
