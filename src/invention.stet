@@ -13,7 +13,11 @@ import ./rules { keeps_the_rules }
 import ./symmetry { Symmetry, family_of }
 import ./taste { Rim }
 
-pub data BudgetTooSmall { least: Int }
+pub data BudgetTooSmall { symmetry: Symmetry, least: Int }
+
+pub BudgetTooSmall is Shown {
+  fn text(self) -> LogLine { "a symmetry of {@symmetry} needs at least {@least} steps" }
+}
 
 // Dividing the circle, drawing one family and inking it take this many steps.
 pub table least_budget(symmetry: Symmetry) -> Int {
@@ -50,7 +54,7 @@ pub fn invent(
   }
 
   least = least_budget(symmetry)
-  if budget < least { fail BudgetTooSmall { least } }
+  if budget < least { fail BudgetTooSmall { symmetry, least } }
 
   var rng = random.new(seed)
   rim = Rim.all[rng.below(Rim.all.size)]

@@ -8,10 +8,10 @@ import ./invention { invent }
 import ./lesson { is_lesson_of }
 import ./ornament
 import ./paper { Paper, a4 }
-import ./paper_check { fault_on_paper, least_paper }
+import ./paper_check { fault_on_paper }
 import ./pencil { needed_pieces }
 import ./rules { has_enough_pencil, is_clear_on_paper, keeps_the_rules, suits_the_compass }
-import ./saving { NameTaken, NotPutBack, Unreadable, save }
+import ./saving { save }
 import ./symmetry { Symmetry }
 import ./wording
 
@@ -100,35 +100,19 @@ fn main() -> u8 {
   options = cli.read<Options>("rosette") catch e { return cli.report(e) }
   seed = options.seed else Random.below(fresh_seeds)
   lesson = invent(options.symmetry, options.steps, seed) catch e {
-    return io.report(2, "rosette: a symmetry of {options.symmetry} needs at least {e.least} steps")
+    return io.report(2, "rosette: {e}")
   }
 
   var drawing = Drawing(lesson, options.paper)
   if fault_on_paper(drawing) is some(fault) {
-    return io.report(
-      2,
-      "rosette: number {seed} needs paper of at least {least_paper(lesson)} mm, since on {options.paper} mm {fault.reason}",
-    )
+    return io.report(2, "rosette: {fault.explain(drawing, seed)}")
   }
 
   if options.arcs { drawing.pencil = :pieces(needed_pieces(drawing)) }
 
   title = wording.title(lesson, options.steps, seed)
   files = handout.files_of(drawing, ornament.palette_for(seed), title)
-  save(files, options.out.path()) catch e {
-    return match e {
-      NameTaken(taken) => io.report(1, "rosette: won't replace {taken.path}, which no lesson saved")
-      Unreadable(file) => io.report(
-        1,
-        "rosette: {file.path} can't be read, and may be part of an earlier lesson, so nothing was saved",
-      )
-      NotPutBack(failure) => io.report(
-        1,
-        "rosette: {failure.cause}, and the folder couldn't be put back as it was, so any earlier lesson may be incomplete. Look for its missing files under hidden names that end in .old.saving~",
-      )
-      io.Error(error) => io.report(1, "rosette: {error}")
-    }
-  }
+  save(files, options.out.path()) catch e { return io.report(1, e.message("rosette")) }
 
   Console.print(wording.summary(drawing, title))
   0

@@ -25,6 +25,11 @@ pub fn fault_on_paper(drawing: Drawing) -> PaperFault? {
   none
 }
 
+pub fn PaperFault.explain(self, drawing: Drawing, seed: Int) -> LogLine {
+  least = least_paper(drawing.lesson)
+  "number {seed} needs paper of at least {least} mm, since on {drawing.paper} mm {@reason}"
+}
+
 // The smallest paper on which nothing is crowded or too small.
 pub fn least_paper(lesson: Lesson) -> Paper {
   claim rules.can_be_drawn_on(lesson, result)

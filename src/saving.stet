@@ -4,19 +4,28 @@ import io
 import ./handout
 import ./recognition { has_lesson_pattern, is_from_a_lesson, is_used_by_some_lesson }
 
-// Something that no lesson saved has the name of one of the new files.
-pub data NameTaken { path: Text }
+// All but the last leave the earlier lesson as it was.
+pub type SaveFailure =
+  | name_taken(path: Text)  // Something that no lesson saved has a new file's name.
+  | unreadable(path: Text)  // Nobody can tell whether this is part of the earlier lesson.
+  | disk_failed(cause: io.Error)
+  | not_put_back(cause: io.Error)  // The disk failed, and so did undoing the save.
 
-// Nobody can tell whether this file is part of the earlier lesson.
-pub data Unreadable { path: Text }
-
-// A save failed, and so did undoing it. Any other failure leaves the earlier lesson as it was.
-pub data NotPutBack { cause: io.Error }
+// This takes the command's name, since a LogLine would put quotes around a path that came first.
+pub fn SaveFailure.message(self, command: LogLine) -> LogLine {
+  match self {
+    :name_taken(path) => "{command}: won't replace {path}, which no lesson saved"
+    :unreadable(path) =>
+      "{command}: {path} can't be read, and may be part of an earlier lesson, so nothing was saved"
+    :disk_failed(cause) => "{command}: {cause}"
+    :not_put_back(cause) => "{command}: {cause}, and the folder couldn't be put back as it was, so any earlier lesson may be incomplete. Look for its missing files under hidden names that end in {Hidden.outgoing.suffix}"
+  }
+}
 
 data OldFile { name: Text, contents: List<u8> }
 
 // While a save is under way, each lesson's files wait out of sight.
-table Hidden | suffix: Str {
+table Hidden | suffix: LogLine {
   incoming   | ".new.saving~"
   outgoing   | ".old.saving~"
 }
@@ -24,13 +33,17 @@ table Hidden | suffix: Str {
 fn Hidden.name_for(self, name: Str) -> Text { ".{name}{@suffix}" }
 
 pub fn save(files: [handout.File], path: Path) {
+  replace_lesson(files, path) catch io.Error(cause) { fail SaveFailure.disk_failed(cause) }
+}
+
+fn replace_lesson(files: [handout.File], path: Path) {
   io.make_folders(path)
   folder = io.Folder.open_to_edit(path)
   _lock = folder.lock()
   old_files = folder.list_names().filter_map(name => read_lesson_file(folder, name))
   for file in files {
     if folder.exists(file.name) and not old_files.any(earlier => earlier.name == file.name) {
-      fail NameTaken { path: folder.name_of(file.name) }
+      fail SaveFailure.name_taken(folder.name_of(file.name))
     }
   }
 
@@ -52,7 +65,7 @@ fn read_lesson_file(folder: io.Folder, name: Str) -> OldFile? {
     if folder.stat(name)?.kind != :file { return none }
     folder.read(name)
   } catch _ {
-    if is_used_by_some_lesson(name) { fail Unreadable { path: folder.name_of(name) } }
+    if is_used_by_some_lesson(name) { fail SaveFailure.unreadable(folder.name_of(name)) }
     return none
   }
 
@@ -97,7 +110,7 @@ fn exchange(folder: io.Folder, path: Path, old_files: [OldFile], files: [handout
     remove_hidden(folder, :outgoing)
     folder.sync()
   } catch cause {
-    if not undo(folder, path, placed, old_files) { fail NotPutBack { cause } }
+    if not undo(folder, path, placed, old_files) { fail SaveFailure.not_put_back(cause) }
     fail cause
   }
 }

@@ -94,7 +94,7 @@ test "whatever the instructor keeps under any of a lesson's names, no save touch
 
   files = lesson_files(new_length)
   if files.any(file => file.name == name) {
-    expect save(files, "out") fails NameTaken { .. }
+    expect save(files, "out") fails :name_taken(_)
     expect entries() == old_entries and Fs.files == old_contents
   } else {
     save(files, "out")
@@ -121,7 +121,7 @@ test "a file that can't be read stops a save, under any name that a lesson could
   file_details.chmod("out/{picture.name}", 0)
   if not can_look_up { Fs.denied = ["out/{picture.name}"] }
   before = copy Fs.files
-  expect save(lesson_files(new_length), "out") fails Unreadable { .. }
+  expect save(lesson_files(new_length), "out") fails :unreadable(_)
   expect Fs.files == before
 }
 
@@ -139,7 +139,7 @@ test "a disk that fills up leaves the old lesson whole"
     with Fs, Disk, FileInfo, FileControl = FakeDisk.new() {
   save(lesson_files(4), "out")
   Fs.free_bytes = 6000
-  expect save(lesson_files(9), "out") fails io.Error { reason: :full, .. }
+  expect save(lesson_files(9), "out") fails :disk_failed(io.Error { reason: :full, .. })
   expect lesson_files(4).all(holds) and io.list_names("out").size == 6
 }
 
@@ -162,7 +162,7 @@ test "whichever call to the disk fails, a save is made in full or changes nothin
       Fs.failing_calls = [calls_before]
       var expected = as_saved(later)
       save(later, "out") catch e {
-        expect e is not NotPutBack(_)
+        expect e is not :not_put_back(_)
         expected = as_saved(earlier)
       }
 
@@ -188,7 +188,7 @@ test "a disk that goes on failing mixes no lessons, and any loss is reported" (
   Fs.failing_changes = [first_failure] + List.filled(burst - 1, 0)
   var expected: List<handout.File>? = copy later
   save(later, "out") catch e {
-    expected = if e is NotPutBack(_) { none } else { earlier }
+    expected = if e is :not_put_back(_) { none } else { earlier }
   }
 
   Fs.failing_changes = []
@@ -209,7 +209,7 @@ test "what a killed save hid of the earlier lesson is kept until a save succeeds
   io.rename("out/lesson.svg", "out/.lesson.svg.old.saving~")
   before = copy Fs.files
   Fs.free_bytes = 0
-  expect save(lesson_files(3), "out") fails io.Error { reason: :full, .. }
+  expect save(lesson_files(3), "out") fails :disk_failed(io.Error { reason: :full, .. })
   expect Fs.files == before
   Fs.free_bytes = 1_000_000
   save(lesson_files(3), "out")
@@ -223,7 +223,7 @@ test "a picture's permissions are kept, and a read-only one isn't replaced"
   save(lesson_files(3), "out")
   expect file_details.metadata("out/step-02.svg", follow: false)?.mode == 0o600
   file_details.chmod("out/step-02.svg", 0o444)
-  expect save(lesson_files(4), "out") fails io.Error { reason: :denied, .. }
+  expect save(lesson_files(4), "out") fails :disk_failed(io.Error { reason: :denied, .. })
   expect Fs.files == as_saved(lesson_files(3))
 }
 
