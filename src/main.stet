@@ -10,7 +10,7 @@ import ./ornament
 import ./paper { Paper, a4 }
 import ./paper_check { fault_on_paper }
 import ./pencil { needed_pieces }
-import ./rules { has_enough_pencil, is_clear_on_paper, keeps_the_rules, suits_the_compass }
+import ./rules { can_be_drawn_on, has_enough_pencil, keeps_the_rules }
 import ./saving { save }
 import ./symmetry { Symmetry }
 import ./wording
@@ -29,72 +29,6 @@ Options is cli.Cli { out as "-o --out FOLDER" }
 
 // Short enough to copy from a printed sheet.
 const fresh_seeds = 1_000_000
-
-// Only a lesson that keeps the rules, for the symmetry and the budget asked for, is drawn.
-claim before handout.files_of(drawing, _, _) {
-  any cli.read<Options>(_, _, _, _, _) returned options {
-    drawing.lesson.symmetry == options.symmetry and keeps_the_rules(drawing.lesson, options.steps)
-  }
-}
-
-claim before handout.files_of(drawing, _, _) {
-  any compose(figure, _, _, _) returned _ { is_lesson_of(drawing.lesson, figure) }
-}
-
-// It's sized for the paper asked for, and the student can tell its points apart there.
-claim before handout.files_of(drawing, _, _) {
-  any cli.read<Options>(_, _, _, _, _) returned options {
-    drawing.paper == options.paper and is_clear_on_paper(drawing.lesson, drawing.paper)
-  }
-}
-
-// None of its circles is too small to draw there.
-claim before handout.files_of(drawing, _, _) { suits_the_compass(drawing.lesson, drawing.paper) }
-
-// The paper has no say in which rosette a number stands for.
-claim before invent(symmetry, budget, seed, attempts) {
-  any cli.read<Options>(_, _, _, _, _) returned options {
-    symmetry == options.symmetry
-      and budget == options.steps
-      and (options.seed is none or options.seed == seed)
-      and attempts == invention.usual_attempts
-  }
-}
-
-claim before handout.files_of(drawing, _, _) {
-  any invent(_, _, _, _) returned invented { identical(drawing.lesson, invented) }
-}
-
-// Guides are cut down just when that's asked for, and never to less than the student needs.
-claim before handout.files_of(drawing, _, _) {
-  any cli.read<Options>(_, _, _, _, _) returned options {
-    match drawing.pencil {
-      :whole_guides => not options.arcs
-      :pieces(pieces) => options.arcs and has_enough_pencil(drawing.lesson, drawing.paper, pieces)
-    }
-  }
-}
-
-// Nothing is saved but those drawings, and the printed words are for the same lesson.
-claim before save(files, _) {
-  any handout.files_of(_, _, _) returned drawn { files == drawn }
-}
-
-claim never uses files except [save]
-
-claim before wording.summary(drawing, _) {
-  any handout.files_of(pictured, _, _) returned _ { identical(drawing, pictured) }
-}
-
-// The title has the budget and the seed that repeat the lesson.
-claim before wording.title(_, budget, seed) {
-  any invent(_, used_budget, used_seed, _) returned _ {
-    budget == used_budget and seed == used_seed
-  }
-}
-
-// A lesson is only put into words once its pictures are saved.
-claim before wording.summary(_, _) { save returned _ }
 
 fn main() -> u8 {
   options = cli.read<Options>("rosette") catch e { return cli.report(e) }
@@ -116,4 +50,54 @@ fn main() -> u8 {
 
   Console.print(wording.summary(drawing, title))
   0
+}
+
+// The paper has no say in which rosette a number stands for.
+claim before invent(symmetry, budget, seed, attempts) {
+  any cli.read<Options>(_, _, _, _, _) returned options {
+    symmetry == options.symmetry
+      and budget == options.steps
+      and (options.seed is none or options.seed == seed)
+      and attempts == invention.usual_attempts
+  }
+}
+
+// The title has the budget and the seed that repeat the lesson.
+claim before wording.title(_, budget, seed) {
+  any invent(_, used_budget, used_seed, _) returned _ {
+    budget == used_budget and seed == used_seed
+  }
+}
+
+// The lesson that's drawn is the one that the search found, traced from one of its figures.
+claim before handout.files_of(drawing, _, _) {
+  (any invent(_, _, _, _) returned invented { identical(drawing.lesson, invented) })
+    and any compose(figure, _, _, _) returned _ { is_lesson_of(drawing.lesson, figure) }
+}
+
+// It's what the instructor asked for, and a student can follow it on her paper.
+claim before handout.files_of(drawing, _, _) {
+  any cli.read<Options>(_, _, _, _, _) returned options {
+    drawing.lesson.symmetry == options.symmetry
+      and keeps_the_rules(drawing.lesson, options.steps)
+      and drawing.paper == options.paper
+      and can_be_drawn_on(drawing.lesson, drawing.paper)
+      and match drawing.pencil {
+        :whole_guides => not options.arcs
+        :pieces(pieces) => options.arcs and has_enough_pencil(drawing.lesson, drawing.paper, pieces)
+      }
+  }
+}
+
+// Nothing is saved but the files made from that drawing.
+claim before save(files, _) {
+  any handout.files_of(_, _, _) returned made { files == made }
+}
+
+claim never uses files except [save]
+
+// The printed words are for the same drawing, and only come once its pictures are saved.
+claim before wording.summary(drawing, _) {
+  save returned _
+    and any handout.files_of(pictured, _, _) returned _ { identical(drawing, pictured) }
 }
