@@ -3,7 +3,8 @@
 import markup
 import ./diagrams { diagrams_of }
 import ./drawing { Drawing }
-import ./ornament { Palette }
+import ./ornament
+import ./palette { Palette }
 import ./svg { document, framed }
 import ./wording
 

@@ -6,7 +6,7 @@ import ./drawing { Drawing }
 import ./handout
 import ./invention { invent }
 import ./lesson { is_lesson_of }
-import ./ornament
+import ./palette { palette_for }
 import ./paper { Paper, a4 }
 import ./paper_check { fault_on_paper }
 import ./pencil { needed_pieces }
@@ -45,7 +45,7 @@ fn main() -> u8 {
   if options.arcs { drawing.pencil = :pieces(needed_pieces(drawing)) }
 
   title = wording.title(lesson, options.steps, seed)
-  files = handout.files_of(drawing, ornament.palette_for(seed), title)
+  files = handout.files_of(drawing, palette_for(seed), title)
   save(files, options.out.path()) catch e { return io.report(1, e.message("rosette")) }
 
   Console.print(wording.summary(drawing, title))

@@ -1,4 +1,5 @@
-// Finds which rings show side by side, once all are painted.
+// Finds which rings show side by side, once all are painted. Unlike `Ring.seems_to_border`, this
+// finds a shared edge however short it is, and leaves out one that's painted over.
 import ./geometry { Point }
 import ./overlap { encloses, joins_along }
 import ./petals { Edge }

@@ -58,8 +58,10 @@ pub fn Ring.distance_to(self, point: Point) -> F64 {
   nearest
 }
 
-// Whether the rings share a good part of an edge, and not just corners.
-pub fn Ring.borders(self, other: Ring) -> Bool {
+// Whether the rings share a good part of an edge, going by three samples of each. This is the guess
+// that the first colors are chosen by, so it has to stay as it is. neighbors.stet has the true
+// answer.
+pub fn Ring.seems_to_border(self, other: Ring) -> Bool {
   @petals[0].edges.any(edge => {
     [0.1, 0.45, 0.9].any(fraction => other.distance_to(edge.point_at(fraction)) < tolerance)
   })

@@ -41,6 +41,6 @@ test "footprints tell rings that are apart, nested and crossing" {
 test "lenses border the fans between them, but only touch the disc's rim" {
   rings = flower_rings()
   lenses = ring_between(rings, 0.0, 1.0, 6)
-  expect lenses.borders(ring_between(rings, 0.0, 3.0.sqrt(), 6))
-  expect not lenses.borders(ring_between(rings, 1.0, 1.0, 1))
+  expect lenses.seems_to_border(ring_between(rings, 0.0, 3.0.sqrt(), 6))
+  expect not lenses.seems_to_border(ring_between(rings, 1.0, 1.0, 1))
 }
