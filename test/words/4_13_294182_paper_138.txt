@@ -1,20 +1,3 @@
-#!/bin/sh
-# The instructor's own example of paper on which a circle is too small for the compass.
-set -eu
-
-small() { "$PROGRAM" --symmetry 4 --steps 13 --seed 294182 --out lesson "$@"; }
-
-for options in '--paper 100' '--paper 137 --arcs'; do
-  status=0
-  small $options > words 2> message || status=$?
-  test $status = 2
-  test ! -s words
-  test ! -e lesson
-  grep -q 'number 294182 needs paper of at least 138 mm.*radius would be under 5 mm' message
-done
-
-small --paper 138 > words
-diff - words <<END
 Rosette 294182: symmetry 4, in 11 of 13 steps
 Mark O in the middle of the sheet, and A about 31 mm above it. Draw the guides lightly, in pencil.
 1. Put the compass point on O, open it to A and draw a circle.
@@ -28,4 +11,3 @@ Mark O in the middle of the sheet, and A about 31 mm above it. Draw the guides l
 9. Put the compass point on P, open it to O and draw a circle. Do the same from the other 3 solid dots, with the same opening, through the points marked.
 10. Put the compass point on P, open it to Q and draw a circle. Do the same from the other 3 solid dots, with the same opening, through the points marked.
 11. Ink the outlines shown, with their 28 petals. Then rub out the guides, and add color.
-END

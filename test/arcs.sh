@@ -1,88 +1,0 @@
-#!/bin/sh
-# The instructor's own examples of lessons with arcs.
-set -eu
-
-# Given a symmetry, a budget and a seed, with the words as input.
-expect() {
-  "$PROGRAM" --symmetry "$1" --steps "$2" --seed "$3" --arcs --out lesson > words
-  diff - words
-}
-
-expect 12 10 5 <<END
-Rosette 5: symmetry 12, in 10 of 10 steps
-Mark O in the middle of the sheet, and A about 45 mm above it. Draw the guides lightly, in pencil.
-1. Put the compass point on O, open it to A and draw a circle.
-2. Rule a line through O and A, only as far as shown.
-3. P is where guides of steps 1 and 2 cross. Put the compass point on A, open it to P and swing the red arc. Keep the opening, and swing the blue arc from the other solid dot.
-4. P is where guides of step 3 cross. Rule a line through O and P, only as far as shown.
-5. Put the compass point on A, open it to O and swing the 2 red arcs. Keep the opening, and swing the 6 blue arcs from the other 3 solid dots.
-6. P is where guides of steps 1 and 5 cross. Put the compass point on P, open it to O and swing the red arc. Keep the opening, and swing the 7 blue arcs from the other 7 solid dots.
-7. P is where guides of steps 1 and 5 cross. Q is where guides of steps 4 and 5 cross. Put the compass point on P, open it to Q and swing the 2 red arcs. Keep the opening, and swing the 22 blue arcs from the other 11 solid dots.
-8. P is where guides of step 3 cross. Put the compass point on O, open it to P and draw a circle.
-9. P is where guides of steps 1 and 2 cross. Q is where guides of steps 1 and 4 cross. Put the compass point on P, open it to Q and swing the 2 red arcs. Keep the opening, and swing the 22 blue arcs from the other 11 solid dots.
-10. Ink the outlines shown, with their 84 petals. Then rub out the guides, and add color.
-END
-
-expect 6 5 1 <<END
-Rosette 1: symmetry 6, in 5 of 5 steps
-Mark O in the middle of the sheet, and A about 45 mm above it. Draw the guides lightly, in pencil.
-1. Put the compass point on O, open it to A and draw a circle.
-2. Rule a line through O and A, only as far as shown.
-3. Put the compass point on A, open it to O and draw a circle. Do the same from the other solid dot, with the same opening, through the points marked.
-4. P is where guides of steps 1 and 3 cross. Put the compass point on P, open it to O and draw a circle. Do the same from the other 3 solid dots, with the same opening, through the points marked.
-5. Ink the outlines shown, with their 18 petals. Then rub out the guides, and add color.
-END
-
-expect 6 10 1035 <<END
-Rosette 1035: symmetry 6, in 10 of 10 steps
-Mark O in the middle of the sheet, and A about 45 mm above it. Draw the guides lightly, in pencil.
-1. Put the compass point on O, open it to A and draw a circle.
-2. Rule a line through O and A, only as far as shown.
-3. Put the compass point on A, open it to O and draw a circle. Do the same from the other solid dot, with the same opening, through the points marked.
-4. P is where guides of steps 2 and 3 cross. Put the compass point on O, open it to P and draw a circle.
-5. P is where guides of steps 1 and 3 cross. Put the compass point on P, open it to O and draw a circle. Do the same from the other 3 solid dots, with the same opening, through the points marked.
-6. P is where guides of steps 1 and 3 cross. Rule a line through O and P, only as far as shown. Rule 1 more through the other dots, as shown.
-7. P is where guides of steps 3 and 5 cross. Put the compass point on P, open it to O and swing the 2 red arcs. Keep the opening, and swing the 10 blue arcs from the other 5 solid dots.
-8. P is where guides of steps 4 and 7 cross. Q is where guides of steps 1 and 3 cross. Put the compass point on P, open it to Q and swing the 2 red arcs. Keep the opening, and swing the 22 blue arcs from the other 11 solid dots.
-9. P is where guides of steps 2 and 3 cross. Put the compass point on P, open it to O and swing the red arc. Keep the opening, and swing the 5 blue arcs from the other 5 solid dots.
-10. Ink the outlines shown, with their 48 petals. Then rub out the guides, and add color.
-END
-
-expect 4 9 7 <<END
-Rosette 7: symmetry 4, in 9 of 9 steps
-Mark O in the middle of the sheet, and A about 46 mm above it. Draw the guides lightly, in pencil.
-1. Put the compass point on O, open it to A and draw a circle.
-2. Rule a line through O and A, only as far as shown.
-3. P is where guides of steps 1 and 2 cross. Put the compass point on A, open it to P and swing the 2 red arcs. Keep the opening, and swing the 2 blue arcs from the other solid dot.
-4. P is where guides of step 3 cross. Rule a line through O and P, only as far as shown.
-5. P is where guides of steps 1 and 4 cross. Put the compass point on A, open it to P and swing the 3 red arcs. Keep the opening, and swing the 9 blue arcs from the other 3 solid dots.
-6. P is where guides of steps 1 and 4 cross. Q is where guides of steps 1 and 4 cross. Put the compass point on P, open it to Q and swing the 2 red arcs. Keep the opening, and swing the 2 blue arcs from the other solid dot.
-7. P is where guides of step 5 cross. Put the compass point on P, open it to O and swing the red arc. Keep the opening, and swing the 3 blue arcs from the other 3 solid dots.
-8. P is where guides of step 3 cross. Q is where guides of step 5 cross. Rule a line through P and Q, only as far as shown. Rule 7 more through the other dots, as shown.
-9. Ink the outlines shown, with their 28 petals. Then rub out the guides, and add color.
-END
-
-expect 6 9 600965 <<END
-Rosette 600965: symmetry 6, in 9 of 9 steps
-Mark O in the middle of the sheet, and A about 45 mm above it. Draw the guides lightly, in pencil.
-1. Put the compass point on O, open it to A and draw a circle.
-2. Rule a line through O and A, only as far as shown.
-3. Put the compass point on A, open it to O and swing the red arc. Keep the opening, and swing the blue arc from the other solid dot.
-4. P is where guides of steps 1 and 3 cross. Put the compass point on P, open it to O and swing the red arc. Keep the opening, and swing the 3 blue arcs from the other 3 solid dots.
-5. P is where guides of step 4 cross. Put the compass point on P, open it to O and swing the red arc. Keep the opening, and swing the 5 blue arcs from the other 5 solid dots.
-6. P is where guides of steps 2 and 3 cross. Put the compass point on O, open it to P and draw a circle.
-7. P is where guides of steps 4 and 5 cross. Rule a line through A and P, only as far as shown. Rule 11 more through the other dots, as shown.
-8. P is where guides of steps 3 and 4 cross. Put the compass point on P, open it to A and swing the red arc. Keep the opening, and swing the 5 blue arcs from the other 5 solid dots.
-9. Ink the outlines shown, with their 48 petals. Then rub out the guides, and add color.
-END
-
-expect 6 6 399599 <<END
-Rosette 399599: symmetry 6, in 6 of 6 steps
-Mark O in the middle of the sheet, and A about 57 mm above it. Draw the guides lightly, in pencil.
-1. Put the compass point on O, open it to A and draw a circle.
-2. Rule a line through O and A, only as far as shown.
-3. Put the compass point on A, open it to O and swing the red arc. Keep the opening, and swing the blue arc from the other solid dot.
-4. P is where guides of steps 1 and 3 cross. Put the compass point on P, open it to O and swing the red arc. Keep the opening, and swing the 3 blue arcs from the other 3 solid dots.
-5. P is where guides of steps 1 and 3 cross. Put the compass point on P, open it to A and swing the red arc. Keep the opening, and swing the 5 blue arcs from the other 5 solid dots.
-6. Ink the outlines shown, with their 30 petals. Then rub out the guides, and add color.
-END

@@ -1,0 +1,12 @@
+Rosette 1023: symmetry 12, in 10 of 10 steps
+Mark O in the middle of the sheet, and A about 45 mm above it. Draw the guides lightly, in pencil.
+1. Put the compass point on O, open it to A and draw a circle.
+2. Rule a line through O and A.
+3. Put the compass point on A, open it to P and draw a circle. Do the same from the other solid dot, with the same opening, through the points marked.
+4. Rule a line through O and P.
+5. Put the compass point on A, open it to O and draw a circle. Do the same from the other 3 solid dots, with the same opening, through the points marked.
+6. Put the compass point on P, open it to O and draw a circle. Do the same from the other 7 solid dots, with the same opening, through the points marked.
+7. Put the compass point on P, open it to Q and draw a circle. Do the same from the other 7 solid dots, with the same opening, through the points marked.
+8. Rule a line through P and Q. Rule 11 more through the other dots, as shown.
+9. Put the compass point on A, open it to P and draw a circle. Do the same from the other 11 solid dots, with the same opening, through the points marked.
+10. Ink the outlines shown, with their 84 petals. Then rub out the guides, and add color.

@@ -1,0 +1,14 @@
+Rosette 262754: symmetry 4, in 12 of 12 steps
+Mark O in the middle of the sheet, and A about 46 mm above it. Draw the guides lightly, in pencil.
+1. Put the compass point on O, open it to A and draw a circle.
+2. Rule a line through O and A.
+3. Put the compass point on A, open it to P and draw a circle. Do the same from the other solid dot, with the same opening, through the points marked.
+4. Rule a line through O and P.
+5. Put the compass point on A, open it to P and draw a circle. Do the same from the other 3 solid dots, with the same opening, through the points marked.
+6. Put the compass point on A, open it to O and draw a circle. Do the same from the other 3 solid dots, with the same opening, through the points marked.
+7. Rule a line through P and Q. Rule 7 more through the other dots, as shown.
+8. Put the compass point on P, open it to Q and draw a circle. Do the same from the other 3 solid dots, with the same opening, through the points marked.
+9. Put the compass point on P, open it to A and draw a circle. Do the same from the other 3 solid dots, with the same opening, through the points marked.
+10. Put the compass point on P, open it to Q and draw a circle. Do the same from the other 3 solid dots, with the same opening, through the points marked.
+11. Mark all this step's dots first. Put the compass point on P, open it to Q and draw a circle. Do the same from the other 7 solid dots, with the same opening, through the points marked.
+12. Ink the outlines shown, with their 28 petals. Then rub out the guides, and add color.

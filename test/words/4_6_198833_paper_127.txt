@@ -1,0 +1,8 @@
+Rosette 198833: symmetry 4, in 6 of 6 steps
+Mark O in the middle of the sheet, and A about 28 mm above it. Draw the guides lightly, in pencil.
+1. Put the compass point on O, open it to A and draw a circle.
+2. Rule a line through O and A.
+3. Put the compass point on A, open it to P and draw a circle. Do the same from the other solid dot, with the same opening, through the points marked.
+4. Put the compass point on O, open it to P and draw a circle.
+5. Put the compass point on P, open it to O and draw a circle. Do the same from the other 3 solid dots, with the same opening, through the points marked.
+6. Ink the outlines shown, with their 12 petals. Then rub out the guides, and add color.

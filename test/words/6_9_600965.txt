@@ -1,0 +1,11 @@
+Rosette 600965: symmetry 6, in 9 of 9 steps
+Mark O in the middle of the sheet, and A about 45 mm above it. Draw the guides lightly, in pencil.
+1. Put the compass point on O, open it to A and draw a circle.
+2. Rule a line through O and A.
+3. Put the compass point on A, open it to O and draw a circle. Do the same from the other solid dot, with the same opening, through the points marked.
+4. Put the compass point on P, open it to O and draw a circle. Do the same from the other 3 solid dots, with the same opening, through the points marked.
+5. Put the compass point on P, open it to O and draw a circle. Do the same from the other 5 solid dots, with the same opening, through the points marked.
+6. Put the compass point on O, open it to P and draw a circle.
+7. Rule a line through A and P. Rule 11 more through the other dots, as shown.
+8. Put the compass point on P, open it to A and draw a circle. Do the same from the other 5 solid dots, with the same opening, through the points marked.
+9. Ink the outlines shown, with their 48 petals. Then rub out the guides, and add color.
