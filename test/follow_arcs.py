@@ -1,19 +1,14 @@
 #!/usr/bin/env python3
 """Works out the arcs and their words from a lesson's pictures of whole guides, and holds --arcs to them."""
 import cmath
-import glob
 import itertools
 import math
-import multiprocessing
 import os
 import pathlib
-import re
-import subprocess
-import sys
 import xml.etree.ElementTree as ElementTree
 
-import follow
-from follow import CLOSE, MARK_FIRST, RED, SVG, can_find, ends, is_circle, passes, pieces, point, shapes
+from pictures import CLOSE, LARGEST, MARK_FIRST, RED, SVG, Lesson, can_find, check_all, dots, ends
+from pictures import is_circle, named_dots, passes, point, samples, segments, shapes
 
 SLACK = 0.005  # millimeters, for the rounding of the pictures' numbers
 
@@ -21,16 +16,16 @@ SLACK = 0.005  # millimeters, for the rounding of the pictures' numbers
 class Guide:
     """A whole guide. Spans along it are (start, end) pairs, in millimeters on paper."""
 
-    def __init__(self, shape, step, mm):
-        self.shape, self.step, self.mm = shape, step, mm
+    def __init__(self, shape, step, mm_per_unit):
+        self.shape, self.step, self.mm_per_unit = shape, step, mm_per_unit
         self.radius = float(shape.get("r")) if is_circle(shape) else None
-        self.around = self.radius and math.tau * self.radius * mm
+        self.around = self.radius and math.tau * self.radius * mm_per_unit
         self.needs, self.drawn = [], []
 
     def position(self, at):
         if self.radius:
-            return cmath.phase(at - point(self.shape)) % math.tau * self.radius * self.mm
-        return abs(at - ends(self.shape)[0]) * self.mm
+            return cmath.phase(at - point(self.shape)) % math.tau * self.radius * self.mm_per_unit
+        return abs(at - ends(self.shape)[0]) * self.mm_per_unit
 
     def span(self, points):
         """The span that passes the points in turn. Neighbors are under a half turn apart."""
@@ -76,11 +71,7 @@ def points_along(shape):
     if shape.tag == SVG + "line":
         start, end = ends(shape)
         return [start, (start + end) / 2, end]
-    return [at for piece in pieces(shape) for at in piece]
-
-
-def dots(root):
-    return [point(dot) for dot in shapes(root, "centers") + shapes(root, "through")]
+    return [at for segment in segments(shape) for at in segment]
 
 
 def firm_pairs(at, guides, step):
@@ -93,11 +84,11 @@ def is_among(at, points):
 
 
 def read_pencil(steps, guides, zoom):
-    paper = []
+    drawn = []
     for number, root in enumerate(steps, 1):
-        assert sorted(str(shape.attrib) for shape in shapes(root, "earlier")) == sorted(paper)
+        assert sorted(str(shape.attrib) for shape in shapes(root, "earlier")) == sorted(drawn)
         for shape in shapes(root, "new"):
-            paper.append(str(shape.attrib))
+            drawn.append(str(shape.attrib))
             [guide] = [guide for guide in guides if guide.step == number and guide.span_shown(shape, zoom)]
             guide.drawn.append(guide.span_shown(shape, zoom))
 
@@ -121,10 +112,10 @@ def check_points(whole, guides, given):
 def check_edges(whole, guides):
     """Each inked edge is on pencil work. Also notes that its guide is needed there."""
     for path in shapes(whole[-1], "ink"):
-        for piece in pieces(path):
-            [guide] = [guide for guide in guides if all(passes(guide.shape, at) for at in piece)]
-            assert guide.is_drawn_along(*guide.span(piece)), f"{piece} is inked on bare paper"
-            guide.needs.append(guide.span(piece))
+        for segment in segments(path):
+            [guide] = [guide for guide in guides if all(passes(guide.shape, at) for at in segment)]
+            assert guide.is_drawn_along(*guide.span(segment)), f"{segment} is inked on bare paper"
+            guide.needs.append(guide.span(segment))
 
 
 def is_drawn_as_called_for(guide):
@@ -150,7 +141,7 @@ def check_nothing_is_cut_off(root):
         if is_circle(shape):
             points = [point(shape) + float(shape.get("r")) * 1j**k for k in range(4)]
         else:
-            points = points_along(shape) + list(follow.samples(pieces(shape)) if shape.get("d") else [])
+            points = points_along(shape) + list(samples(segments(shape)) if shape.get("d") else [])
         assert all(max(abs(at.real), abs(at.imag)) < 495 for at in points), f"{shape.attrib} is cut off"
 
 
@@ -165,13 +156,6 @@ def check_red(root, red, zoom):
         assert all(abs(a[1] - b[0]) < SLACK for a, b in zip(spans, spans[1:]) if abs(a[0]) <= red.around)
     else:
         assert not dashed
-
-
-def named_dots(root):
-    """A student takes a label to name the dot that's nearest to it."""
-    labels = root.find(SVG + "svg").iter(SVG + "text")
-    middles = {label.text: point(label, "x", "y") + follow.LABEL_MIDDLE for label in labels}
-    return {name: min(dots(root), key=lambda dot: abs(dot - at)) for name, at in middles.items()}
 
 
 def check_same_marks(root, whole_root, zoom):
@@ -208,9 +192,8 @@ def reworded(line, root, guides):
     return f"{number}. {warning}{places}{words}"
 
 
-def check_panels(steps, lines):
-    sheet = ElementTree.parse("arcs/lesson.svg").getroot()
-    for root, panel, line in zip(steps, sheet.findall(SVG + "g")[1:], lines[2:], strict=True):
+def check_panels(lesson):
+    for root, panel, line in zip(lesson.steps, lesson.sheet.findall(SVG + "g")[1:], lesson.lines[2:], strict=True):
         assert [ElementTree.tostring(part).strip() for part in root[2:]] == [
             ElementTree.tostring(part).strip() for part in panel
         ], "the sheet differs from a step"
@@ -220,24 +203,17 @@ def check_panels(steps, lines):
         assert bottom < float(root.get("viewBox").split()[3]), "a caption is cut off"
 
 
-def run(options, folder):
-    words = subprocess.check_output([os.environ["PROGRAM"], *options.split(), "--out", folder], text=True)
-    return words.splitlines(), [ElementTree.parse(name).getroot() for name in sorted(glob.glob(f"{folder}/step-*.svg"))]
-
-
 def check(symmetry, budget, seed, paper_mm=None):
-    options = follow.options_for(symmetry, budget, seed, paper_mm)
-    print(options, "--arcs", flush=True)
-    whole_lines, whole = run(options, "whole")
-    lines, steps = run(options + " --arcs", "arcs")
+    plain = Lesson("whole", symmetry, budget, seed, paper_mm)
+    lesson = Lesson("arcs", symmetry, budget, seed, paper_mm, arcs=True)
+    whole, steps, given = plain.steps, lesson.steps, plain.given
     assert sorted(os.listdir("arcs")) == sorted(os.listdir("whole"))
     assert pathlib.Path("arcs/ornament.svg").read_bytes() == pathlib.Path("whole/ornament.svg").read_bytes()
 
     # Everything is measured in the pictures of whole guides, which are larger by `zoom`.
-    given = dots(whole[0])
-    zoom = abs(given[1]) / abs(dots(steps[0])[1])
-    mm = int(re.search(r"A about (\d+) mm above", lines[1])[1]) / abs(given[1])
-    guides = [Guide(shape, number, mm) for number, root in enumerate(whole, 1) for shape in shapes(root, "new")]
+    zoom = abs(given[1]) / abs(lesson.given[1])
+    mm_per_unit = lesson.oa_mm / abs(given[1])
+    guides = [Guide(shape, number, mm_per_unit) for number, root in enumerate(whole, 1) for shape in shapes(root, "new")]
 
     read_pencil(steps, guides, zoom)
     check_points(whole, guides, given)
@@ -250,13 +226,13 @@ def check(symmetry, budget, seed, paper_mm=None):
         check_red(root, [guide for guide in guides if guide.step == number][-1], zoom)
     assert not any("stroke-dasharray" in part.attrib for part in steps[-1].iter())
 
-    instructions = [reworded(line, root, guides) for line, root in zip(whole_lines[2:-1], whole)]
-    assert lines == whole_lines[:2] + instructions + whole_lines[-1:], lines
-    check_panels(steps, lines)
+    instructions = [reworded(line, root, guides) for line, root in zip(plain.lines[2:-1], whole)]
+    assert lesson.lines == plain.lines[:2] + instructions + plain.lines[-1:], lesson.lines
+    check_panels(lesson)
 
 
 CASES = [
-    (12, follow.LARGEST, -follow.LARGEST), (12, 10, 5), (6, 10, 1035), (4, 9, 7), (6, 9, 600965),
+    (12, LARGEST, -LARGEST), (12, 10, 5), (6, 10, 1035), (4, 9, 7), (6, 9, 600965),
     (6, 5, 1),  # All its circles are whole.
     (4, 13, 847190),  # Two dots are so close that the usual place for P is taken.
     (6, 6, 399599),  # The scale for whole guides would cut off some of its pencil work.
@@ -266,9 +242,4 @@ CASES = [
 ]
 
 if __name__ == "__main__":
-    # Given a symmetry, a budget, a seed and perhaps a paper, it follows just that lesson.
-    if sys.argv[1:]:
-        check(*map(int, sys.argv[1:]))
-    else:
-        with multiprocessing.Pool(4, follow.enter_new_folder) as pool:
-            pool.starmap(check, CASES)
+    check_all(check, CASES)
