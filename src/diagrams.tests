@@ -2,7 +2,7 @@ import vectors { vec2 }
 import ./geometry { circle_through, distance, unit_at }
 import ./lesson { Stroke }
 import ./paper { a4 }
-import ./samples { daisy, with_arcs }
+import ./samples { daisy, swung, with_arcs }
 import ./symmetry { Symmetry, motions }
 
 fn group_in(diagram: Html, class: Str) -> Text {
@@ -66,7 +66,7 @@ fn position_in(line: Str) -> Point {
 fn middle_of_label(line: Str) -> Point { position_in(line) + vec2(16.0, -15.0) }
 
 fn marks_for(circles: [(Point, Point)]) -> Text {
-  strokes = circles.map(((from, to)) => Stroke { curve: circle_through(from, to), from, to })
+  strokes = circles.map(((from, to)) => swung(from, to))
   marks(Step { strokes }, View.showing(2.0)).into_text()
 }
 

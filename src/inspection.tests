@@ -1,6 +1,5 @@
 import vectors { vec2 }
-import ./petals { Edge }
-import ./samples { daisy, swung }
+import ./samples { daisy, disc, ruled, swung }
 
 test "the daisy passes, in five steps and no fewer" {
   expect find_fault(daisy(), 5) is none
@@ -67,7 +66,7 @@ test "a guide is spare if another point would do as well as the one that it loca
   var lesson = daisy()
   center = lesson.steps[3].strokes[0].from
   wide = swung(origin, first_point * 2.0)
-  ray = Stroke { curve: line_through(origin, center), from: origin, to: center }
+  ray = ruled(origin, center)
   far = center * 2.0
   lesson.steps[3].strokes[0].to = far
   expect find_fault(lesson, 6) == :unlocated_point
@@ -103,7 +102,7 @@ test "a guide is needed if only splitting a step would save it" {
 test "a line can be ruled through other points, unless they're too close together" {
   (radius, is_enough) = each((0.19, false), (0.21, true))
   far = vec2(0.0, 2.0)
-  upright = Stroke { curve: line_through(origin, far), from: origin, to: far }
+  upright = ruled(origin, far)
   guides = [-1.0, 1.0].map(side => circle_through(vec2(side * radius, 0.0), vec2(0.0, radius)))
   expect can_draw(upright, guides) == is_enough
 }
@@ -117,8 +116,8 @@ test "a petal that leaves the plate, or crosses or hides another, is caught" {
     (origin, 0.5, :crossed_outlines),
     (vec2(0.5, 0.0), 0.5, :hidden_petal),
   )
-  disc = Petal { edges: [Edge { curve: :circle(center, radius), start: 0.0, end: tau }] }
-  expect fault_in_nesting(daisy().rings.flat_map(ring => ring.petals) + [disc]) == fault
+  expect fault_in_nesting(daisy().rings.flat_map(ring => ring.petals) + [disc(center, radius)])
+    == fault
 }
 
 test "a step can't slip a second family under the budget, or be empty" {

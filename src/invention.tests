@@ -2,6 +2,7 @@ import ./geometry { Curve, Point, distance, intersections }
 import ./lesson { guides_of, step_count }
 import ./paper { Paper, largest_oa_mm }
 import ./paper_check { least_paper }
+import ./samples { Slack, quick_lesson }
 import ./wording
 
 test "the least budget is always enough, and less is refused" (symmetry: Symmetry, seed: Int) {
@@ -18,7 +19,7 @@ test "a lesson stays within its budget" {
 // The flower is the one design that can't be passed over.
 test "the classic flower passes the inspection at any budget" (
   symmetry: Symmetry,
-  slack: AnySlack,
+  slack: Slack,
   seed: Int,
 ) {
   budget = least_budget(symmetry) + slack
@@ -108,15 +109,13 @@ fn can_finish_without(skipped: Curve, lesson: Lesson) -> Bool {
   true
 }
 
-type Slack = Int where 0 <= it <= 6
-
 test "a student can finish with all the guides, and in no order without any one" (
   symmetry: Symmetry,
   slack: Slack,
   seed: Int,
 ) {
   set_time_limit(120s)
-  lesson = invent(symmetry, least_budget(symmetry) + slack, seed, attempts: 1)
+  lesson = quick_lesson(symmetry, slack, seed)
   expect can_finish_in_order(lesson)
   for guide in guides_of(lesson.steps) { expect not can_finish_without(guide, lesson) }
 }
@@ -143,12 +142,12 @@ fn is_crowded_on(paper: Paper, lesson: Lesson) -> Bool {
 
 test "a student never has to choose between crossings that are within 2 mm" (
   symmetry: Symmetry,
-  slack: AnySlack,
+  slack: Slack,
   seed: Int,
   paper: Paper,
 ) {
   set_time_limit(120s)
-  lesson = invent(symmetry, least_budget(symmetry) + slack, seed, attempts: 1)
+  lesson = quick_lesson(symmetry, slack, seed)
   expect not is_crowded_on(a4, lesson)
   expect has_crowded_point(Drawing(lesson, paper)) == is_crowded_on(paper, lesson)
 }
@@ -169,12 +168,12 @@ fn expect_warnings(lesson: Lesson, paper: Paper) {
 
 test "a step says to mark its dots first just when its own guides would crowd one" (
   symmetry: Symmetry,
-  slack: AnySlack,
+  slack: Slack,
   seed: Int,
   paper: Paper,
 ) {
   set_time_limit(120s)
-  lesson = invent(symmetry, least_budget(symmetry) + slack, seed, attempts: 1)
+  lesson = quick_lesson(symmetry, slack, seed)
   for sheet in [100, a4, paper] { expect_warnings(lesson, sheet) }
 }
 
@@ -196,11 +195,9 @@ table most_steps(symmetry: Symmetry) -> Int {
   else => 16
 }
 
-type AnySlack = Int where 0 <= it <= 12
-
-test "a lesson keeps to the limits on its size" (symmetry: Symmetry, slack: AnySlack, seed: Int) {
+test "a lesson keeps to the limits on its size" (symmetry: Symmetry, slack: Slack, seed: Int) {
   set_time_limit(120s)
-  lesson = invent(symmetry, least_budget(symmetry) + slack, seed, attempts: 1)
+  lesson = quick_lesson(symmetry, slack, seed)
   expect lesson.steps.size + 1 <= most_steps(symmetry)
   expect lesson.rings[0].petals.size == 1 and 1 <= lesson.rings[1..].size <= 7
 

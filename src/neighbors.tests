@@ -1,8 +1,7 @@
-import math { tau }
 import vectors { vec2 }
 import ./geometry { origin, unit_at }
 import ./petals { Petal }
-import ./samples { daisy }
+import ./samples { Layers, daisy, disc, slice }
 
 // Rings of one petal each. Only their petals matter here.
 fn rings_of(petals: [Petal]) -> List<Ring> {
@@ -10,47 +9,35 @@ fn rings_of(petals: [Petal]) -> List<Ring> {
   petals.map(petal => Ring { ..sample, petals: [petal] })
 }
 
-fn disc(x: F64, radius: F64) -> Petal {
-  Petal { edges: [Edge { curve: :circle(vec2(x, 0.0), radius), start: 0.0, end: tau }] }
-}
-
-// In twelfths of a turn.
-fn slice(first: Int, last: Int, radius: F64) -> Petal {
-  (start, end) = (tau * F64(first) / 12.0, tau * F64(last) / 12.0)
-  Petal {
-    edges: [
-      Edge { curve: :line(origin, unit_at(start)), start: 0.0, end: radius },
-      Edge { curve: :circle(origin, radius), start, end },
-      Edge { curve: :line(origin, unit_at(end)), start: radius, end: 0.0 },
-    ],
-  }
-}
-
 test "the daisy's petals show beside its plate" { expect sharing_edges(daisy().rings) == [(0, 1)] }
 
 test "discs that only touch share no edge" {
-  rings = rings_of([disc(0.0, 2.0), disc(-1.0, 1.0), disc(1.0, 1.0), disc(0.5, 0.5)])
+  rings = rings_of([
+    disc(origin, 2.0),
+    disc(vec2(-1.0, 0.0), 1.0),
+    disc(vec2(1.0, 0.0), 1.0),
+    disc(vec2(0.5, 0.0), 0.5),
+  ])
   expect sharing_edges(rings).sorted() == [(0, 1), (0, 2), (2, 3)]
 }
 
 test "a sliver counts if it's thinner than the ink for long enough" {
   // At 0.1 from where they touch, these discs are about 0.01 apart.
-  rings = rings_of([disc(0.0, 3.0), disc(-1.0, 1.0), disc(1.0, 1.0)])
+  rings = rings_of([disc(origin, 3.0), disc(vec2(-1.0, 0.0), 1.0), disc(vec2(1.0, 0.0), 1.0)])
   expect parted_by_slivers(rings, 0.011, 0.1).has((1, 2))
   expect not parted_by_slivers(rings, 0.009, 0.1).has((1, 2))
 }
 
-type Layers = Int where 0 <= it <= 3
 type Slices = List<Layers> where 1 <= it.size <= 11
 
 // Each slice of a plate has a pile of ever shorter petals. That's a grid, whose cells are easy to
 // compare with those next to them.
 test "the pairs are those in neighboring cells of a grid" (slices: Slices) {
-  var petals: List<Petal> = [disc(0.0, 4.0)], grid = List.filled(12, [Size(0); 4])
+  var petals: List<Petal> = [disc(origin, 4.0)], grid = List.filled(12, [Size(0); 4])
   for at, layers in slices {
     for layer in 0..layers {
       for band in layer..4 { grid[at][band] = petals.size }
-      petals.push(slice(at, at + 1, F64(4 - layer)))
+      petals.push(slice(at, 12, F64(4 - layer)))
     }
   }
 

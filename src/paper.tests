@@ -1,8 +1,6 @@
 import ./figure { first_point }
 import ./geometry { origin, unit_at }
-import ./petals { find_petals }
-import ./rings { Ring }
-import ./samples { daisy }
+import ./samples { daisy, silhouette_of }
 import ./symmetry { Symmetry, family_of }
 
 test "the distance from O to A is rounded down, but not for a rounding error" {
@@ -41,10 +39,8 @@ test "larger paper gives a larger daisy, until the compass is fully open" {
 
 // The daisy, on the silhouette of a family of circles. That reaches `offset + radius` from O.
 fn on_lobed_plate(symmetry: Symmetry, angle: F64, offset: F64, radius: F64) -> Lesson {
-  petals = find_petals(family_of(:circle(unit_at(angle) * offset, radius), symmetry))
-  rim = petals.max_by(petal => petal.area()) else panic("circles enclose something")
   var lesson = daisy()
-  lesson.rings[0] = Ring.new(rim, symmetry)
+  lesson.rings[0] = silhouette_of(:circle(unit_at(angle) * offset, radius), symmetry)
   lesson
 }
 

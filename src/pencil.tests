@@ -1,8 +1,7 @@
 import vectors { vec2 }
 import ./geometry { circle_through, line_through, unit_at }
-import ./invention { invent, least_budget }
 import ./paper { Paper, a4 }
-import ./samples { daisy, ruled, swung }
+import ./samples { Slack, daisy, quick_lesson, ruled, swung }
 import ./symmetry { Symmetry }
 
 fn lengths_in(step: Step, pieces: [Edge], oa_mm: F64) -> List<F64> {
@@ -100,8 +99,6 @@ test "a point is placed by the pair whose later step is earliest, and then whose
   expect steps_locating(spot, [passing_at(90.0), both]) == (1, 2)
 }
 
-type Slack = Int where 0 <= it <= 12
-
 test "any lesson can be followed from its pieces" (
   symmetry: Symmetry,
   slack: Slack,
@@ -109,7 +106,7 @@ test "any lesson can be followed from its pieces" (
   paper: Paper,
 ) {
   set_time_limit(120s)
-  lesson = invent(symmetry, least_budget(symmetry) + slack, seed, attempts: 1)
+  lesson = quick_lesson(symmetry, slack, seed)
   for size in [a4, paper] {
     drawing = Drawing(lesson, size)
     expect is_enough_pencil(cut_guides(drawing), drawing)

@@ -1,13 +1,8 @@
 import ./figure { first_point }
 import ./geometry { Curve, circle_through }
 import ./petals { find_petals }
-import ./samples { daisy }
+import ./samples { daisy, silhouette_of }
 import ./symmetry { family_of }
-
-fn silhouette_of(curve: Curve, symmetry: Symmetry) -> Ring {
-  petals = find_petals(family_of(curve, symmetry))
-  Ring.new(petals.max_by(petal => petal.area()) else panic("no outline"), symmetry)
-}
 
 test "a disc, a flower and a square are plates, each with its own rim" {
   (plate, rim) = each(
