@@ -1,7 +1,10 @@
 import vectors { vec2 }
 import ./geometry { circle_through, line_through, unit_at }
 import ./lesson { Stroke }
-import ./samples { daisy, ruled, swung }
+import ./paper { Paper, a4 }
+import ./samples { Slack, daisy, quick_lesson, ruled, swung }
+import ./student
+import ./symmetry { Symmetry }
 
 // Two lines that cross at this angle, `gap` to the right of the point.
 fn crossing_beside(point: Point, gap: F64, degrees: F64) -> List<Curve> {
@@ -47,4 +50,16 @@ test "a step's own guides call for marking its dots first, unless there's only o
   pair = Step { strokes: [level, upright].map(curve => Stroke { curve, from: point, to: origin }) }
   expect must_mark_first(pair, [], 51) and not must_mark_first(pair, [], 52)
   expect not must_mark_first(Step { strokes: pair.strokes[..1] }, [upright], 51)
+}
+
+test "a student never has to choose between crossings that are within 2 mm" (
+  symmetry: Symmetry,
+  slack: Slack,
+  seed: Int,
+  paper: Paper,
+) {
+  set_time_limit(120s)
+  lesson = quick_lesson(symmetry, slack, seed)
+  expect not student.is_crowded_on(a4, lesson)
+  expect has_crowded_point(Drawing(lesson, paper)) == student.is_crowded_on(paper, lesson)
 }

@@ -1,7 +1,10 @@
 import math { tau }
-import ./paper { a4 }
+import ./invention { invent }
+import ./paper { Paper, a4 }
 import ./petals { Edge }
-import ./samples { daisy, with_arcs }
+import ./samples { Slack, daisy, quick_lesson, with_arcs }
+import ./student
+import ./symmetry { Symmetry }
 
 test "the daisy's lesson, in words" {
   expect summary(Drawing(daisy(), a4), title(daisy(), 8, 3)).lines() == [
@@ -41,6 +44,30 @@ test "a whole circle counts as one arc, in a step that has others" {
   expect instruction(drawing, 2)
     == "Put the compass point on A, open it to O and swing the {red}. "
       + "Keep the opening, and swing the {blue} from the other solid dot."
+}
+
+fn expect_warnings(lesson: Lesson, paper: Paper) {
+  lines = summary(Drawing(lesson, paper), "Title").lines()
+  for index in 0..lesson.steps.size {
+    warning = "{index + 1}. Mark all this step's dots first. "
+    expect lines[index + 2].starts_with(warning) == student.needs_a_warning(index, lesson, paper)
+  }
+}
+
+test "a step says to mark its dots first just when its own guides would crowd one" (
+  symmetry: Symmetry,
+  slack: Slack,
+  seed: Int,
+  paper: Paper,
+) {
+  set_time_limit(120s)
+  lesson = quick_lesson(symmetry, slack, seed)
+  for sheet in [100, a4, paper] { expect_warnings(lesson, sheet) }
+}
+
+test "the warnings to mark dots first follow the paper" {
+  lesson = invent(12, 8, 3, attempts: 2)
+  for paper in 100..=420 by 20 { expect_warnings(lesson, paper) }
 }
 
 test "wrapping fills each line and loses no word" {
