@@ -13,7 +13,7 @@ fn all_pairs(count: Size) -> List<Pair> {
     .flat_map(pairs => pairs)
 }
 
-test "the palette gains a color only if five can't do it" (palette: Palette) {
+test "the palette gains a color only if five can't keep neighbors apart" (palette: Palette) {
   five = palette.petals.map(color => "{color}")
   first: List<Text> = [palette.plate] + List.filled(7, five[0])
   expect Set.of(without_clashes(first, palette, all_pairs(5), all_pairs(7)))
@@ -21,7 +21,7 @@ test "the palette gains a color only if five can't do it" (palette: Palette) {
   expect Set.of(without_clashes(first, palette, all_pairs(6), [])).size == 7
 }
 
-test "a clash changes only what it has to, and a near one alone changes nothing" {
+test "a clash of colors changes only what it has to, and a near miss alone changes nothing" {
   first: List<Text> = ["#1d3461", "#f2c14e", "#5aa9b8", "#f2c14e", "#5aa9b8"]
   expect without_clashes(first, :lapis, [(1, 2)], [(2, 4)]) == first
   expect without_clashes(first, :lapis, [(1, 3)], []) == first[..3] + ["#fbf3df", "#5aa9b8"]

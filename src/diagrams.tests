@@ -39,7 +39,7 @@ test "the scale makes room for a line that runs on past the plate" {
   expect group_in(daisy_with_arcs()[1], "new").contains(`<line x1="0" y1="450" x2="0" y2="-450"/>`)
 }
 
-test "it makes room for the bulge of an arc, and not for the rest of its circle" {
+test "the scale makes room for the bulge of an arc, and not for the rest of its circle" {
   (start, end, reach) = each((-1.0, 1.0, 2.0), (2.5, 3.5, 1.0), (1.0, 3.0, 2.0 * 0.5.cos()))
   arc = Edge { curve: circle_through(vec2(1.0, 0.0), origin), start, end }
   expect view_of(daisy(), :pieces([arc])).scale.is_near(450.0 / reach, 1e-6)

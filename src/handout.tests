@@ -33,7 +33,7 @@ test "the longest caption for arcs fits its panel" {
   expect caption(longest, :small).last() is some(line) and line.text().contains(`y="1226"`)
 }
 
-test "so does the longest for whole guides" {
+test "the longest caption for whole guides fits its panel" {
   longest = "15. Mark all this step's dots first. Put the compass point on P, open it to Q and "
     + whole_circles
   expect caption(longest, :large).last() is some(line) and line.text().contains(`y="1202"`)

@@ -6,7 +6,7 @@ fn with_tool(scene: fn()) {
   scenarios.run(main, autostart: false, files: [("taken", "a file\n")], scene)
 }
 
-test "it saves the ornament, its steps and the sheet" with scenarios {
+test "the command saves the ornament, its steps and the sheet" with scenarios {
   with_tool(() => {
     expect run_command("--symmetry 6 --steps 5 --seed 1 --out out").exit_code == 0
     expect read_file("out/ornament.svg") is some(source) and source.contains("<path")
@@ -26,7 +26,7 @@ test "a budget that's too small is refused, with the least that would do" with s
   })
 }
 
-test "any other symmetry is refused" with scenarios {
+test "a symmetry other than 4, 6 or 12 is refused" with scenarios {
   with_tool(() => {
     before = all_files()
     result = run_command("--symmetry {each(0, 5, 8, 24)} --out out")
@@ -45,7 +45,7 @@ test "a folder that can't be made is reported" with scenarios {
   })
 }
 
-test "without a seed, it prints one that repeats the lesson" with scenarios {
+test "a run without a seed prints one that repeats the lesson" with scenarios {
   with_tool(() => {
     fresh = run_command("--symmetry 4 --steps 6 --out fresh")
     seed = fresh.stdout.cut(':').0.trim_prefix("Rosette ")
@@ -99,7 +99,7 @@ test "a save is refused if the instructor's own drawing has one of its names" wi
   })
 }
 
-test "her step-06.svg only stops a lesson of six steps, and the earlier one stays" with scenarios {
+test "the instructor's step-06.svg stops a lesson of six steps, but not of five" with scenarios {
   with_tool(() => {
     write_file("out/step-06.svg", own_drawing)
     write_file("out/class.txt", "Bring a compass.\n")
@@ -114,13 +114,22 @@ test "her step-06.svg only stops a lesson of six steps, and the earlier one stay
   })
 }
 
+// As the fake disk counts them. Hiding an old file is one more change.
+const changes_to_make_the_folder = 1
+const changes_to_stage_a_file = 5
+
+fn kill_disk_after(changes: Int) {
+  scenarios.main_host().edit_disk(disk => { disk.failing_changes = [changes] + List.filled(99, 0) })
+}
+
 test "if the earlier lesson can't be put back, the message says so" with scenarios {
   with_tool(() => {
     expect run_command("--symmetry 4 --steps 6 --seed 1 --out out").exit_code == 0
 
-    // The disk dies while the old files are being hidden.
-    scenarios.main_host().edit_disk(disk => { disk.failing_changes = [39] + List.filled(99, 0) })
+    // The disk dies for good once the 7 new files are staged, and 3 of the 8 old ones are hidden.
+    kill_disk_after(changes_to_make_the_folder + 7 * changes_to_stage_a_file + 3)
     result = run_command("--symmetry 6 --steps 5 --seed 1 --out out")
+    expect all_files().count((path, _) => path.ends_with(".old.saving~")) == 3
     expect read_file("out/lesson.svg") is none and read_file("out/.lesson.svg.old.saving~") != none
     expect result.exit_code == 1 and result.stdout == ""
     expect result.stderr.starts_with("rosette: \"out/")
@@ -174,7 +183,7 @@ test "a lesson with arcs replaces a longer one without, and the reverse" with sc
   })
 }
 
-test "a lesson with arcs doesn't replace the instructor's own drawing either" with scenarios {
+test "a lesson with arcs doesn't replace the instructor's own drawing" with scenarios {
   with_tool(() => {
     write_file("out/step-03.svg", own_drawing)
     before = all_files()

@@ -32,7 +32,7 @@ type Slices = List<Layers> where 1 <= it.size <= 11
 
 // Each slice of a plate has a pile of ever shorter petals. That's a grid, whose cells are easy to
 // compare with those next to them.
-test "the pairs are those in neighboring cells of a grid" (slices: Slices) {
+test "on a grid of petals, those in neighboring cells share an edge" (slices: Slices) {
   var petals: List<Petal> = [disc(origin, 4.0)], grid = List.filled(12, [Size(0); 4])
   for at, layers in slices {
     for layer in 0..layers {

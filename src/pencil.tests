@@ -39,7 +39,7 @@ test "a circle about O is whole, however little of it is needed" {
     == [Edge { curve: stroke.curve, start: 0.0, end: tau }]
 }
 
-test "another circle needn't reach the point that opens the compass" {
+test "a circle that isn't about O needn't reach the point that opens the compass" {
   stroke = swung(first_point, origin)
   expect cut_down(stroke, [spot_on(stroke.curve, vec2(2.0, 0.0))], oa_nm) is [arc]
     and arc.start.is_near(-0.16, 1e-6)

@@ -14,11 +14,11 @@ test "pencil work has to reach both ends of an inked edge" {
   expect is_enough_with_less(each(4..8), mm) == is_enough
 }
 
-test "it has to run on 8 mm each way from a point in use" {
+test "pencil work has to run on 8 mm each way from a point in use" {
   expect not is_enough_with_less(each(2, 3), 0.01)
 }
 
-test "the 8 mm are measured on the student's own paper" {
+test "the 8 mm of pencil past a point are measured on the student's own paper" {
   pieces = needed_pieces(Drawing(daisy(), a4))
   expect is_enough_pencil(pieces, Drawing(daisy(), 297))
     and not is_enough_pencil(pieces, Drawing(daisy(), 209))

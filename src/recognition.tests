@@ -3,7 +3,7 @@ import ./paper { a4 }
 import ./samples { daisy, with_arcs }
 import ./wording
 
-test "only the names that steps are given count as theirs" {
+test "a file's name is a step's only if it's spelled as a lesson would spell it" {
   expect step_named("step-07.svg") == 7 and step_named("step-12.svg") == 12
   expect step_named(each("step-7.svg", "step-07.png", "07.svg", "step-00.svg", "step-.svg")) is none
 }
@@ -18,7 +18,7 @@ test "a step that's already in someone's folder is still recognized" {
   expect is_from_a_lesson("step-11.svg", saved.replace("1260", "1220"))
 }
 
-test "so are an ornament and a sheet, under their own names and with a lesson's title" {
+test "an old ornament or sheet is recognized only under its own name, with a lesson's title" {
   (name, other_name, size) =
     each(("ornament.svg", "lesson.svg", "1000 1000"), ("lesson.svg", "ornament.svg", "3200 6480"))
   saved = """

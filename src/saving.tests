@@ -125,7 +125,7 @@ test "a file that can't be read stops a save, under any name that a lesson could
   expect Fs.files == before
 }
 
-test "a file of hers that can't be read is no obstacle under another name"
+test "a file that can't be read is no obstacle under a name that no lesson has"
     with Fs, Disk, FileInfo, FileControl = FakeDisk.new() {
   name = each("step-17.svg", "step-100.svg", "step-00.svg", "step-9.svg", "class.txt")
   Fs.write_file("out/{name}", "mine")
@@ -143,7 +143,7 @@ test "a disk that fills up leaves the old lesson whole"
   expect lesson_files(4).all(holds) and io.list_names("out").size == 6
 }
 
-test "so does one that only fails as the new files are flushed"
+test "a disk that only fails as the new files are flushed leaves the old lesson whole"
     with Fs, Disk, FileInfo, FileControl = FakeDisk.new() {
   save(lesson_files(7), "out")
   before = copy Fs.files

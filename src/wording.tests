@@ -6,7 +6,7 @@ import ./samples { Slack, daisy, quick_lesson, with_arcs }
 import ./student
 import ./symmetry { Symmetry }
 
-test "the daisy's lesson, in words" {
+test "the daisy's lesson spells out each step" {
   expect summary(Drawing(daisy(), a4), title(daisy(), 8, 3)).lines() == [
     "Rosette 3: symmetry 6, in 5 of 8 steps",
     "Mark O in the middle of the sheet, and A about 90 mm above it. Draw the guides lightly, in pencil.",
@@ -18,7 +18,7 @@ test "the daisy's lesson, in words" {
   ]
 }
 
-test "the same lesson, with arcs" {
+test "the daisy's lesson with arcs says where P is, and counts the arcs" {
   expect summary(with_arcs(Drawing(daisy(), a4)), "Daisy").lines() == [
     "Daisy",
     "Mark O in the middle of the sheet, and A about 90 mm above it. Draw the guides lightly, in pencil.",
