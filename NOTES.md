@@ -12,7 +12,7 @@ There are none.
 6. **Crowding.** No point in use, other than O or A, is under 2 mm from another firm crossing of earlier steps' guides. If a step has two or more guides, and they would add such a crossing, it begins with "Mark all this step's dots first.", and that never refuses a paper. Both are measured on the student's own paper, and on whole guides even with `--arcs`. Guides that meet at the point itself don't crowd it.
 7. **Size.** O is in the middle of the sheet's shorter side, and A is straight above it. OA is the most whole millimeters that keep every point in use and the whole ornament 15 mm inside the sheet, with the compass opened to at most 100 mm. The compass never has to close below 5 mm. An exact fit counts, and so does one that's over by a millionth of a millimeter, or by a thousandth on 210 mm paper.
 8. **Arcs.** A student who draws only the pencil work shown finds every point in use, but O and A, at a firm crossing from earlier steps, with 8 mm of both guides on each side. Every inked edge lies wholly on that pencil work, and she draws no more than the rules below call for.
-9. **Numbers.** Rosettes' numbers are on handouts, so a number whose lesson keeps these rules must go on giving the same words and files. It stands for the same rosette on any paper.
+9. **Numbers.** Rosettes' numbers are on handouts, so a number whose lesson keeps these rules must go on giving the same words and files. It stands for the same rosette, by the same steps, on any paper and with or without `--arcs`.
 10. **Other people's files.** A save never changes or removes a file that doesn't count as a lesson's.
 11. **Failed saves.** A save that fails leaves the earlier lesson whole, with nothing of the new one, or says that it couldn't. Even a killed save never mixes two lessons.
 12. **Colors.** Two different rings, or a ring and the plate, never show in the same color on the two sides of an edge, however short. A sliver that the ink hides for a tenth of the plate's radius from its tip counts as an edge, and the ink is 1/150 of that radius wide. Meeting at a point doesn't count, and nor does an edge that's painted over.
@@ -46,7 +46,7 @@ Lengths on paper are measured at the OA that the lesson prints.
 - Hidden `.saving~` files are left only by a save that's killed, or if the disk refuses to move or remove them. The next save that succeeds clears them away.
 
 ### With `--arcs`
-Lengths are along the guide.
+The points, the distance from O to A and the files' names are the same as for whole guides. Lengths are along the guide.
 - A guide is needed along every inked edge that lies on it, the plate's too.
 - It's also needed at each point in use (any dot), but O and A, where it crosses another guide firmly, if both come before the step that first uses that point.
 - The pencil runs on 8 mm each way past whatever is needed, even into the 15 mm margin.

@@ -1,83 +1,70 @@
 # Compass Rosette Lessons
 
-Invents a rosette that can be drawn with a compass and a straightedge, and writes a lesson on how to draw it, with only the guides that the ornament needs.
+This command is for a drawing instructor who wants new ornaments for her class. It invents a rosette that can be drawn with a compass and a straightedge, and writes a lesson on how to draw it, with only the guides that the ornament needs.
+
+## Making a lesson
+Build the command, and run it from the project's top. It takes a few seconds.
 
     stet build
-    tmp/main --symmetry 12 --steps 10 --seed 5 --out tmp/lesson
+    tmp/main --symmetry 6 --steps 5 --seed 1 --out tmp/lesson
 
-That takes a few seconds. It prints the steps in words, and saves these in the folder:
+It prints the lesson in words:
 
-| File | What it shows |
+    Rosette 1: symmetry 6, in 5 of 5 steps
+    Mark O in the middle of the sheet, and A about 45 mm above it. Draw the guides lightly, in pencil.
+    1. Put the compass point on O, open it to A and draw a circle.
+    2. Rule a line through O and A.
+    3. Put the compass point on A, open it to O and draw a circle. Do the same from the other solid dot, with the same opening, through the points marked.
+    4. Put the compass point on P, open it to O and draw a circle. Do the same from the other 3 solid dots, with the same opening, through the points marked.
+    5. Ink the outlines shown, with their 18 petals. Then rub out the guides, and add color.
+
+The folder then has the finished rosette in `ornament.svg`, a picture of each step from `step-01.svg` on, and all of them on one sheet in `lesson.svg`. In a step's picture, earlier guides are gray, new ones are blue, and the one that the words spell out is red. Solid dots are centers, and hollow dots are points to draw through.
+
+| Option | What it does |
 |-|-|
-| `ornament.svg` | The finished rosette, in color |
-| `step-01.svg`, `step-02.svg`, … | One step each. Earlier guides are gray, new ones are blue, and the one that the caption spells out is red. Solid dots are centers, and hollow dots are points to draw through |
-| `lesson.svg` | The ornament and all the steps on one sheet |
+| `--symmetry` | It may be 4, 6 or 12, and the default is 6. |
+| `--steps` | This is the most steps that the lesson may take, including the inking. The default is 10. |
+| `--seed` | This is the rosette's number, which repeats it with the same symmetry and steps. Without it, each run picks a new one. |
+| `--paper` | This is the sheet's shorter side, from 100 to 420 mm. The default is 210, for A4. A5 is 148, and A3 is 297. |
+| `--arcs` | The student draws only the parts of the guides that she needs. The dashed rest of a red circle isn't to be drawn. |
+| `--out` | This is the folder to save in. |
 
-| Option | Meaning |
-|-|-|
-| `--symmetry` | 4, 6 or 12. The default is 6 |
-| `--steps` | The most steps that the lesson may take. The default is 10. A step is one family of circles or lines, and the last step is the inking |
-| `--seed` | Repeats a rosette, given the same symmetry and budget. Without it, each run picks a seed, and shows it as the rosette's number |
-| `--paper` | The sheet's shorter side, in whole millimeters from 100 to 420. The default is 210, for A4. A5 is 148, and A3 is 297 |
-| `--arcs` | Teaches the same rosette with only the parts of the guides that are needed |
-| `--out` | The folder. An earlier lesson there is replaced, with all its steps. Any other file stays |
+## Limits
+- **A lesson needs at least 6 steps for a symmetry of 4, 5 steps for 6, and 7 steps for 12.** Those give the classic flowers, and two or three more steps give new ones.
+- **Small paper won't do for every rosette.** If a point would be under 2 mm from another crossing, or a radius under 5 mm, the command refuses and names the least paper that will do. Use that, or try another number or fewer steps. A symmetry of 12 is refused most often, and A4 never is.
+- **Larger paper doesn't always give a larger rosette,** because the compass only opens to 100 mm.
+- **A save replaces any earlier lesson in the folder, even a picture that you've retouched.** To keep one, rename it or add a word to its title. Your other files stay. If one has a name that the lesson needs, or a file with a lesson's name can't be read, the command names it and saves nothing.
+- **A save that fails leaves the earlier lesson whole, or says that it couldn't.** A save that's killed may leave part of one lesson, and running it again mends that.
 
-The least budget is 6 steps for a symmetry of 4, 5 for 6, and 7 for 12. Those give the classic flowers, and two or three more steps give new ones. The command exits with 2 for a wrong option, too small a budget or paper that won't do, and with 1 if it can't save.
+The command exits with 2 for a wrong option, too few steps or too small a paper, and with 1 if it can't save. NOTES.md has the exact rules.
 
-The distance from O to A is the most whole millimeters that keep every point in use, and the ornament, 15 mm inside the sheet. The compass only opens to 100 mm, so larger paper doesn't always give a larger rosette. A number gives the same rosette, by the same steps, on any paper, and without `--arcs` only that distance and the warning below can change.
+## What is proved and what is only tested
+**These are proved.** The proofs stop where a lesson becomes pictures and words, and they take measurements, such as where two curves meet, on trust.
+- Every inked edge has a guide, each guide can be drawn from earlier ones, and any guide that isn't inked is needed by a later one. This goes by the program's own record of which guides give which points.
+- The distance from O to A is the most whole millimeters that keep the points in use and the ornament's backing plate 15 mm inside the sheet, with the compass opened to at most 100 mm, apart from an allowance for rounding.
+- The search isn't told the paper, and the lesson that's drawn is the one that it found. The words are made from the same lesson as the pictures, once those are saved.
+- The rule for when to mark a step's dots first is the one in NOTES.md.
+- Given the places where a guide is needed, the rule for cutting it down covers each with 8 mm to spare. A line goes no farther, and a circle's gaps of 20 mm or more stay bare.
+- Given which rings are neighbors, they get different colors, and the first choice of colors is kept if it has no clash. If six colors weren't enough, the command would stop without saving.
 
-A step of two or more guides begins with "Mark all this step's dots first." if its own guides would put another crossing of 25 degrees or more under 2 mm from one of its dots, other than O or A. That's measured on the paper asked for, and on whole guides even with `--arcs`. It never refuses a paper.
+**These are checked on every run,** by measuring the finished lesson. It's proved that the checks agree with the rules as `src/rules.stet` and its parts word them, and that only a lesson that passes is drawn.
+- The lesson is within its budget, and each step draws one family of guides.
+- Each step uses only O, A and earlier crossings of 25 degrees or more. On the paper asked for, none of those crossings is within 2 mm of another, and no radius is under 5 mm.
+- No guide can be skipped, and none nearly repeats another.
+- The petals are closed, lie on the guides and have the symmetry asked for. None leaves the plate, crosses another or is painted over.
+- With `--arcs`, the pencil work shows every point in use and every inked edge.
 
-**Small paper won't do for every rosette.** If a point that the student needs would be under 2 mm from another crossing, or a circle's radius would be under 5 mm, the command says which, and names the least paper on which nothing is crowded or too small. It prints no lesson and leaves the folder as it was. A run without `--seed` is refused in the same way, and tries no other number. Crowding is judged on whole guides, even with `--arcs`. Use that paper, or try another number or fewer steps. A symmetry of 6 is refused least often, and 12 most. Paper of 210 mm is never refused.
-
-With `--arcs`, the steps, the points, the distance from O to A and the ornament are the same, and so are the files' names. A guide is drawn only where it's inked or locates a point, and for 8 mm past that. A line is one piece, a circle's gaps under 20 mm are drawn too, and a circle about O is whole. Those are true millimeters, so the arcs and their counts may differ from one paper to another. The words say where each P and Q is, and count the arcs. The rest of a step's red circle is faintly dashed, to show its center, and isn't to be drawn. NOTES.md has the exact rules.
-
-Rings that show on the two sides of an edge have different colors, from each other and from the plate. Meeting only at a point doesn't count, unless the rings then run so close that they seem to share an edge (see NOTES.md). A palette has five colors for the rings, and gains a sixth only if five can't do it.
-
-If a file that no lesson saved has the name of one of the new files, the command names it, exits with 1 and leaves the folder as it was. **A file counts as a lesson's if its first two lines, the `<svg>` tag and the title, are ones that a lesson writes under that name.** So a picture that you've retouched is replaced or removed like any other if those lines are unchanged. To keep it, rename it or add a word to its title. A link or a folder never counts as a lesson's. The folder is looked at as the save begins, so don't save a drawing under one of these names at that same moment.
-
-Nobody can tell whose a file is if it can't be read. So if it has a name that some lesson could save, from `step-01.svg` to `step-16.svg`, `ornament.svg` or `lesson.svg`, the command names it, exits with 1 and leaves the folder as it was. Under any other name, it's no obstacle.
-
-Whichever part of a save fails, the command exits with 1 and leaves the earlier lesson whole, with nothing of the new one. If the disk also refuses to have it put back, the message says that it may be incomplete, and its missing files may be found under hidden names such as `.lesson.svg.old.saving~`. A save that's killed may leave part of either lesson, but never a mix of the two, and running it again mends that, and clears away the hidden `.saving~` files of any unfinished save. Runs that save to one folder take turns.
-
-## How it works
-It divides a circle, adds random families through the points found so far (`growth`, `figure`), and follows their arcs around closed petals (`petals`, `rings`). It picks rings of petals that look well together and fit the budget (`composition`, `taste`), and drops every guide that they don't depend on (`trim`, `lesson`). The best of some forty such figures becomes the lesson (`invention`), passing over any with a point that's crowded on A4, or with a guide that another order of the steps would save. For `--arcs`, the finished lesson's guides are then cut down (`pencil`, `spans`). The rings are colored one by one, and colored again only if two that show side by side match (`ornament`, `neighbors`).
-
-## How far to trust it
-**Proved.** The proofs stop where a lesson is turned into pictures and words, so what's printed and what a save does are only tested. So are measurements, such as where curves meet and how far the ornament reaches from O.
-- The lesson has a guide for every inked edge, and each guide can be drawn from earlier ones. Any other guide is there because a later one needs it. This goes by the program's own record of which guides give which points. That the record is true, and that the guides are rightly split into steps and given their points, is left to the checks below.
-- The distance from O to A is the most whole millimeters, up to 100, that keep every point in use and the plate (the shape that the petals lie on) 15 mm inside the sheet, with the compass opened no wider than 100 mm. This allows 0.001 mm for rounding on 210 mm paper, and 0.000001 mm on any other.
-- The search for a rosette is given the symmetry, the budget and the seed, but not the paper, and the lesson that's drawn is the one that it found. That a number always repeats its rosette, in the same colors, is only tested.
-- Given the places where a guide is needed, the rule for cutting it down covers each, with 8 mm to spare each way. A line goes no farther, and a circle's remaining gaps of 20 mm or more stay bare. It's only tested that `--arcs` finds the right places, applies this rule at the paper's true size, draws the shorter gaps and keeps circles about O whole.
-- The rule for when a step's dots have to be marked first is the one above, going by the program's own measurements. That the words and the captions then say so, for the paper asked for, is only tested.
-- Given which rings are neighbors, the colors chosen differ for each such pair, and the usual colors are kept if they already do. Finding the neighbors and painting with those colors are only tested. If six colors weren't enough, which would take seven rings that all border each other, the command would stop without saving.
-- A lesson is drawn only if it has passed the checks below, for the symmetry, the budget and the paper asked for. Without `--arcs`, its guides are left whole.
-- The words are made from the same lesson, paper and arcs as the pictures, and only once the save has succeeded.
-
-**Checked on every run,** by measuring the finished lesson. A fault stops the command before anything is saved.
-- The lesson is within the budget, and each step draws guides of just one family.
-- Every point that it uses is one of the two starting points, or a crossing of earlier steps' guides at 25 degrees or more. Each guide is the one that its two points give.
-- Every point that it uses, but for O and A, is at least 2 mm from every other such crossing, on the paper asked for. Crossings that the point's own step adds call for the warning instead.
-- No circle's radius is under 5 mm, on the paper asked for.
-- No guide can be skipped, even by taking the steps in another order and drawing through other points. Each step stays whole, and each circle is drawn through a found point. Points past 2.05 times OA don't count, even on large paper (see NOTES.md).
-- No guide repeats another, or stays within 0.1 times OA of it.
-- Every petal is closed and lies on the lesson's guides, and the ornament has the turns and mirrors asked for.
-- Every petal lies on the plate, and none crosses another. None is wholly painted over, by one petal or by several.
-- With `--arcs`, the pencil work of earlier steps shows every point in use, but O and A, as a crossing of 25 degrees or more with 8 mm of both guides on each side. Every inked edge lies wholly on pencil work. Both allow 0.0001 mm for rounding.
-
-It's proved that these checks pass a lesson if, and only if, it keeps the rules as `src/rules.stet` words them. The checks and the rules share their measurements, such as where curves meet, how far an arc runs past a point and whether outlines cross, so a slip in one of those could fool both.
-
-**Only tested.**
-- A lesson that passes the checks is found for any budget from the least one up.
-- Paper from 100 to 420 mm is refused only if it crowds a point or makes a circle too small. The refusal gives a true reason, names the least paper that would do, and changes nothing.
-- Lessons keep the limits in NOTES.md on lengths, steps and rings.
-- A number whose lesson had no fault gives the same words and files as before. `test/handouts.sh` checks three, and one more whose colors were mended.
-- The saved pictures show a construction that keeps the rules above, and fits at the distance that's printed. The captions match the pictures in their counts and in the names of their points. `test/follow.py`, which needs Python 3, checks that for 30 lessons, five of them on other paper, and `slow/survey.sh` for as many as you like.
-- With `--arcs`, the saved pictures show the pencil work that NOTES.md calls for and no more, with none cut off, and the same dots, labels and ornament. The words match them, and the captions fit. `test/follow_arcs.py` works that out afresh from the pictures of whole guides for fourteen lessons, four of them on other paper, and `slow/survey.sh` runs it too.
-- In the ornaments that `test/follow.py` checks, no two rings share both an edge and a color.
-- No label hides a dot, and in those lessons each label is nearest to the dot that it names.
-- A save never touches a file that doesn't count as a lesson's, and is refused if a file with a lesson's name can't be read. A refusal changes nothing.
-- A save leaves the earlier lesson whole, whichever one of its calls to the disk fails. If more fail, it's whole or the message says that it may not be. `test/locked.sh` tries a locked picture, where it's allowed to lock one.
-- A save never mixes two lessons, through simulated kills, power cuts, bad disks and a second run.
+**These are only tested.**
+- A lesson is found for any budget from the least one up, within the limits in NOTES.md, and a number goes on giving the same words and files.
+- The saved pictures and the printed words show the lesson that was checked, with the right warnings. `test/follow.py` and `test/follow_arcs.py` follow them as a student would, and need Python 3.
+- `--arcs` finds the places where each guide is needed, cuts it down at the paper's true size, and draws just what NOTES.md calls for.
+- The coloring finds which rings are neighbors, and the picture uses the colors that it chose.
+- A refusal gives a true reason, names the least paper if the paper was at fault, and changes nothing on disk.
+- A save leaves your own files alone and never mixes two lessons, through simulated disk failures, kills, power cuts and a second run.
 
 Whether a rosette is handsome was judged by eye.
+
+## Working on it
+The search (`invention`) grows random figures (`growth`), picks rings of petals from each (`composition`) and drops the guides that they don't need (`trim`). The best lesson is checked (`inspection`), sized for the paper (`drawing`, `paper_check`) and perhaps cut down to arcs (`pencil`). It's then put into words and pictures (`wording`, `diagrams`, `ornament`, `handout`) and saved (`saving`).
+
+Before a change lands, run `stet prove --thorough` and `stet test --thorough --scripts`. After `stet build`, `slow/survey.sh` follows many more lessons.
